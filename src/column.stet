@@ -1,0 +1,71 @@
+// One field of a list, kept as its distinct values and a number for each row.
+import splitmix
+
+// Distinct values, which are numbered from 0 in the order that they were added.
+pub type Dictionary { pub readonly bytes: List<u8> = [], bounds: List<u32> = [0] }
+
+pub fn Dictionary.new() -> Dictionary { Dictionary {} }
+
+pub fn Dictionary.count(self) -> Int { @bounds.size - 1 }
+
+pub inline fn Dictionary.value(self, id: Int) -> [u8] { @bytes[@bounds[id]..@bounds[id + 1]] }
+
+pub fn Dictionary.push(edit self, value: [u8]) {
+  @bytes.extend(value)
+  @bounds.push(u32(@bytes.size))
+}
+
+// The values are numbered in the order of their first rows, so a new one needn't be named.
+pub data Column { values: Dictionary, ids: List<u32> }
+
+pub fn Column.cell(self, row: Int) -> [u8] { @values.value(@ids[row]) }
+
+// Builds a Column a row at a time. Unlike a Map, it takes a known and small amount of memory.
+pub type Builder {
+  column: Column,
+  slots: List<u32>,  // A hash table of each id plus one, which is at most half full.
+}
+
+pub fn Builder.new(row_count: Size) -> Builder {
+  var ids = List<u32>()
+  ids.reserve_exact(row_count)
+  Builder { column: Column { values: Dictionary.new(), ids }, slots: List.filled(16, u32(0)) }
+}
+
+pub fn Builder.add(edit self, cell: [u8]) {
+  slot = @slot_for(cell)
+  if @slots[slot] == 0 {
+    @column.values.push(cell)
+    @slots[slot] = u32(@column.values.count())
+  }
+
+  @column.ids.push(@slots[slot] - 1)
+  if 2 * @column.values.count() > @slots.size { @grow() }
+}
+
+// Returns the slot that has the cell, or else the empty one where it belongs.
+fn Builder.slot_for(self, cell: [u8]) -> Int {
+  mask = @slots.size - 1
+  var slot = Int(hash(cell) >> 1) & mask
+  while @slots[slot] != 0 and @column.values.value(@slots[slot] - 1) != cell {
+    slot = (slot + 1) & mask
+  }
+
+  slot
+}
+
+fn Builder.grow(edit self) {
+  @slots = List.filled(2 * @slots.size, u32(0))
+  for id in 0..@column.values.count() {
+    slot = @slot_for(@column.values.value(id))
+    @slots[slot] = u32(id + 1)
+  }
+}
+
+pub fn Builder.finish(take self) -> Column { @column }
+
+fn hash(bytes: [u8]) -> u64 {
+  var state = u64(bytes.size) *% splitmix.increment
+  for at in 0..bytes.size by 8 { state = splitmix.mix(state ^ bytes[at..].load_le64_padded()) }
+  state
+}
