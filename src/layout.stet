@@ -1,0 +1,78 @@
+// Works out how a list is laid out, and where the fields of a row end.
+//
+// A cell keeps its quotes, and the delimiter or line break that ends it, so a row is just its cells
+// joined. A wrong guess here makes an archive larger, but can't lose anything.
+
+// These two bound what one row needs, for the memory limit. Neither refuses a list: the rest of a
+// longer row counts as another row, and any further columns stay in the last one.
+pub const max_row_bytes = 1 << 16
+const max_columns = 48
+
+const delimiters: [u8; 4] = [',', '\t', ';', '|']
+const rows_to_examine = 200
+
+pub type Layout { delimiter: u8, column_count: Int } where 1 <= column_count <= max_columns
+
+// Takes the delimiter that gives a typical row the most cells. Rows may leave off blanks at their
+// ends, so there are as many columns as the longer rows have.
+pub fn Layout.detect(text: [u8]) -> Layout {
+  start = text.first_items(max_row_bytes)
+  delimiter = delimiters.max_by(each => cell_count(start, each, percentile: 50)) else delimiters[0]
+  Layout { delimiter, column_count: min(cell_count(start, delimiter, percentile: 90), max_columns) }
+}
+
+fn cell_count(text: [u8], delimiter: u8, percentile: Int) -> Int {
+  var counts = List<Int>(), at = 0
+  while at < text.size and counts.size < rows_to_examine {
+    var count = 0
+    at += each_cell(text[at..], delimiter, (_, _) => { count += 1 })
+    counts.push(count)
+  }
+
+  counts.sort()
+  counts.get(counts.size * percentile / 100) else 1
+}
+
+pub fn Layout.field_count(self) -> Int { @column_count }
+
+// Cuts off the row that begins at `start`, and adds where each of its fields ends to `cuts`.
+pub fn Layout.cut_row(self, text: [u8], start: Int, edit cuts: List<u32>) {
+  full_size = cuts.size + @field_count()
+  var column = 0
+  size = each_cell(text[start..].first_items(max_row_bytes), @delimiter, (_, end) => {
+    if column < @column_count - 1 { cuts.push(u32(start + end)) }
+    column += 1
+  })
+
+  // The last field takes all that's left, and any that the row doesn't reach are empty.
+  cuts.grow_to(full_size, u32(start + size))
+}
+
+// Passes `visit` the start and end of each cell in the first row, and returns the row's size.
+inline fn each_cell(text: [u8], delimiter: u8, visit: fn(Int, Int)) -> Int {
+  var start = 0
+  loop {
+    var at = start + quoted_size(text[start..], delimiter)
+    while at < text.size and text[at] != delimiter and text[at] != '\n' { at += 1 }
+    end = min(at + 1, text.size)
+    visit(start, end)
+    if end == text.size or text[at] == '\n' { return end }
+    start = end
+  }
+}
+
+// Returns the size of a cell that's properly quoted, or else 0, so that a stray quote doesn't
+// swallow the rows after it.
+inline fn quoted_size(text: [u8], delimiter: u8) -> Int {
+  if text.first() != '"' { return 0 }
+  var at = 1
+  while text[at..].find('"') is some(offset) {
+    at += offset + 1
+    next = text.get(at) else return at
+    if next == delimiter or next is '\r' | '\n' { return at }
+    if next != '"' { return 0 }
+    at += 1
+  }
+
+  0
+}

@@ -1,0 +1,51 @@
+import ./helpers { Piece, sheet_of, text_of }
+import ./layout { max_row_bytes }
+
+// Shows each row's cells with slashes between them.
+fn rows_of(text: Str) -> List<Text> {
+  sheet = sheet_of(text)
+  List.filled_by(sheet.row_count(), row => {
+    List.filled_by(sheet.field_count, field => sheet.cell(row, field).utf8_lossy()).join("/")
+  })
+}
+
+test "the cells, in order, are the text" (pieces: List<Piece>) {
+  text = text_of(pieces)
+  expect rows_of(text).join("").replace("/", "") == text
+}
+
+test "cells keep their delimiters and line breaks" {
+  expect rows_of("") == []
+  expect rows_of("a,b\r\n,\nc,d") == ["a,/b\r\n", ",/\n", "c,/d"]
+  expect rows_of("a,b,c\n\nd,e\nf,") == ["a,/b,/c\n", "\n//", "d,/e\n/", "f,//"]
+}
+
+test "the delimiter is the one that a typical row has most of" {
+  expect rows_of("a;b;c\nd,e;f;g\nh;i;j\n") == ["a;/b;/c\n", "d,e;/f;/g\n", "h;/i;/j\n"]
+  expect rows_of("a\tb\n") == ["a\t/b\n"] and rows_of("a|b\n") == ["a|/b\n"]
+  expect rows_of("a,b;c\n") == ["a,/b;c\n"]
+}
+
+test "a quoted cell may hold delimiters, quotes and line breaks" {
+  expect rows_of("\"a,\"\"b\"\"\nc\",d\ne,\"f\"\n") == ["\"a,\"\"b\"\"\nc\",/d\n", "e,/\"f\"\n"]
+}
+
+test "a stray quote spoils no other row" {
+  expect rows_of("\"a,b\nc,\"d\"\ne,\"f\n") == ["\"a,/b\n", "c,/\"d\"\n", "e,/\"f\n"]
+}
+
+test "extra cells stay in the last field" {
+  expect rows_of("a,b\n".repeat(20) + "c,d,e\n").last() == "c,/d,e\n"
+  expect sheet_of(",".repeat(100)).field_count == 48
+}
+
+test "a very long row goes on as another" {
+  expect rows_of("x".repeat(max_row_bytes + 1) + "\n") == ["x".repeat(max_row_bytes), "x\n"]
+}
+
+test "a sheet stops at the last row that fits" {
+  text = "a,b\nc,d\ne,f\n"
+  layout = Layout.detect(text)
+  expect Sheet.read(text, layout, (size, _) => size <= 11).text == "a,b\nc,d\n".bytes
+  expect Sheet.read(text, layout, (_, rows) => rows <= 1).row_count() == 1
+}
