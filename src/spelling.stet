@@ -47,6 +47,13 @@ pub fn decode(bytes: [u8], max_values: Int, max_bytes: Int) -> Dictionary? {
   if values.bytes.size == size { values } else { none }
 }
 
+// Returns how many bytes the values would take, without decoding them.
+pub fn decoded_size(bytes: [u8]) -> Int {
+  var decoder = Decoder.new(bytes)
+  code_size(edit decoder, 0)
+  code_size(edit decoder, 0)
+}
+
 // Codes a number below 2^31, as its width and then its lower bits.
 fn code_size<C: Coder>(edit coder: C, wanted: Int) -> ignorable Int {
   width = code_uniform(edit coder, 32, wanted.bit_width())

@@ -1,0 +1,62 @@
+import ./helpers { Piece, sample_list, sheet_of, text_of }
+import ./sample
+
+fn restored(text: [u8]) -> List<u8>? {
+  sheet = sheet_of(text)
+  decode(encode(sheet).bytes, Shape.of(sheet))
+}
+
+test "any text comes back exactly" (pieces: List<Piece>) {
+  text = text_of(pieces)
+  expect restored(text) == text.bytes
+}
+
+test "any bytes come back exactly" (bytes: List<u8>) { expect restored(bytes) == bytes }
+
+test "a made-up list comes back exactly" {
+  list = sample_list(300, each(sample.Order.all))
+  expect restored(list) == list
+}
+
+// A postal code decides its town, and the third field has nothing to do with either.
+fn codes_and_towns() -> Text {
+  var text = "", state = 1
+  for _ in 0..1500 {
+    state = state * 48_271 % 2_147_483_647
+    text.add("P{state % 40},Town {Char(u8(65 + state % 40 / 4))},{Char(u8(97 + state / 40 % 9))}\n")
+  }
+
+  text
+}
+
+test "postal code and town are linked, and an unrelated field has no parent" {
+  parents = encode(sheet_of(codes_and_towns())).tree.parents
+  expect parents == [none, 0, none] or parents == [1, none, none]
+}
+
+test "the measured costs are the bytes that are written" {
+  block = encode(sheet_of(sample_list(300, each(sample.Order.all))))
+  var size = 0
+  for field, link in block.tree.parents { size += 1 + block.costs[field][link else field] }
+  expect block.bytes.size == size
+}
+
+const small_list = "12,Mill Lane,York\n14,Mill Lane,York\n,,\n3a,Low Road,Hull\n16,Mill Lane,York\n"
+
+test "a damaged block is refused, or has the size that was promised" (at: u16, byte: u8) {
+  sheet = sheet_of(small_list)
+  var bytes = encode(sheet).bytes
+  bytes[Int(at) % bytes.size] = byte
+  if decode(bytes, Shape.of(sheet)) is some(text) { expect text.size == small_list.size }
+}
+
+test "a block that's cut short, too long or of another shape is refused" {
+  sheet = sheet_of(small_list)
+  shape = Shape.of(sheet)
+  bytes = encode(sheet).bytes
+  for size in 0..bytes.size { expect decode(bytes[..size], shape) is none }
+  expect decode(bytes + [0], shape) is none
+  expect decode(bytes, Shape { ..shape, size: each(0, shape.size - 1, shape.size + 1) }) is none
+  expect decode(bytes, Shape { ..shape, row_count: 0 }) is none
+  expect decode(bytes, Shape { ..shape, field_count: 2 }) is none
+}
