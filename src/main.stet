@@ -1,11 +1,26 @@
-// The mailpack command, which reads its arguments and does all of the input and output.
+// The mailpack command, which reads its arguments and opens the files that they name.
 import cli
 import io
+import settings
+import ./archive { Refusal }
+import ./memory
 import ./sample
 
 // Compresses address lists, by learning which fields predict others.
 type Command =
-  | sample(SampleOptions)  // print a made-up list
+  | compress(list: cli.File, CompressOptions)         // write a list's archive
+  | decompress(archive: cli.File, DecompressOptions)  // restore a list exactly
+  | sample(SampleOptions)                             // print a made-up list
+
+data CompressOptions {
+  out: cli.File,                  // where to write the archive
+  memory: Text = default_memory,  // the most memory to use, from 16M up
+}
+
+data DecompressOptions {
+  out: cli.File?,                 // where to write the list, in place of standard output
+  memory: Text = default_memory,  // the most memory to use, from 16M up
+}
 
 data SampleOptions {
   rows: Size = 1000,            // how many addresses to make up
@@ -14,17 +29,55 @@ data SampleOptions {
 }
 
 Command is cli.Cli
+CompressOptions is cli.Cli { out as "-o --out", memory as "-m --memory SIZE" }
+DecompressOptions is cli.Cli { out as "-o --out", memory as "-m --memory SIZE" }
 SampleOptions is cli.Cli { order as "--order" }
 
-fn run(command: Command) {
-  match command {
+const default_memory = "256M"
+
+fn memory_limit(text: Str) -> memory.Limit {
+  bytes = settings.SizeBase.binary.parse_size(text)
+    else fail cli.invalid("mailpack", "--memory has to be a size, such as 64M or 2G")
+  memory.Limit.of(bytes) else fail cli.invalid("mailpack", "--memory has to be at least 16M")
+}
+
+fn refuse_to_overwrite(input: cli.File, out: cli.File) {
+  if io.is_same_file(input.path(), out.path()) {
+    fail cli.invalid("mailpack", "--out is the same file as the input")
+  }
+}
+
+fn compress(list: cli.File, options: CompressOptions) {
+  limit = memory_limit(options.memory)
+  refuse_to_overwrite(list, options.out)
+  var input = io.reader(list.path())
+  io.save_with(options.out.path(), add => archive.compress(edit input, limit, add))
+}
+
+fn decompress(file: cli.File, options: DecompressOptions) {
+  limit = memory_limit(options.memory)
+  if options.out is some(out) { refuse_to_overwrite(file, out) }
+  var input = io.reader(file.path())
+  io.save_or_print(options.out?.path(), add => archive.decompress(edit input, limit, add))
+}
+
+fn run() {
+  match cli.read<Command>("mailpack") {
+    :compress(list, options) => compress(list, options)
+    :decompress(file, options) => decompress(file, options)
     :sample(options) =>
       io.with_stdout(add => sample.write(options.rows, options.order, options.seed, add))
   }
 }
 
 fn main() -> u8 {
-  command = cli.read<Command>("mailpack") catch e { return cli.report(e) }
-  run(command) catch e { return io.report(1, "mailpack: {e}") }
+  run() catch e {
+    return match e {
+      Refusal(refusal) => io.report(1, "mailpack: {refusal}")
+      cli.Error(misuse) => cli.report(misuse)
+      io.Error(failure) => io.report(3, "mailpack: {failure}")
+    }
+  }
+
   0
 }

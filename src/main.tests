@@ -1,8 +1,117 @@
 // These tests run the real main on a simulated machine.
-import server/scenarios { CommandResult, run_command }
+import server/scenarios { CommandResult, check_all_or_nothing, check_concurrent }
+import server/scenarios { read_file, read_file_bytes, run_command, write_file }
+import ./frame
 import ./helpers { sample_list }
 
-fn with_tool(scene: fn()) { scenarios.run(main, autostart: false, scene) }
+fn with_tool(scene: fn()) {
+  scenarios.run(main, autostart: false, files: [("list.csv", awkward_list)], scene)
+}
+
+// It has blanks, a duplicate, an unusual town, odd spellings, and no line break at its end.
+const awkward_list = """
+  name,number,street,town,postcode\r
+  Ann Lee,1,Mill Lane,York,YO1 7AB\r
+  Bo Chen,3,Mill Lane,York,YO1 7AB\r
+  Bo Chen,3,Mill Lane,York,YO1 7AB\r
+  "Roy, ""Di""\", 5 ,Mill  lane,YORK,YO1 7AB
+  Zoë Hall,007,Mill Lane,Yrok,YO1 7AB\r
+
+  ,,,,\r
+  Ed Fox,9a,Mill Lane
+  Gus Day,11,Mill Lane,York,YO1 7AB,extra\r
+  Hal Orr,13,Mill Lane,York,YO1 7AB
+  """
+
+fn archive_of(text: [u8], options: Str = "") -> List<u8> {
+  write_file("in", text)
+  expect run_command("compress in -o packed {options}").exit_code == 0
+  read_file_bytes("packed") else panic("no archive was written")
+}
+
+fn refusal(bytes: [u8], options: Str = "") -> Text {
+  write_file("bad", bytes)
+  write_file("kept", "as it was")
+  outcome = run_command("decompress bad -o kept {options}")
+  expect outcome.exit_code == 1 and read_file("kept") == "as it was"
+  outcome.stderr.trim().trim_prefix("mailpack: ")
+}
+
+test "a list comes back exactly, to a file or to standard output" with scenarios {
+  with_tool(() => {
+    list = each("", "\n", awkward_list)
+    _ = archive_of(list)
+    expect run_command("decompress packed") == CommandResult { stdout: list }
+    expect run_command("decompress packed -o back") == CommandResult {}
+    expect read_file("back") == list
+  })
+}
+
+// Wide rows fill a block of the smallest limit soonest.
+fn long_list() -> Text { "{",".repeat(47)}\n".repeat(5000) }
+
+test "a small limit makes several blocks, and none may be lost or repeated" with scenarios {
+  set_time_limit(120s)
+  with_tool(() => {
+    bytes = archive_of(long_list(), "--memory 16M")
+    expect run_command("decompress packed --memory 16M").stdout == long_list()
+
+    first = frame.Header.read(bytes[5..]) else panic("no first frame")
+    second = 5 + frame.header_size + first.payload_size
+    expect not first.is_last
+    expect refusal(bytes[..second]) == "the archive is incomplete"
+    expect refusal(concat([bytes[..5], bytes[second..]])).starts_with("the archive is damaged")
+    expect refusal(concat([bytes[..second], bytes[5..]])).starts_with("the archive is damaged")
+  })
+}
+
+test "an archive that needs more memory says how much" with scenarios {
+  set_time_limit(120s)
+  with_tool(() => {
+    expect refusal(archive_of(long_list()), "-m 16M") == "the archive needs --memory 23M or more"
+    expect run_command("decompress packed -m 23M").stdout == long_list()
+  })
+}
+
+test "a damaged archive is refused" with scenarios {
+  with_tool(() => {
+    bytes = archive_of(awkward_list)
+    expect refusal(awkward_list) == "this isn't a mailpack archive"
+    expect refusal(concat(["MLDC9", bytes[5..]])) == "the archive is in another version's format"
+    expect refusal(bytes[..each(4, 5, 20, bytes.size - 1)]) == "the archive is incomplete"
+    expect refusal(bytes + [0]) == "the archive is damaged, at or after byte {bytes.size}"
+    expect refusal(concat([bytes[..40], "?", bytes[41..]]))
+      == "the archive is damaged, at or after byte 5"
+  })
+}
+
+test "a bad command line exits with 2, and a missing file with 3" with scenarios {
+  with_tool(() => {
+    expect run_command("compress list.csv").exit_code == 2
+    expect run_command("compress list.csv -o a -m {each("15M", "lots")}").exit_code == 2
+    expect run_command("{each("compress", "decompress")} list.csv -o ./list.csv").exit_code == 2
+    expect run_command("compress x -o a")
+      == CommandResult { exit_code: 3, stderr: "mailpack: \"x\": no such file or folder\n" }
+    expect read_file("list.csv") == awkward_list and read_file("a") is none
+  })
+}
+
+test "whatever fails, the output is the old file or the new one" with scenarios {
+  with_tool(() => {
+    _ = archive_of("a,b\n")
+    check_all_or_nothing(each("compress list.csv -o packed", "decompress packed -o list.csv"))
+  })
+}
+
+test "two runs that share an archive act as if one ran after the other" with scenarios {
+  with_tool(() => {
+    _ = archive_of("a,b\n")
+    check_concurrent(
+      "compress list.csv -o packed",
+      each("compress in -o packed", "decompress packed"),
+    )
+  })
+}
 
 test "sample prints a made-up list" with scenarios {
   with_tool(() => {

@@ -1,0 +1,38 @@
+// Turns the memory limit into the size of a block. Nothing else grows with the list.
+import ./lanes
+import ./layout { max_row_bytes }
+
+pub const mebibyte = 1 << 20
+pub const min_limit = 16 * mebibyte
+
+pub type Limit = Int where it >= min_limit
+
+// These allow for the worst case, in which no two cells are alike, with room for lists that are
+// growing and for the input's buffer. slow/memory.sh measures them.
+const fixed_bytes = 10 * mebibyte  // the program, its threads and the smallest tables
+const bytes_per_text_byte = 10  // the input, dictionaries, spelling tables, output and its check
+const bytes_per_cell = 40  // cuts, ids and costs
+const bytes_per_row = 80 * lanes.count  // the tallies of each trial that's under way
+
+// Offsets in a block have to fit in 32 bits.
+const largest_block = 1 << 30
+
+// Returns the memory that it takes to compress a block, which is also enough to restore it.
+pub fn needed(size: u32, row_count: u32, field_count: u8) -> Int {
+  per_row = bytes_per_row + bytes_per_cell * Int(field_count)
+  fixed_bytes + bytes_per_text_byte * Int(size) + per_row * Int(row_count)
+}
+
+// No block that fits has more text than this.
+pub fn max_block_size(limit: Limit) -> u32 {
+  u32(min((limit - fixed_bytes) / bytes_per_text_byte, largest_block))
+}
+
+pub fn fits(limit: Limit, size: u32, row_count: u32, field_count: u8) -> Bool {
+  claim if result { needed(size, row_count, field_count) <= limit }
+
+  // There's always room for one row, so no list is too large for any limit.
+  claim if size <= max_row_bytes and row_count <= 1 { result }
+
+  size <= max_block_size(limit) and needed(size, row_count, field_count) <= limit
+}
