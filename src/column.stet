@@ -43,6 +43,10 @@ pub fn Builder.add(edit self, cell: [u8]) {
   if 2 * @column.values.count() > @slots.size { @grow() }
 }
 
+pub fn Builder.value_count(self) -> Int { @column.values.count() }
+
+pub fn Builder.value_bytes(self) -> Int { @column.values.bytes.size }
+
 // Returns the slot that has the cell, or else the empty one where it belongs.
 fn Builder.slot_for(self, cell: [u8]) -> Int {
   mask = @slots.size - 1

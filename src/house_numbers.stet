@@ -1,0 +1,202 @@
+// Predicts house numbers along the street, where they mostly go up or down in ones or twos.
+//
+// A cell is taken apart into a number and a form, which is the cell with a 0 in the number's place.
+// So 12a is 12 in the form 0a, and 007 is 7 in the form 000. A cell with no digits is its own form.
+// The street is whichever field is the parent.
+import ./column { Builder, Column }
+import ./range_coder { Coder, Odds, code_uniform }
+import ./values { Groups }
+
+const max_digits = 9
+const number_limit = 1_000_000_000
+const digits = ascii_set("0123456789")
+
+// `numbers` has one for each row, which is 0 if the row's form has no place for it.
+pub data Numbered { forms: Column, numbers: List<u32> }
+
+// Returns none if the numbers aren't most of what makes the values differ.
+pub fn Numbered.of(column: Column) -> Numbered? {
+  count = column.values.count()
+  var forms = Builder.new(count), numbers = List<u32>(), form = List<u8>()
+  for id in 0..count {
+    numbers.push(take_apart(column.values.value(id), edit form))
+    forms.add(form)
+    if 2 * forms.value_count() > count { return none }
+  }
+
+  Column { values, ids } = forms.finish()
+  Numbered {
+    forms: Column { values, ids: column.ids.map(id => ids[id]) },
+    numbers: column.ids.map(id => numbers[id]),
+  }
+}
+
+// Returns none if the column's distinct values would take more than `max_bytes`.
+pub fn Numbered.column(self, max_bytes: Int) -> Column? {
+  var builder = Builder.new(@numbers.size), cell = List<u8>()
+  for row, number in @numbers {
+    put_together(@forms.cell(row), number, edit cell)
+    builder.add(cell)
+    if builder.value_bytes() > max_bytes { return none }
+  }
+
+  builder.finish()
+}
+
+// The number is the end of the first run of digits, without any zeros in front of it.
+fn take_apart(cell: [u8], edit form: List<u8>) -> u32 {
+  form.clear()
+  first = cell.find_in(digits) else {
+    form.extend(cell)
+    return 0
+  }
+
+  end = cell.skip(first, digits)
+  var start = max(first, end - max_digits)
+  while start < end - 1 and cell[start] == '0' { start += 1 }
+  form.extend(cell[..start])
+  form.push('0')
+  form.extend(cell[end..])
+  u32(cell[start..end].parse_digits(10) else panic("nine digits aren't a number"))
+}
+
+fn put_together(form: [u8], number: u32, edit cell: List<u8>) {
+  cell.clear()
+  first = form.find_in(digits) else {
+    cell.extend(form)
+    return
+  }
+
+  end = form.skip(first, digits)
+  cell.extend(form[..end - 1])
+  cell.extend_number(number, 10)
+  cell.extend(form[end..])
+}
+
+// Codes each row's number, and passes it to `visit` with its row. `wanted` is only for an encoder.
+// Returns false if a decoder came to a number that no cell can have.
+pub fn code<C: Coder>(
+  edit coder: C,
+  forms: Column,
+  streets: Groups,
+  wanted: fn(Int) -> u32,
+  visit: fn(Int, u32),
+) -> Bool {
+  has_number = List.filled_by(forms.values.count(), id => {
+    forms.values.value(id).find_in(digits) is not none
+  })
+
+  var model = Model.new(), walks = List.filled(streets.sizes.size, Walk {})
+  for row, street in streets.ids {
+    var number = 0
+    if has_number[forms.ids[row]] {
+      is_run = row > 0 and streets.ids[row - 1] == street
+      number = model.code(edit coder, edit walks[street], is_run, wanted(row))
+      if not (0 <= number < number_limit) { return false }
+    }
+
+    visit(row, u32(number))
+  }
+
+  true
+}
+
+// Which way the numbers on one street last went. A second letter to the same house doesn't change
+// this, and nor does passing one house by.
+type Stride = unvisited | jumped | up_by_ones | up_by_twos | down_by_ones | down_by_twos
+
+type Walk { number: u32 = 0, stride: Stride = :unvisited }
+
+// A number that's further than this from the last is coded by itself.
+const max_step = 32
+
+// `skipped[n]` is whether more than n houses on this side of the street are passed by.
+type StepOdds {
+  is_step: Odds,
+  is_same: Odds,
+  is_down: Odds,
+  is_odd: [Odds; 2],
+  skipped: [[Odds; max_step / 2]; 2],
+}
+
+const width_bits = 5
+const learned_bits = 4
+
+// A jump is coded as its width in bits, and then as the bits below its highest.
+type JumpOdds { width: [Odds; 1 << width_bits], top_bits: [[Odds; 1 << learned_bits]; 32] }
+
+type Model { steps: List<StepOdds>, jumps: List<JumpOdds> }
+
+fn Model.new() -> Model {
+  even = Odds.new()
+  step = StepOdds {
+    is_step: even,
+    is_same: even,
+    is_down: even,
+    is_odd: [even; 2],
+    skipped: [[even; max_step / 2]; 2],
+  }
+
+  jump = JumpOdds { width: [even; 1 << width_bits], top_bits: [[even; 1 << learned_bits]; 32] }
+  Model { steps: List.filled(2 * Stride.all.size, step), jumps: List.filled(2, jump) }
+}
+
+// `is_run` says that the row before was on the same street.
+inline fn Model.code<C: Coder>(
+  edit self,
+  edit coder: C,
+  edit walk: Walk,
+  is_run: Bool,
+  wanted: Int,
+) -> Int {
+  edit odds = @steps[2 * Int(walk.stride) + Int(is_run)]
+  step = wanted - walk.number
+  var number = Int(walk.number)
+  if walk.stride == :unvisited or not odds.is_step.code(edit coder, step.abs() <= max_step) {
+    number = @jumps[Int(is_run)].code(edit coder, wanted)
+    walk.stride = :jumped
+  } else if not odds.is_same.code(edit coder, step == 0) {
+    is_down = odds.is_down.code(edit coder, step < 0)
+    is_odd = odds.is_odd[Int(is_down)].code(edit coder, step % 2 != 0)
+    var distance = if is_odd { 1 } else { 2 }
+    for edit skipped in odds.skipped[Int(is_odd)] {
+      if not skipped.code(edit coder, step.abs() > distance) { break }
+      distance += 2
+    }
+
+    number += if is_down { -distance } else { distance }
+    walk.stride = next_stride(walk.stride, is_down, is_odd, distance)
+  }
+
+  if u32.of(number) is some(valid) { walk.number = valid }
+  number
+}
+
+table next_stride(stride: Stride, is_down: Bool, is_odd: Bool, distance: Int) -> Stride {
+  _             | false | true  | _ => :up_by_ones
+  _             | true  | true  | _ => :down_by_ones
+  :up_by_ones   | false | false | 2 => :up_by_ones
+  :down_by_ones | true  | false | 2 => :down_by_ones
+  _             | false | false | _ => :up_by_twos
+  _             | true  | false | _ => :down_by_twos
+}
+
+fn JumpOdds.code<C: Coder>(edit self, edit coder: C, wanted: Int) -> Int {
+  width = code_bits(edit coder, edit @width, width_bits, wanted.bit_width())
+  if width == 0 { return 0 }
+  top_count = min(width - 1, learned_bits)
+  rest_count = width - 1 - top_count
+  top = code_bits(edit coder, edit @top_bits[width], top_count, wanted >> rest_count)
+  rest = code_uniform(edit coder, 1 << rest_count, wanted % (1 << rest_count))
+  (((1 << top_count) + top) << rest_count) + rest
+}
+
+// Codes the lowest `count` bits of a number, each by the odds for the bits above it.
+fn code_bits<C: Coder>(edit coder: C, edit odds: [Odds], count: Int, wanted: Int) -> Int {
+  var node = 1
+  for shift in reverse 0..count {
+    node = 2 * node + Int(odds[node].code(edit coder, (wanted >> shift) & 1 == 1))
+  }
+
+  node - (1 << count)
+}
