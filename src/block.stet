@@ -4,14 +4,12 @@
 // A block has this for each field in turn:
 //
 //   1 byte    0 if it has no parent, or else the parent's number plus one
-//   a stream  the spelling of its distinct values
-//   a stream  which value each row has
-//
-// A stream is a length in LEB128, and then that many bytes from a range coder.
+//   1 byte    0 if it's coded by values, or 1 if by steps
+//   the rest  its two streams, as field.stet describes them
 import cursor
-import ./column { Column }
+import ./column { Column, Dictionary }
+import ./field { Field, Method, Trial, decode_rows }
 import ./lanes
-import ./range_coder { Decoder, Encoder }
 import ./sheet { Sheet }
 import ./spelling
 import ./tree { Tree }
@@ -28,68 +26,38 @@ pub fn Shape.of(sheet: Sheet) -> Shape {
   }
 }
 
-// `costs` is the table that `tree` was chosen from.
-pub data Block { bytes: List<u8>, costs: List<List<Int>>, tree: Tree }
-
-type Field { column: Column, spelling: List<u8> }
+// `trials` is the table that `tree` was chosen from, and is laid out as a `tree.Costs` is.
+pub data Block { bytes: List<u8>, trials: List<List<Trial>>, tree: Tree }
 
 pub fn encode(sheet: Sheet) -> Block {
-  fields = lanes.run(sheet.field_count, index => {
-    column = sheet.column(index)
-    Field { spelling: stream(spelling.encode(column.values)), column }
-  })
-
+  fields = lanes.run(sheet.field_count, index => Field.new(sheet.column(index)))
   one_group = List.filled(sheet.row_count(), u32(0))
-  costs = measure(fields, one_group)
-  chosen = tree.choose(costs)
-  rows = lanes.run(fields.size, index => {
-    parent_ids = if chosen.parents[index] is some(parent) {
-      fields[parent].column.ids[..]
-    } else {
-      one_group[..]
-    }
-
-    fields[index].encode_rows(Groups.new(parent_ids))
+  trials = measure(fields, one_group)
+  chosen = tree.choose(trials.map(row => row.map(trial => trial.size)))
+  coded = lanes.run(fields.size, index => {
+    link = chosen.parents[index]
+    method = trials[index][link else index].method
+    parent_ids = if link is some(parent) { fields[parent].column.ids[..] } else { one_group[..] }
+    header = [u8(link.map(parent => parent + 1) else 0), u8(Int(method))]
+    concat([header, fields[index].encode(method, Groups.new(parent_ids))])
   })
 
-  var bytes = List<u8>()
-  for index, field in fields {
-    bytes.push(u8(chosen.parents[index].map(parent => parent + 1) else 0))
-    bytes.extend(field.spelling)
-    bytes.extend(rows[index])
-  }
-
-  Block { bytes, costs, tree: chosen }
+  Block { bytes: coded.join([]), trials, tree: chosen }
 }
 
-// Returns the size of each field's streams with each parent, as a `tree.Costs`.
-fn measure(fields: [Field], one_group: [u32]) -> List<List<Int>> {
+fn measure(fields: [Field], one_group: [u32]) -> List<List<Trial>> {
   by_parent = lanes.run(fields.size, parent => {
     groups = Groups.new(fields[parent].column.ids)
     List.filled_by(fields.size, index => {
       field = fields[index]
-      if index == parent { field.cost(Groups.new(one_group)) } else { field.cost(groups) }
+      if index == parent { field.measure(Groups.new(one_group)) } else { field.measure(groups) }
     })
   })
 
-  List.filled_by(fields.size, index => by_parent.map(costs => costs[index]))
+  List.filled_by(fields.size, index => by_parent.map(trials => trials[index]))
 }
 
-fn Field.cost(self, groups: Groups) -> Int { @spelling.size + @encode_rows(groups).size }
-
-fn Field.encode_rows(self, groups: Groups) -> List<u8> {
-  var encoder = Encoder.new()
-  values.encode(edit encoder, @column.ids, @column.values.count(), groups)
-  stream(encoder.finish())
-}
-
-fn stream(bytes: [u8]) -> List<u8> {
-  var prefixed = List<u8>()
-  cursor.put_length_prefixed(edit prefixed, bytes)
-  prefixed
-}
-
-type StoredField { parent: Int?, spelling: [u8], rows: [u8] }
+type StoredField { parent: Int?, method: Method, spelling: [u8], rows: [u8] }
 
 // Returns none if the bytes aren't a block of this shape. Whatever they are, the shape bounds the
 // time and the memory that this takes.
@@ -97,23 +65,20 @@ pub fn decode(bytes: [u8], shape: Shape) -> List<u8>? {
   stored = try (read_fields(bytes, shape.field_count) catch _ { return none })
   chosen = try Tree.of(stored.map(field => field.parent))
   if stored.sum(field => spelling.decoded_size(field.spelling)) > shape.size { return none }
-  dictionaries = lanes.run(stored.size, index => {
+  var dictionaries = lanes.run(stored.size, index => {
     spelling.decode(stored[index].spelling, shape.row_count, shape.size)
   })
 
-  var columns = List<Column>()
-  for dictionary in take dictionaries { columns.push(Column { values: try dictionary, ids: [] }) }
+  var columns = List.filled(stored.size, Column { values: Dictionary.new(), ids: [] })
+  var bytes_left = Int(shape.size)
   one_group = List.filled(shape.row_count, u32(0))
   for index in chosen.order() {
-    parent_ids = if chosen.parents[index] is some(parent) {
-      columns[parent].ids[..]
-    } else {
-      one_group[..]
-    }
-
-    var decoder = Decoder.new(stored[index].rows)
-    ids = try values.decode(edit decoder, columns[index].values.count(), Groups.new(parent_ids))
-    columns[index].ids = ids
+    field = stored[index]
+    parent_ids = if field.parent is some(parent) { columns[parent].ids[..] } else { one_group[..] }
+    words = try dictionaries[index].take()
+    column = try decode_rows(field.rows, field.method, words, Groups.new(parent_ids), bytes_left)
+    bytes_left -= column.values.bytes.size
+    columns[index] = column
   }
 
   join(columns, shape)
@@ -123,9 +88,9 @@ fn read_fields(bytes: [u8], count: Int) -> List<StoredField>? {
   var input = cursor.new(bytes), fields = List<StoredField>()
   for _ in 0..count {
     link = input.u8()
-    parent = if link == 0 { none } else { some(Int(link) - 1) }
     fields.push(StoredField {
-      parent,
+      parent: if link == 0 { none } else { some(Int(link) - 1) },
+      method: try Method.all.get(input.u8()),
       spelling: input.length_prefixed(),
       rows: input.length_prefixed(),
     })

@@ -37,11 +37,27 @@ test "postal code and town are linked, and an unrelated field has no parent" {
 test "the measured costs are the bytes that are written" {
   block = encode(sheet_of(sample_list(300, each(sample.Order.all))))
   var size = 0
-  for field, link in block.tree.parents { size += 1 + block.costs[field][link else field] }
+  for field, link in block.tree.parents { size += 2 + block.trials[field][link else field].size }
   expect block.bytes.size == size
 }
 
-const small_list = "12,Mill Lane,York\n14,Mill Lane,York\n,,\n3a,Low Road,Hull\n16,Mill Lane,York\n"
+test "house numbers follow their streets, even when two walks are interleaved" {
+  var text = "", stops = [0, 0], state = 1
+  for _ in 0..400 {
+    state = state * 48_271 % 2_147_483_647
+    side = state / 7 % 2
+    stops[side] += 1
+    text.add(if side == 0 { "{stops[0]},Mill Lane\n" } else { "{2 * stops[1]},Low Road\n" })
+  }
+
+  block = encode(sheet_of(text))
+  expect block.tree.parents == [1, none]
+  expect block.trials[0][1].method == :steps and block.trials[0][1].size <= 20
+  expect restored(text) == text.bytes
+}
+
+const small_list = "12,Mill Lane,York\n14,Mill Lane,York\n16,Mill Lane,York\n18,Mill Lane,York\n"
+  + ",,\n3a,Low Road,Hull\n20,Mill Lane,York\n22,Mill Lane,York\n"
 
 test "a damaged block is refused, or has the size that was promised" (at: u16, byte: u8) {
   sheet = sheet_of(small_list)

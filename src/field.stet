@@ -1,0 +1,97 @@
+// Codes one field of a block, by whichever method is cheaper with the parent that it's given.
+//
+// A field is written as two streams. The first spells out its distinct values, or its forms if it's
+// coded by steps, and the second has the rows. A stream is a length in LEB128, and then that many
+// bytes from a range coder.
+import cursor
+import ./column { Column, Dictionary }
+import ./house_numbers { Numbered }
+import ./range_coder { Decoder, Encoder }
+import ./spelling
+import ./values { Groups }
+
+pub type Method =
+  | values  // each value from those seen with the parent's
+  | steps   // each form in that way, and each number as a step along the street
+
+// It holds all that's the same for every parent, so that a trial only has to code the rows.
+pub type Field {
+  pub readonly column: Column,
+  spelling: List<u8>,
+  numbered: Numbered?,
+  form_spelling: List<u8>,
+}
+
+pub fn Field.new(take column: Column) -> Field {
+  numbered = Numbered.of(column)
+  form_spelling = if numbered is some(found) { spell(found.forms) } else { [] }
+  Field { spelling: spell(column), column, numbered, form_spelling }
+}
+
+fn spell(column: Column) -> List<u8> { stream(spelling.encode(column.values)) }
+
+fn stream(bytes: [u8]) -> List<u8> {
+  var prefixed = List<u8>()
+  cursor.put_length_prefixed(edit prefixed, bytes)
+  prefixed
+}
+
+// `size` is how many bytes `Field.encode` returns for this method.
+pub data Trial { method: Method, size: Int }
+
+pub fn Field.measure(self, groups: Groups) -> Trial {
+  by_values = @spelling.size + @encode_rows(:values, groups).size
+  if @numbered is not none {
+    by_steps = @form_spelling.size + @encode_rows(:steps, groups).size
+    if by_steps < by_values { return Trial { method: :steps, size: by_steps } }
+  }
+
+  Trial { method: :values, size: by_values }
+}
+
+// `method` has to be one that `measure` chose.
+pub fn Field.encode(self, method: Method, groups: Groups) -> List<u8> {
+  words = if method == :steps { @form_spelling[..] } else { @spelling[..] }
+  concat([words, @encode_rows(method, groups)])
+}
+
+fn Field.encode_rows(self, method: Method, groups: Groups) -> List<u8> {
+  var encoder = Encoder.new()
+  match method {
+    :values => values.encode(edit encoder, @column.ids, @column.values.count(), groups)
+    :steps => {
+      some(Numbered { forms, numbers }) = @numbered else panic("the field has no numbers")
+      values.encode(edit encoder, forms.ids, forms.values.count(), groups)
+      _ = house_numbers.code(edit encoder, forms, groups, row => numbers[row], (_, _) => {})
+    }
+  }
+
+  stream(encoder.finish())
+}
+
+// `words` is what the first stream spelled. Returns none if the rows make no sense, or if the
+// column's distinct values would take more than `max_bytes`.
+pub fn decode_rows(
+  rows: [u8],
+  method: Method,
+  take words: Dictionary,
+  groups: Groups,
+  max_bytes: Int,
+) -> Column? {
+  if words.bytes.size > max_bytes { return none }
+  var decoder = Decoder.new(rows)
+  ids = try values.decode(edit decoder, words.count(), groups)
+  column = Column { values: words, ids }
+  if method == :values { return column }
+
+  var numbers = List.filled(column.ids.size, u32(0))
+  is_whole = house_numbers.code(
+    edit decoder,
+    column,
+    groups,
+    _ => 0,
+    (row, number) => { numbers[row] = number },
+  )
+
+  if is_whole { Numbered { forms: column, numbers }.column(max_bytes) } else { none }
+}
