@@ -2,6 +2,7 @@
 //
 // A cell keeps its quotes, and the delimiter or line break that ends it, so a row is just its cells
 // joined. A wrong guess here makes an archive larger, but can't lose anything.
+import ./street_line { Style }
 
 // These two bound what one row needs, for the memory limit. Neither refuses a list: the rest of a
 // longer row counts as another row, and any further columns stay in the last one.
@@ -11,36 +12,52 @@ const max_columns = 48
 const delimiters: [u8; 4] = [',', '\t', ';', '|']
 const rows_to_examine = 200
 
-pub type Layout { delimiter: u8, column_count: Int } where 1 <= column_count <= max_columns
+// `styles` has an item for each column. One that holds a street line makes two fields.
+pub type Layout { delimiter: u8, styles: List<Style?> } where 1 <= styles.size <= max_columns
 
 // Takes the delimiter that gives a typical row the most cells. Rows may leave off blanks at their
 // ends, so there are as many columns as the longer rows have.
 pub fn Layout.detect(text: [u8]) -> Layout {
-  start = text.first_items(max_row_bytes)
-  delimiter = delimiters.max_by(each => cell_count(start, each, percentile: 50)) else delimiters[0]
-  Layout { delimiter, column_count: min(cell_count(start, delimiter, percentile: 90), max_columns) }
+  delimiter =
+    delimiters.max_by(each => cell_count(first_rows(text, each), percentile: 50)) else delimiters[0]
+  rows = first_rows(text, delimiter)
+  styles = List.filled_by(min(cell_count(rows, percentile: 90), max_columns), column => {
+    street_line.detect(rows.filter_map(cells => cells.get(column)))
+  })
+
+  Layout { delimiter, styles }
 }
 
-fn cell_count(text: [u8], delimiter: u8, percentile: Int) -> Int {
-  var counts = List<Int>(), at = 0
-  while at < text.size and counts.size < rows_to_examine {
-    var count = 0
-    at += each_cell(text[at..], delimiter, (_, _) => { count += 1 })
-    counts.push(count)
+// Returns the cells of each row at the start of the text.
+fn first_rows(text: [u8], delimiter: u8) -> List<List<[u8]>> {
+  var rows = List<List<[u8]>>(), rest = text.first_items(max_row_bytes)
+  while not rest.is_empty() and rows.size < rows_to_examine {
+    var cells = List<[u8]>()
+    size = each_cell(rest, delimiter, (start, end) => cells.push(rest[start..end]))
+    rows.push(cells)
+    rest = rest[size..]
   }
 
-  counts.sort()
-  counts.get(counts.size * percentile / 100) else 1
+  rows
 }
 
-pub fn Layout.field_count(self) -> Int { @column_count }
+fn cell_count(rows: [List<[u8]>], percentile: Int) -> Int {
+  rows.map(cells => cells.size).sorted().get(rows.size * percentile / 100) else 1
+}
+
+pub fn Layout.field_count(self) -> Int { @styles.size + @styles.count(style => style is not none) }
 
 // Cuts off the row that begins at `start`, and adds where each of its fields ends to `cuts`.
 pub fn Layout.cut_row(self, text: [u8], start: Int, edit cuts: List<u32>) {
+  row = text[start..].first_items(max_row_bytes)
   full_size = cuts.size + @field_count()
   var column = 0
-  size = each_cell(text[start..].first_items(max_row_bytes), @delimiter, (_, end) => {
-    if column < @column_count - 1 { cuts.push(u32(start + end)) }
+  size = each_cell(row, @delimiter, (from, to) => {
+    if @styles.get(column) is some(some(style)) {
+      cuts.push(u32(start + from + style.cut(row[from..to])))
+    }
+
+    if column < @styles.size - 1 { cuts.push(u32(start + to)) }
     column += 1
   })
 

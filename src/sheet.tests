@@ -34,6 +34,13 @@ test "a stray quote spoils no other row" {
   expect rows_of("\"a,b\nc,\"d\"\ne,\"f\n") == ["\"a,/b\n", "c,/\"d\"\n", "e,/\"f\n"]
 }
 
+test "a street line is cut beside its number" {
+  expect rows_of("x,12a Mill Lane\nx,\"3 Low Road\"\nx,The Old Forge\n")
+    == ["x,/12a /Mill Lane\n", "x,/\"3 /Low Road\"\n", "x,//The Old Forge\n"]
+  expect rows_of("Am Mühlweg 12a;x\nRing 3;x\nAlter Hof;x\n")
+    == ["Am Mühlweg/ 12a;/x\n", "Ring/ 3;/x\n", "Alter Hof;//x\n"]
+}
+
 test "extra cells stay in the last field" {
   expect rows_of("a,b\n".repeat(20) + "c,d,e\n").last() == "c,/d,e\n"
   expect sheet_of(",".repeat(100)).field_count == 48
