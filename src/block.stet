@@ -26,8 +26,12 @@ pub fn Shape.of(sheet: Sheet) -> Shape {
   }
 }
 
-// `trials` is the table that `tree` was chosen from, and is laid out as a `tree.Costs` is.
-pub data Block { bytes: List<u8>, trials: List<List<Trial>>, tree: Tree }
+pub data Block {
+  bytes: List<u8>,
+  tree: Tree,
+  trials: List<List<Trial>>,    // what the tree was chosen from, laid out as a `tree.Costs` is
+  cell_costs: List<List<u32>>,  // by field and then by row, in hundredths of a bit
+}
 
 pub fn encode(sheet: Sheet) -> Block {
   fields = lanes.run(sheet.field_count, index => Field.new(sheet.column(index)))
@@ -36,13 +40,20 @@ pub fn encode(sheet: Sheet) -> Block {
   chosen = tree.choose(trials.map(row => row.map(trial => trial.size)))
   coded = lanes.run(fields.size, index => {
     link = chosen.parents[index]
-    method = trials[index][link else index].method
     parent_ids = if link is some(parent) { fields[parent].column.ids[..] } else { one_group[..] }
-    header = [u8(link.map(parent => parent + 1) else 0), u8(Int(method))]
-    concat([header, fields[index].encode(method, Groups.new(parent_ids))])
+    fields[index].encode(trials[index][link else index].method, Groups.new(parent_ids))
   })
 
-  Block { bytes: coded.join([]), trials, tree: chosen }
+  var bytes = List<u8>(), cell_costs = List<List<u32>>()
+  for index, field in take coded {
+    link = chosen.parents[index]
+    bytes.push(u8(link.map(parent => parent + 1) else 0))
+    bytes.push(u8(Int(trials[index][link else index].method)))
+    bytes.extend(field.bytes)
+    cell_costs.push(take field.costs)
+  }
+
+  Block { bytes, tree: chosen, trials, cell_costs }
 }
 
 fn measure(fields: [Field], one_group: [u32]) -> List<List<Trial>> {

@@ -41,6 +41,14 @@ test "the measured costs are the bytes that are written" {
   expect block.bytes.size == size
 }
 
+test "a field's rows cost what the field does, apart from its lengths and its last bytes" {
+  block = encode(sheet_of(sample_list(300, each(sample.Order.all))))
+  for field, link in block.tree.parents {
+    charged = block.cell_costs[field].sum(cost => Int(cost)) / 800
+    expect block.trials[field][link else field].size - charged is 0..=11
+  }
+}
+
 test "house numbers follow their streets, even when two walks are interleaved" {
   var text = "", stops = [0, 0], state = 1
   for _ in 0..400 {

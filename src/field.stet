@@ -6,7 +6,7 @@
 import cursor
 import ./column { Column, Dictionary }
 import ./house_numbers { Numbered }
-import ./range_coder { Decoder, Encoder }
+import ./range_coder { Coded, Decoder, Encoder }
 import ./spelling
 import ./values { Groups }
 
@@ -17,46 +17,71 @@ pub type Method =
 // It holds all that's the same for every parent, so that a trial only has to code the rows.
 pub type Field {
   pub readonly column: Column,
-  spelling: List<u8>,
+  spelling: Coded,
   numbered: Numbered?,
-  form_spelling: List<u8>,
+  form_spelling: Coded,
 }
 
 pub fn Field.new(take column: Column) -> Field {
   numbered = Numbered.of(column)
-  form_spelling = if numbered is some(found) { spell(found.forms) } else { [] }
+  form_spelling = if numbered is some(found) { spell(found.forms) } else { Coded {} }
   Field { spelling: spell(column), column, numbered, form_spelling }
 }
 
-fn spell(column: Column) -> List<u8> { stream(spelling.encode(column.values)) }
+fn spell(column: Column) -> Coded { stream(spelling.encode(column.values)) }
 
-fn stream(bytes: [u8]) -> List<u8> {
-  var prefixed = List<u8>()
-  cursor.put_length_prefixed(edit prefixed, bytes)
-  prefixed
+fn stream(take coded: Coded) -> Coded {
+  var bytes = List<u8>()
+  cursor.put_length_prefixed(edit bytes, coded.bytes)
+  Coded { bytes, costs: take coded.costs }
 }
 
 // `size` is how many bytes `Field.encode` returns for this method.
 pub data Trial { method: Method, size: Int }
 
 pub fn Field.measure(self, groups: Groups) -> Trial {
-  by_values = @spelling.size + @encode_rows(:values, groups).size
+  by_values = @spelling.bytes.size + @encode_rows(:values, groups, []).bytes.size
   if @numbered is not none {
-    by_steps = @form_spelling.size + @encode_rows(:steps, groups).size
+    by_steps = @form_spelling.bytes.size + @encode_rows(:steps, groups, []).bytes.size
     if by_steps < by_values { return Trial { method: :steps, size: by_steps } }
   }
 
   Trial { method: :values, size: by_values }
 }
 
-// `method` has to be one that `measure` chose.
-pub fn Field.encode(self, method: Method, groups: Groups) -> List<u8> {
-  words = if method == :steps { @form_spelling[..] } else { @spelling[..] }
-  concat([words, @encode_rows(method, groups)])
+// `method` has to be one that `measure` chose. The result has a cost for each row.
+pub fn Field.encode(self, method: Method, groups: Groups) -> Coded {
+  if method == :steps and @numbered is some(numbered) {
+    @encode_after(@form_spelling, numbered.forms, method, groups)
+  } else {
+    @encode_after(@spelling, @column, method, groups)
+  }
 }
 
-fn Field.encode_rows(self, method: Method, groups: Groups) -> List<u8> {
+fn Field.encode_after(
+  self,
+  spelled: Coded,
+  words: Column,
+  method: Method,
+  groups: Groups,
+) -> Coded {
+  // The first row that has a word pays for its spelling.
+  var costs = List.filled(words.ids.size, u32(0)), next_id = 0
+  for row, id in words.ids {
+    if id == next_id {
+      costs[row] = spelled.costs[id]
+      next_id += 1
+    }
+  }
+
+  var rows = @encode_rows(method, groups, costs)
+  Coded { bytes: concat([spelled.bytes, rows.bytes]), costs: take rows.costs }
+}
+
+// A trial passes no costs, which leaves the meter off.
+fn Field.encode_rows(self, method: Method, groups: Groups, take costs: List<u32>) -> Coded {
   var encoder = Encoder.new()
+  encoder.start_meter(costs)
   match method {
     :values => values.encode(edit encoder, @column.ids, @column.values.count(), groups)
     :steps => {

@@ -95,6 +95,7 @@ pub fn code<C: Coder>(
       if not (0 <= number < number_limit) { return false }
     }
 
+    coder.charge(row)
     visit(row, u32(number))
   }
 

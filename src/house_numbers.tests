@@ -40,7 +40,7 @@ fn checked_size(numbers: [u32], streets: [u32]) -> Int {
   groups = Groups.new(streets)
   var encoder = Encoder.new(), decoded = List<u32>()
   expect code(edit encoder, forms, groups, row => numbers[row], (_, _) => {})
-  bytes = encoder.finish()
+  bytes = encoder.finish().bytes
   var decoder = Decoder.new(bytes)
   expect code(edit decoder, forms, groups, _ => 0, (_, number) => decoded.push(number))
   expect decoded == numbers

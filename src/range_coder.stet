@@ -27,6 +27,9 @@ pub trait Coder {
 
   // Makes the choice whose share of the total is `start..start + weight`.
   choose(edit self, start: Int, weight: Int, total: Total)
+
+  // Has an encoder's meter, if it's running, charge an item for the choices since the last charge.
+  charge(edit self, item: Int)
 }
 
 // Codes one of `count` equally likely numbers.
@@ -48,9 +51,30 @@ inline fn part_of(range: Int, start: Int, weight: Int, total: Total) -> (Int, In
   (unit * start, if start + weight == total { range - unit * start } else { unit * weight })
 }
 
-pub type Encoder { bytes: List<u8> = [], low: Int = 0, range: Int = full_range }
+pub type Encoder {
+  bytes: List<u8> = [],
+  low: Int = 0,
+  range: Int = full_range,
+  costs: List<u32> = [],
+  charged: Int = 0,
+}
+
+// `costs` has what the meter charged each item, in hundredths of a bit.
+pub data Coded { bytes: List<u8> = [], costs: List<u32> = [] }
 
 pub fn Encoder.new() -> Encoder { Encoder {} }
+
+// Each item's charges are added to what it has in `costs`.
+pub fn Encoder.start_meter(edit self, take costs: List<u32>) {
+  @costs = costs
+  @charged = @centibits()
+}
+
+// Returns how much has been coded so far, in hundredths of a bit.
+fn Encoder.centibits(self) -> Int {
+  narrowing = 100.0 * F64(full_range).log2() - 100.0 * F64(@range).log2()
+  800 * @bytes.size + (narrowing.round().to_int() else panic("the range is empty"))
+}
 
 pub Encoder is Coder {
   inline fn flag(edit self, chance: Chance, wanted: Bool) -> Bool {
@@ -69,6 +93,13 @@ pub Encoder is Coder {
     @range = size
     while @range < min_range { @write_byte() }
   }
+
+  inline fn charge(edit self, item: Int) {
+    if @costs.is_empty() { return }
+    now = @centibits()
+    @costs[item] += u32(now - @charged)
+    @charged = now
+  }
 }
 
 fn Encoder.write_byte(edit self) {
@@ -86,11 +117,11 @@ fn Encoder.write_byte(edit self) {
 }
 
 // A decoder reads zeros past the end, so one more byte is enough to land inside the range.
-pub fn Encoder.finish(take self) -> List<u8> {
+pub fn Encoder.finish(take self) -> Coded {
   @low = @low.round_up(min_range)
   @write_byte()
   if @bytes.last() == 0 { @bytes.pop() }
-  @bytes
+  Coded { bytes: take @bytes, costs: take @costs }
 }
 
 // `offset` is how far the fraction is above the start of the range.
@@ -120,6 +151,8 @@ pub Decoder is Coder {
     @range = size
     while @range < min_range { @read_byte() }
   }
+
+  fn charge(edit self, _item: Int) {}
 }
 
 inline fn Decoder.read_byte(edit self) {

@@ -13,13 +13,13 @@ fn play<C: Coder>(edit coder: C, steps: [Step]) -> List<Int> {
 fn encoded(steps: [Step]) -> List<u8> {
   var encoder = Encoder.new()
   _ = play(edit encoder, steps)
-  encoder.finish()
+  encoder.finish().bytes
 }
 
 fn round_trips(steps: [Step]) -> Bool {
   var encoder = Encoder.new()
   wanted = play(edit encoder, steps)
-  bytes = encoder.finish()
+  bytes = encoder.finish().bytes
   var decoder = Decoder.new(bytes)
   play(edit decoder, steps) == wanted
 }
@@ -55,6 +55,18 @@ test "choices cost what their probabilities say" {
   // One flag in ten has 0.469 bits of information, which makes 586 bytes.
   expect encoded(List.filled_by(10_000, i => Step.learned(i % 10 == 0))).size is 586..=595
   expect encoded(List.filled(10_000, Step.learned(false))).size <= 2
+}
+
+test "the meter charges each item for its own choices" {
+  var encoder = Encoder.new()
+  _ = code_uniform(edit encoder, 1000, 5)
+  encoder.start_meter([0, 0, 7])
+  for (item, count) in [(0, 2), (2, 1024), (0, 8)] {
+    _ = code_uniform(edit encoder, count, 1)
+    encoder.charge(item)
+  }
+
+  expect encoder.finish().costs == [400, 0, 1007]
 }
 
 test "any bytes decode to choices that were possible" (bytes: List<u8>, counts: List<Total>) {

@@ -2,15 +2,17 @@
 // a small network learns how far to trust each of them. All of the arithmetic is on integers, so
 // that every machine makes the same predictions.
 import ./column { Dictionary }
-import ./range_coder { Coder, Decoder, Encoder, Odds, certain, code_uniform }
+import ./range_coder { Coded, Coder, Decoder, Encoder, Odds, certain, code_uniform }
 
 // Each value ends with this byte. It can also be inside a value, so a flag follows it.
 const terminator = u8('\n')
 
-pub fn encode(values: Dictionary) -> List<u8> {
+// The result has a cost for each value.
+pub fn encode(values: Dictionary) -> Coded {
   var encoder = Encoder.new(), speller = Speller.new(values.bytes.size)
   code_size(edit encoder, values.count())
   code_size(edit encoder, values.bytes.size)
+  encoder.start_meter(List.filled(values.count(), u32(0)))
   var previous: [u8] = []
   for id in 0..values.count() {
     value = values.value(id)
@@ -18,6 +20,7 @@ pub fn encode(values: Dictionary) -> List<u8> {
       _ = speller.code_next(edit encoder, value[..at], previous, value.get(at))
     }
 
+    encoder.charge(id)
     previous = value
   }
 

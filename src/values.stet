@@ -30,6 +30,8 @@ pub fn encode(edit encoder: Encoder, ids: [u32], value_count: Int, groups: Group
     if by_parent.code(edit encoder, group, slots[row]) == new_slot {
       _ = overall.code(edit encoder, 0, ids[row])
     }
+
+    encoder.charge(row)
   }
 }
 

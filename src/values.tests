@@ -13,7 +13,7 @@ fn checked_size(values: [u32], parents: [u32]) -> Int {
   groups = Groups.new(parents)
   var encoder = Encoder.new()
   encode(edit encoder, ids, count, groups)
-  bytes = encoder.finish()
+  bytes = encoder.finish().bytes
   var decoder = Decoder.new(bytes)
   expect decode(edit decoder, count, groups) == ids
   bytes.size
