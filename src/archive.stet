@@ -1,21 +1,29 @@
 // Writes and reads an archive, a block at a time. It's the signature and then one or more frames.
 import crc { crc32 }
 import io
-import ./block { Block, Shape }
+import ./block { Shape }
 import ./frame { Header }
 import ./layout { Layout, max_row_bytes }
 import ./memory { Limit, mebibyte }
+import ./report { Report }
 import ./sheet { Sheet }
 
 // The last byte is the format's version, which any change to a model's predictions has to raise.
 const signature: [u8; 5] = ['M', 'L', 'D', 'C', 1]
 
-// Passes `add` the archive's bytes.
-pub fn compress(edit input: io.Reader, limit: Limit, add: fn([u8]) fails io.Error) {
+// Passes `add` the archive's bytes. Whether the first row is a header only matters to the report.
+pub fn compress(
+  edit input: io.Reader,
+  limit: Limit,
+  has_header: Bool,
+  top: report.TopCount,
+  add: fn([u8]) fails io.Error,
+) -> Report {
   _ = input.fill(max_row_bytes)
   layout = Layout.detect(input.buffered())
   field_count = u8(layout.field_count())
-  var list_crc = u32(0)
+  names = layout.field_names(if has_header { input.buffered() } else { [] })
+  var summary = Report.new(names, has_header, top, signature.size), list_crc = u32(0)
   add(signature)
   loop {
     // With a row's bytes to spare, a block can take all that's buffered only at the list's end.
@@ -26,8 +34,10 @@ pub fn compress(edit input: io.Reader, limit: Limit, add: fn([u8]) fails io.Erro
 
     size = sheet.text.size
     coded = block.encode(sheet)
-    add(frame.wrap(sheet.text, coded.bytes, Shape.of(sheet), list_crc, size == buffered))
-    if size == buffered { return }
+    wrapped = frame.wrap(sheet.text, coded.bytes, Shape.of(sheet), list_crc, size == buffered)
+    add(wrapped)
+    summary.add(sheet, coded, wrapped.size)
+    if size == buffered { return summary }
     list_crc = crc32(list_crc, sheet.text)
     input.skip(size)
   }

@@ -11,6 +11,8 @@ const max_columns = 48
 
 const delimiters: [u8; 4] = [',', '\t', ';', '|']
 const rows_to_examine = 200
+const byte_order_mark: [u8; 3] = [0xef, 0xbb, 0xbf]
+const max_name_bytes = 32
 
 // `styles` has an item for each column. One that holds a street line makes two fields.
 pub type Layout { delimiter: u8, styles: List<Style?> } where 1 <= styles.size <= max_columns
@@ -46,6 +48,29 @@ fn cell_count(rows: [List<[u8]>], percentile: Int) -> Int {
 }
 
 pub fn Layout.field_count(self) -> Int { @styles.size + @styles.count(style => style is not none) }
+
+// Names each field for a report, by its column's title in `header` or else by the column's number.
+pub fn Layout.field_names(self, header: [u8]) -> List<Text> {
+  titles = first_rows(header.strip_prefix(byte_order_mark) else header, @delimiter).first() else []
+  var names = List<Text>()
+  for column, style in @styles {
+    cell = titles.get(column) else []
+    title = (cell.strip_suffix([@delimiter]) else cell).trim().trim_chars("\"")
+    name = if title.is_empty() {
+      "column {column + 1}"
+    } else {
+      title.first_items(max_name_bytes).trim_partial_char().utf8_lossy()
+    }
+
+    match style {
+      none => names.push(name)
+      some(:number_first) => names.append(["{name} (number)", "{name} (street)"])
+      some(:number_last) => names.append(["{name} (street)", "{name} (number)"])
+    }
+  }
+
+  names
+}
 
 // Cuts off the row that begins at `start`, and adds where each of its fields ends to `cuts`.
 pub fn Layout.cut_row(self, text: [u8], start: Int, edit cuts: List<u32>) {

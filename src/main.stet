@@ -4,6 +4,7 @@ import io
 import settings
 import ./archive { Refusal }
 import ./memory
+import ./report
 import ./sample
 
 // Compresses address lists, by learning which fields predict others.
@@ -15,6 +16,8 @@ type Command =
 data CompressOptions {
   out: cli.File,                  // where to write the archive
   memory: Text = default_memory,  // the most memory to use, from 16M up
+  top: report.TopCount = 10,      // how many of the costliest addresses to list
+  no_header: Bool,                // the first row is an address, and not the fields' names
 }
 
 data DecompressOptions {
@@ -51,7 +54,13 @@ fn compress(list: cli.File, options: CompressOptions) {
   limit = memory_limit(options.memory)
   refuse_to_overwrite(list, options.out)
   var input = io.reader(list.path())
-  io.save_with(options.out.path(), add => archive.compress(edit input, limit, add))
+  var text = ""
+  io.save_with(options.out.path(), add => {
+    text = archive.compress(edit input, limit, not options.no_header, options.top, add).text()
+  })
+
+  // This comes last, so that a reader who stops early doesn't cost the archive.
+  io.write_stdout(text)
 }
 
 fn decompress(file: cli.File, options: DecompressOptions) {

@@ -47,6 +47,32 @@ test "a list comes back exactly, to a file or to standard output" with scenarios
   })
 }
 
+const awkward_report = """
+  11 rows in 1 block: 317 bytes to 268 (84.5%)
+
+  field     parent    by      rows  bytes alone  bytes
+  name      postcode  values    11           77     76
+  number    name      values    11           34     33
+  street    -         values    11           43     43
+  town      street    values    11           31     30
+  postcode  street    values    11           46     45
+
+  Costliest addresses
+   bits  line  mostly  address
+  290.2     2  street  Ann Lee,1,Mill Lane,York,YO1 7AB
+  268.3     5  name    "Roy, ""Di""\", 5 ,Mill  lane,YORK,YO1 7AB
+
+  """
+
+test "compress reports the tree and the costliest addresses" with scenarios {
+  with_tool(() => {
+    expect run_command("compress list.csv -o a --top 2") == CommandResult { stdout: awkward_report }
+    expect run_command("compress list.csv -o a --top 0 --no-header").stdout.contains("column 5")
+    write_file("empty", "")
+    expect run_command("compress empty -o a").stdout == "0 rows in 1 block: 0 bytes to 31\n"
+  })
+}
+
 // Wide rows fill a block of the smallest limit soonest.
 fn long_list() -> Text { "{",".repeat(47)}\n".repeat(5000) }
 

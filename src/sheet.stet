@@ -22,6 +22,10 @@ pub fn Sheet.read(text: [u8], layout: Layout, fits: fn(Int, Int) -> Bool) -> She
 
 pub fn Sheet.row_count(self) -> Int { (@cuts.size - 1) / @field_count }
 
+pub fn Sheet.row(self, row: Int) -> [u8] {
+  @text[@cuts[row * @field_count]..@cuts[(row + 1) * @field_count]]
+}
+
 pub inline fn Sheet.cell(self, row: Int, field: Int) -> [u8] {
   index = row * @field_count + field
   @text[@cuts[index]..@cuts[index + 1]]

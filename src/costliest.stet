@@ -1,0 +1,50 @@
+// Keeps the costliest of the addresses that it's offered.
+
+pub data Address {
+  cost: Int,  // in hundredths of a bit
+  line: Int,
+  costliest_field: Int,
+  text: Text,
+}
+
+pub type Costliest { pub readonly capacity: Size, pub readonly addresses: List<Address> = [] }
+  claim @addresses.size <= @capacity
+  claim every i in 0..@addresses.size {
+    every j in 0..i { @addresses[j].cost >= @addresses[i].cost }
+  }
+
+pub fn Costliest.new(capacity: Size) -> Costliest { Costliest { capacity } }
+
+// A tie goes to the address that came first.
+pub fn Costliest.has_room_for(self, cost: Int) -> Bool {
+  claim result == (@addresses.size < @capacity or @addresses.any(kept => kept.cost < cost))
+
+  @addresses.size < @capacity or (@addresses.last() is some(last) and last.cost < cost)
+}
+
+pub fn Costliest.offer(edit self, take address: Address) {
+  claim @capacity == old @capacity
+  claim @addresses.size == min(old @addresses.size + 1, @capacity)
+
+  // Nothing is made up, and whatever is left out costs no more than any address that's kept.
+  claim every kept in @addresses { kept == old address or (old @addresses).has(kept) }
+  claim @addresses.has(old address) or @addresses.all(kept => kept.cost >= old address.cost)
+  claim every earlier in old @addresses {
+    @addresses.has(earlier) or @addresses.all(kept => kept.cost >= earlier.cost)
+  }
+
+  place = @addresses.find_where(kept => kept.cost < address.cost) else @addresses.size
+  @addresses.insert(place, address)
+  @addresses.truncate(@capacity)
+}
+
+test "it agrees with sorting them all" (costs: List<u8>, capacity: u8) {
+  var costliest = Costliest.new(capacity % 5), offered = List<Address>()
+  for line, cost in costs {
+    address = Address { cost: cost % 8, line, costliest_field: 0, text: "" }
+    if costliest.has_room_for(address.cost) { costliest.offer(address) }
+    offered.push(address)
+  }
+
+  expect costliest.addresses == offered.sorted_by(each => -each.cost).first_items(capacity % 5)
+}
