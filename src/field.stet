@@ -65,18 +65,23 @@ fn Field.encode_after(
   method: Method,
   groups: Groups,
 ) -> Coded {
-  // The first row that has a word pays for its spelling.
-  var costs = List.filled(words.ids.size, u32(0)), next_id = 0
-  for row, id in words.ids {
-    if id == next_id {
-      costs[row] = spelled.costs[id]
-      next_id += 1
-    }
-  }
-
-  var rows = @encode_rows(method, groups, costs)
+  var rows = @encode_rows(method, groups, shares(spelled.costs, words.ids))
   Coded { bytes: concat([spelled.bytes, rows.bytes]), costs: take rows.costs }
 }
+
+// Shares the cost of each word's spelling among the rows that have it. If its first row paid, the
+// costliest addresses would be those that begin a town, and not the unusual ones.
+fn shares(word_costs: [u32], ids: [u32]) -> List<u32> {
+  var unpaid = copy word_costs, rows_left = Groups.new(ids).sizes
+  ids.map(id => {
+    share = unpaid[id] / rows_left[id]
+    unpaid[id] -= share
+    rows_left[id] -= 1
+    share
+  })
+}
+
+expect shares([10, 7], [0, 1, 0, 0]) == [3, 7, 3, 4]
 
 // A trial passes no costs, which leaves the meter off.
 fn Field.encode_rows(self, method: Method, groups: Groups, take costs: List<u32>) -> Coded {

@@ -58,9 +58,9 @@ const awkward_report = """
   postcode  street    values    11           46     45
 
   Costliest addresses
-   bits  line  mostly  address
-  290.2     2  street  Ann Lee,1,Mill Lane,York,YO1 7AB
-  268.3     5  name    "Roy, ""Di""\", 5 ,Mill  lane,YORK,YO1 7AB
+   bits  line  mostly    address
+  268.3     5  name      "Roy, ""Di""\", 5 ,Mill  lane,YORK,YO1 7AB
+  182.9    10  postcode  Gus Day,11,Mill Lane,York,YO1 7AB,extra
 
   """
 

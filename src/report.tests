@@ -23,6 +23,11 @@ test "an unusual town is the costliest address, and its line is counted across b
   expect report.text().starts_with("302 rows in 2 blocks: ")
 }
 
+test "a misspelled town outranks the first address of a common one" {
+  report = report_on(["postcode,town\n{usual}YO1,Yrok\n{usual}"])
+  expect report.costliest.addresses[0].text == "YO1,Yrok"
+}
+
 test "the header isn't an address" {
   report = report_on(["a very long and costly title,b\n1,2\n"])
   expect report.costliest.addresses.map(address => address.line) == [2]
