@@ -13,6 +13,10 @@ pub fn Groups.new(ids: [u32]) -> Groups {
   Groups { ids, sizes }
 }
 
+// Then a value that's new to its group is new to the field, and coding that too would make having
+// no parent look dearer than having a useless one.
+fn Groups.is_one(self) -> Bool { @sizes.size == 1 }
+
 // No group can have more distinct values than the field does, which keeps the tallies compact.
 fn capacities(groups: Groups, max_values: Int) -> List<u32> {
   groups.sizes.map(size => u32(min(Int(size), max_values)))
@@ -27,7 +31,7 @@ pub fn encode(edit encoder: Encoder, ids: [u32], value_count: Int, groups: Group
   var overall = Tally.new([u32(value_count)])
   for row, group in groups.ids {
     new_slot = by_parent.size(group)
-    if by_parent.code(edit encoder, group, slots[row]) == new_slot {
+    if by_parent.code(edit encoder, group, slots[row]) == new_slot and not groups.is_one() {
       _ = overall.code(edit encoder, 0, ids[row])
     }
 
@@ -87,7 +91,7 @@ pub fn decode(edit decoder: Decoder, value_count: Int, groups: Groups) -> List<u
     slot = by_parent.code(edit decoder, group, 0)
     position = by_parent.position(group, slot)
     if slot == new_slot {
-      id = overall.code(edit decoder, 0, 0)
+      id = if groups.is_one() { slot } else { overall.code(edit decoder, 0, 0) }
       if max(id, slot) >= value_count { return none }
       seen[position] = u32(id)
     }

@@ -44,6 +44,12 @@ test "a value that its parent decides is nearly free, and one that it doesn't co
   expect checked_size(postcodes, towns) is 2000..=2180
 }
 
+test "a parent that's different in every row saves nothing" (values: List<Few>) {
+  towns = values.map(value => u32(value))
+  expect checked_size(towns, List.filled_by(towns.size, row => u32(row)))
+    == checked_size(towns, List.filled(towns.size, u32(0)))
+}
+
 test "a sorted field is cheap without a parent" {
   sorted = List.filled_by(8000, row => u32(row / 100))
   expect checked_size(sorted, List.filled(8000, u32(0))) <= 100
