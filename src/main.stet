@@ -9,9 +9,10 @@ import ./sample
 
 // Compresses address lists, by learning which fields predict others.
 type Command =
-  | compress(list: cli.File, CompressOptions)         // write a list's archive
+  | compress(list: cli.File, CompressOptions)  // write a list's archive
   | decompress(archive: cli.File, DecompressOptions)  // restore a list exactly
-  | sample(SampleOptions)                             // print a made-up list
+  | analyze(list: cli.File, AnalyzeOptions)  // show how well each field predicts the others
+  | sample(SampleOptions)  // print a made-up list
 
 data CompressOptions {
   out: cli.File,                  // where to write the archive
@@ -25,6 +26,12 @@ data DecompressOptions {
   memory: Text = default_memory,  // the most memory to use, from 16M up
 }
 
+data AnalyzeOptions {
+  memory: Text = default_memory,  // the most memory to use, from 16M up
+  top: report.TopCount = 10,      // how many of the costliest addresses to list
+  no_header: Bool,                // the first row is an address, and not the fields' names
+}
+
 data SampleOptions {
   rows: Size = 1000,            // how many addresses to make up
   order: sample.Order = :walk,  // street by street, or in no order
@@ -34,6 +41,7 @@ data SampleOptions {
 Command is cli.Cli
 CompressOptions is cli.Cli { out as "-o --out", memory as "-m --memory SIZE" }
 DecompressOptions is cli.Cli { out as "-o --out", memory as "-m --memory SIZE" }
+AnalyzeOptions is cli.Cli { memory as "-m --memory SIZE" }
 SampleOptions is cli.Cli { order as "--order" }
 
 const default_memory = "256M"
@@ -70,10 +78,18 @@ fn decompress(file: cli.File, options: DecompressOptions) {
   io.save_or_print(options.out?.path(), add => archive.decompress(edit input, limit, add))
 }
 
+fn analyze(list: cli.File, options: AnalyzeOptions) {
+  limit = memory_limit(options.memory)
+  var input = io.reader(list.path())
+  summary = archive.compress(edit input, limit, not options.no_header, options.top, _ => {})
+  io.write_stdout(summary.prediction_text() + summary.text())
+}
+
 fn run() {
   match cli.read<Command>("mailpack") {
     :compress(list, options) => compress(list, options)
     :decompress(file, options) => decompress(file, options)
+    :analyze(list, options) => analyze(list, options)
     :sample(options) =>
       io.with_stdout(add => sample.write(options.rows, options.order, options.seed, add))
   }

@@ -73,6 +73,19 @@ test "compress reports the tree and the costliest addresses" with scenarios {
   })
 }
 
+test "analyze shows which fields predict which, and then what compress would say" with scenarios {
+  with_tool(() => {
+    write_file("made-up.csv", sample_list(400, :shuffled))
+    text = run_command("analyze made-up.csv").stdout
+    expect text.ends_with(run_command("compress made-up.csv -o a").stdout)
+
+    // A forename says much about the title, and a surname nothing.
+    title = text.lines()[2].words().list()
+    expect title[1] == "title" and title[4].trim_suffix("%").to_int() is some(20..=70)
+    expect title[5] == "."
+  })
+}
+
 // Wide rows fill a block of the smallest limit soonest.
 fn long_list() -> Text { "{",".repeat(47)}\n".repeat(5000) }
 

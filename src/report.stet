@@ -21,13 +21,15 @@ pub type Report {
   list_size: Int = 0,
   archive_size: Int,
   next_line: Int = 1,
+  sizes: List<List<Int>>,  // each field's bytes with each parent, laid out as a `tree.Costs` is
   links: Map<Link, LinkTotal> = Map(),
   costliest: Costliest,
 }
 
 // `start` is how many of the archive's bytes come before its first frame.
 pub fn Report.new(take names: List<Text>, has_header: Bool, top: TopCount, start: Int) -> Report {
-  Report { names, has_header, archive_size: start, costliest: Costliest.new(top) }
+  sizes = List.filled(names.size, List.filled(names.size, 0))
+  Report { names, sizes, has_header, archive_size: start, costliest: Costliest.new(top) }
 }
 
 pub fn Report.add(edit self, sheet: Sheet, block: Block, frame_size: Int) {
@@ -37,6 +39,7 @@ pub fn Report.add(edit self, sheet: Sheet, block: Block, frame_size: Int) {
     total.rows += sheet.row_count()
     total.bytes_alone += block.trials[field][field].size
     total.bytes += trial.size
+    for other, tried in block.trials[field] { @sizes[field][other] += tried.size }
   }
 
   for row in 0..sheet.row_count() {
@@ -72,6 +75,27 @@ pub fn Report.text(self) -> Text {
   text.add(" ({percent(@archive_size, @list_size)})\n\n{@tree_table()}")
   if not @costliest.addresses.is_empty() { text.add("\nCostliest addresses\n{@costliest_table()}") }
   text
+}
+
+// Says how well each field predicts the others.
+pub fn Report.prediction_text(self) -> Text {
+  if @row_count == 0 { return "" }
+  numbers = List.filled_by(@names.size, field => "{field + 1}")
+  var rows: List<List<Text>> = [["", "field", "bits a row"] + numbers]
+  for field, sizes in @sizes {
+    bits = (8.0 * F64(sizes[field]) / F64(@row_count)).to_fixed(2)
+    savings = sizes.map(size => saving(sizes[field], size))
+    rows.push([numbers[field], @names[field], bits] + savings)
+  }
+
+  table_text = format_table(rows, [Align.right, :left] + List.filled(@names.size + 1, Align.right))
+  "What each field costs alone, and how much of that each parent saves\n{table_text}\n"
+}
+
+fn saving(alone: Int, with_parent: Int) -> Text {
+  if with_parent >= alone { return "." }
+  whole_percent = 100 * (alone - with_parent) / alone
+  if whole_percent == 0 { "<1%" } else { "{whole_percent}%" }
 }
 
 fn percent(part: Int, whole: Int) -> Text { "{(100.0 * F64(part) / F64(whole)).to_fixed(1)}%" }

@@ -28,6 +28,20 @@ test "a misspelled town outranks the first address of a common one" {
   expect report.costliest.addresses[0].text == "YO1,Yrok"
 }
 
+test saving {
+  200, 50  => "75%"
+  200, 199 => "<1%"
+  200, 200 => "."
+  200, 300 => "."
+}
+
+test "each field has a line of predictions, which add up over the blocks" {
+  once = report_on(["postcode,town\n{usual}"])
+  twice = report_on(["postcode,town\n{usual}", "postcode,town\n{usual}"])
+  expect twice.sizes == once.sizes.map(sizes => sizes.map(size => 2 * size))
+  expect once.prediction_text() == twice.prediction_text()
+}
+
 test "the header isn't an address" {
   report = report_on(["a very long and costly title,b\n1,2\n"])
   expect report.costliest.addresses.map(address => address.line) == [2]
