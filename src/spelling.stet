@@ -80,7 +80,17 @@ const bucket_bytes = 32
 // The weights are fractions of 65,536. Which set is used depends on which contexts are new.
 type Weights = [i32; context_count]
 
+// The byte that last followed some five, and how many times running it did so before. Once that's
+// `min_streak`, one flag says whether it does again, which is far quicker than mixing eight bits.
+type Guess { byte: u8 = 0, streak: u8 = 0 }
+
+const min_streak = 6
+const max_streak = 31
+
 type Speller {
+  guesses: List<Guess>,
+  guess_odds: List<Odds>,
+  recent: u64 = 0,  // the value's last few bytes
   buckets: List<Bucket>,
   weight_sets: List<Weights>,
   word_hash: u64 = 0,             // of the letters since the last byte that wasn't one
@@ -88,10 +98,13 @@ type Speller {
   end_odds: Odds,
 }
 
-// The table takes at most twice the values' size, or `min_table_bytes` if that's more.
+// The buckets take at most twice the values' size, or `min_table_bytes` if that's more, and the
+// guesses a quarter as much.
 fn Speller.new(size: Int) -> Speller {
   table_bytes = max(2 * size, min(256 * (size + 1), min_table_bytes))
   Speller {
+    guesses: List.filled(table_bytes / 8, Guess {}),
+    guess_odds: List.filled(max_streak + 1, Odds.new()),
     buckets: List.filled(table_bytes / bucket_bytes, [u16(0); 16]),
     weight_sets: List.filled(2 << context_count, [i32(22_000); context_count]),
     end_odds: Odds.new(),
@@ -106,24 +119,47 @@ fn Speller.code_next<C: Coder>(
   previous: [u8],
   wanted: u8?,
 ) -> u8? {
-  var recent = u64(0)
-  for byte in start.last_items(3) { recent = (recent <<% 8) | byte }
   above = previous.get(start.size) else terminator
-  contexts: [u64; context_count] = [
-    recent & 0xff,
-    recent & 0xffff,
-    recent,
-    @word_hash,
-    u64(above) | (u64(min(start.size, 255)) << 8) | (u64(@is_like_previous) << 16),
-  ]
+  wanted_byte = wanted else terminator
+  hash = (@recent & 0xff_ffff_ffff) *% multiplier
+  place = Int(hash.mul_high(u64(@guesses.size)))
+  guess = @guesses[place]
+  is_guessed = guess.streak >= min_streak
+    and @guess_odds[guess.streak].code(edit coder, wanted_byte == guess.byte)
+  byte = if is_guessed {
+    guess.byte
+  } else {
+    @code_byte(edit coder, start.size, above, wanted_byte)
+  }
 
-  wanted_byte = Int(wanted else terminator)
-  high = @code_nibble(edit coder, contexts, 16, wanted_byte >> 4)
-  byte = u8((high << 4) | @code_nibble(edit coder, contexts, high, wanted_byte & 15))
+  streak = if byte == guess.byte { min(guess.streak + 1, max_streak) } else { 0 }
+  @guesses[place] = Guess { byte, streak }
+
   is_end = byte == terminator and @end_odds.code(edit coder, wanted is none)
+  @recent = if is_end { 0 } else { (@recent <<% 8) | byte }
   @word_hash = if byte.is_letter() or byte >= 128 { (@word_hash +% byte) *% multiplier } else { 0 }
   @is_like_previous = is_end or (@is_like_previous and byte == above)
   if is_end { none } else { byte }
+}
+
+// `above` is the byte that the value before had at this position.
+fn Speller.code_byte<C: Coder>(
+  edit self,
+  edit coder: C,
+  position: Int,
+  above: u8,
+  wanted: u8,
+) -> u8 {
+  contexts: [u64; context_count] = [
+    @recent & 0xff,
+    @recent & 0xffff,
+    @recent & 0xff_ffff,
+    @word_hash,
+    u64(above) | (u64(min(position, 255)) << 8) | (u64(@is_like_previous) << 16),
+  ]
+
+  high = @code_nibble(edit coder, contexts, 16, wanted >> 4)
+  u8((high << 4) | @code_nibble(edit coder, contexts, high, wanted & 15))
 }
 
 const multiplier: u64 = 0x9e37_79b9_7f4a_7c15
