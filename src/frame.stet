@@ -17,6 +17,9 @@ import ./block { Shape }
 
 pub const header_size = 26
 
+// The most text that a block may have, so that offsets in it fit in 32 bits with room to spare.
+pub const max_size = 1 << 30
+
 pub type Header {
   pub readonly shape: Shape,
   pub readonly is_last: Bool,
@@ -64,7 +67,8 @@ pub fn Header.read(bytes: [u8]) -> Header? {
   if bytes.size < header_size or bytes.load_le32(22) != crc32(0, bytes[..22]) { return none }
   shape = Shape { size: bytes.load_le32(0), row_count: bytes.load_le32(4), field_count: bytes[8] }
   payload_size = bytes.load_le32(10)
-  if bytes[9] > 1 or payload_size > shape.size { return none }
+  if bytes[9] > 1 or shape.size > max_size { return none }
+  if payload_size > shape.size or shape.row_count > shape.size { return none }
   Header {
     shape,
     is_last: bytes[9] == 1,

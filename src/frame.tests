@@ -35,7 +35,7 @@ fn is_refused(frame: [u8]) -> Bool {
 
 test "a header with a good checksum is still refused if it's impossible" {
   var header = copy frame_of("a,b\n")[..22]
-  header[each(9, 10)] = 5  // the flag, or the payload's size
+  header[each(3, 4, 9, 10)] = 99  // the size, the rows, the flag or the payload's size
   header.put_le32(crc32(0, header))
   expect Header.read(header) is none
 }

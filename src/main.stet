@@ -1,8 +1,10 @@
 // The mailpack command, which reads its arguments and opens the files that they name.
 import cli
+import cores
 import io
 import settings
 import ./archive { Refusal }
+import ./lanes
 import ./memory
 import ./report
 import ./sample
@@ -16,18 +18,18 @@ type Command =
 
 data CompressOptions {
   out: cli.File,                  // where to write the archive
-  memory: Text = default_memory,  // the most memory to use, from 16M up
+  memory: Text = default_memory,  // the most memory to use, from 32M up
   top: report.TopCount = 10,      // how many of the costliest addresses to list
   no_header: Bool,                // the first row is an address, and not the fields' names
 }
 
 data DecompressOptions {
   out: cli.File?,                 // where to write the list, in place of standard output
-  memory: Text = default_memory,  // the most memory to use, from 16M up
+  memory: Text = default_memory,  // the most memory to use, from 32M up
 }
 
 data AnalyzeOptions {
-  memory: Text = default_memory,  // the most memory to use, from 16M up
+  memory: Text = default_memory,  // the most memory to use, from 32M up
   top: report.TopCount = 10,      // how many of the costliest addresses to list
   no_header: Bool,                // the first row is an address, and not the fields' names
 }
@@ -49,7 +51,7 @@ const default_memory = "256M"
 fn memory_limit(text: Str) -> memory.Limit {
   bytes = settings.SizeBase.binary.parse_size(text)
     else fail cli.invalid("mailpack", "--memory has to be a size, such as 64M or 2G")
-  memory.Limit.of(bytes) else fail cli.invalid("mailpack", "--memory has to be at least 16M")
+  memory.Limit.of(bytes) else fail cli.invalid("mailpack", "--memory has to be at least 32M")
 }
 
 fn refuse_to_overwrite(input: cli.File, out: cli.File) {
@@ -96,6 +98,8 @@ fn run() {
 }
 
 fn main() -> u8 {
+  // Each thread keeps some memory of its own, which the limit allows for only so many times.
+  cores.at_most(lanes.count)
   run() catch e {
     return match e {
       Refusal(refusal) => io.report(1, "mailpack: {refusal}")

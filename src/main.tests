@@ -87,13 +87,13 @@ test "analyze shows which fields predict which, and then what compress would say
 }
 
 // Wide rows fill a block of the smallest limit soonest.
-fn long_list() -> Text { "{",".repeat(47)}\n".repeat(5000) }
+fn long_list() -> Text { "{",".repeat(47)}\n".repeat(6500) }
 
 test "a small limit makes several blocks, and none may be lost or repeated" with scenarios {
   set_time_limit(120s)
   with_tool(() => {
-    bytes = archive_of(long_list(), "--memory 16M")
-    expect run_command("decompress packed --memory 16M").stdout == long_list()
+    bytes = archive_of(long_list(), "--memory 32M")
+    expect run_command("decompress packed --memory 32M").stdout == long_list()
 
     first = frame.Header.read(bytes[5..]) else panic("no first frame")
     second = 5 + frame.header_size + first.payload_size
@@ -107,8 +107,8 @@ test "a small limit makes several blocks, and none may be lost or repeated" with
 test "an archive that needs more memory says how much" with scenarios {
   set_time_limit(120s)
   with_tool(() => {
-    expect refusal(archive_of(long_list()), "-m 16M") == "the archive needs --memory 23M or more"
-    expect run_command("decompress packed -m 23M").stdout == long_list()
+    expect refusal(archive_of(long_list()), "-m 32M") == "the archive needs --memory 37M or more"
+    expect run_command("decompress packed -m 37M").stdout == long_list()
   })
 }
 
@@ -127,7 +127,7 @@ test "a damaged archive is refused" with scenarios {
 test "a bad command line exits with 2, and a missing file with 3" with scenarios {
   with_tool(() => {
     expect run_command("compress list.csv").exit_code == 2
-    expect run_command("compress list.csv -o a -m {each("15M", "lots")}").exit_code == 2
+    expect run_command("compress list.csv -o a -m {each("31M", "lots")}").exit_code == 2
     expect run_command("{each("compress", "decompress")} list.csv -o ./list.csv").exit_code == 2
     expect run_command("compress x -o a")
       == CommandResult { exit_code: 3, stderr: "mailpack: \"x\": no such file or folder\n" }

@@ -1,21 +1,19 @@
 // Turns the memory limit into the size of a block. Nothing else grows with the list.
+import ./frame
 import ./lanes
 import ./layout { max_row_bytes }
 
 pub const mebibyte = 1 << 20
-pub const min_limit = 16 * mebibyte
+pub const min_limit = 32 * mebibyte
 
 pub type Limit = Int where it >= min_limit
 
 // These allow for the worst case, in which no two cells are alike, with room for lists that are
 // growing and for the input's buffer. slow/memory.sh measures them.
-const fixed_bytes = 10 * mebibyte  // the program, its threads and the smallest tables
-const bytes_per_text_byte = 10  // the input, dictionaries, spelling tables, output and its check
-const bytes_per_cell = 40  // cuts, ids and costs
-const bytes_per_row = 80 * lanes.count  // the tallies of each trial that's under way
-
-// Offsets in a block have to fit in 32 bits.
-const largest_block = 1 << 30
+const fixed_bytes = 16 * mebibyte  // the program, its threads and the smallest tables
+const bytes_per_text_byte = 12  // the input, dictionaries, spelling tables, output and its check
+const bytes_per_cell = 48  // cuts, ids and costs
+const bytes_per_row = 96 * lanes.count  // the tallies of each trial that's under way
 
 // Returns the memory that it takes to compress a block, which is also enough to restore it.
 pub fn needed(size: u32, row_count: u32, field_count: u8) -> Int {
@@ -25,7 +23,7 @@ pub fn needed(size: u32, row_count: u32, field_count: u8) -> Int {
 
 // No block that fits has more text than this.
 pub fn max_block_size(limit: Limit) -> u32 {
-  u32(min((limit - fixed_bytes) / bytes_per_text_byte, largest_block))
+  u32(min((limit - fixed_bytes) / bytes_per_text_byte, frame.max_size))
 }
 
 pub fn fits(limit: Limit, size: u32, row_count: u32, field_count: u8) -> Bool {
