@@ -1,6 +1,36 @@
 #!/bin/sh
-# Tries the built program, $PROGRAM, in an empty folder.
+# Tries the built program, $PROGRAM, with pipes and with a million addresses, in an empty folder.
 set -eu
 
-"$PROGRAM" sample --rows 1000 > list.csv
-test "$(wc -l < list.csv)" -eq 1001
+size() { wc -c < "$1"; }
+
+for order in walk shuffled; do
+  "$PROGRAM" sample --rows 1000000 --order $order > list.csv
+  "$PROGRAM" compress list.csv -o $order.mpk > report
+  "$PROGRAM" decompress $order.mpk | cmp - list.csv
+  grep -Eq '^title +forename +values' report
+  grep -Eq '^number +(street|postcode) +steps' report
+done
+
+test "$(size walk.mpk)" -lt 2200000
+test "$(size shuffled.mpk)" -lt 5700000
+
+# The archive doesn't depend on the cores, or on how the list arrives.
+head -n 100000 list.csv > part.csv
+"$PROGRAM" compress part.csv -o file.mpk -m 32M > /dev/null
+cat part.csv | STET_CORES=1 "$PROGRAM" compress /dev/stdin -o pipe.mpk -m 32M > /dev/null
+cmp file.mpk pipe.mpk
+cat pipe.mpk | "$PROGRAM" decompress /dev/stdin -m 32M | cmp - part.csv
+
+# Damage in a late block leaves no part of the list behind.
+head -c $(($(size file.mpk) - 1)) file.mpk > cut.mpk
+code=0
+"$PROGRAM" decompress cut.mpk -o back.csv 2> error || code=$?
+test $code -eq 1
+test ! -e back.csv
+grep -q incomplete error
+
+# A file that isn't a list comes back too, even with a row that's longer than a block.
+{ cat walk.mpk; head -c 3000000 /dev/zero; } > other
+"$PROGRAM" compress other -o other.mpk -m 32M > /dev/null
+"$PROGRAM" decompress other.mpk | cmp - other
