@@ -19,19 +19,21 @@ pub fn compress(
   top: report.TopCount,
   add: fn([u8]) fails io.Error,
 ) -> Report {
+  // No block is encoded that would need more memory than the limit.
+  claim before block.encode(sheet) {
+    shape = Shape.of(sheet)
+    memory.needed(shape.size, shape.row_count, shape.field_count) <= limit
+  }
+
   _ = input.fill(max_row_bytes)
   layout = Layout.detect(input.buffered())
-  field_count = u8(layout.field_count())
   names = layout.field_names(if has_header { input.buffered() } else { [] })
   var summary = Report.new(names, has_header, top, signature.size), list_crc = u32(0)
   add(signature)
   loop {
     // With a row's bytes to spare, a block can take all that's buffered only at the list's end.
     buffered = input.fill(memory.max_block_size(limit) + max_row_bytes)
-    sheet = Sheet.read(input.buffered(), layout, (size, row_count) => {
-      memory.fits(limit, u32(size), u32(row_count), field_count)
-    })
-
+    sheet = Sheet.read(input.buffered(), layout, limit)
     size = sheet.text.size
     coded = block.encode(sheet)
     wrapped = frame.wrap(sheet.text, coded.bytes, Shape.of(sheet), list_crc, size == buffered)
@@ -59,6 +61,11 @@ Refusal is Shown {
 
 // Passes `add` the list's bytes, each block only once it has been checked.
 pub fn decompress(edit input: io.Reader, limit: Limit, add: fn([u8]) fails io.Error) {
+  // No block is decoded that would need more memory than the limit.
+  claim before Header.unwrap(header, _, _) {
+    memory.needed(header.shape.size, header.shape.row_count, header.shape.field_count) <= limit
+  }
+
   read_signature(edit input)
   var list_crc = u32(0)
   loop {

@@ -21,7 +21,7 @@ pub data Shape { size: u32, row_count: u32, field_count: u8 }
 pub fn Shape.of(sheet: Sheet) -> Shape {
   Shape {
     size: u32(sheet.text.size),
-    row_count: u32(sheet.row_count()),
+    row_count: u32(sheet.row_count),
     field_count: u8(sheet.field_count),
   }
 }
@@ -34,8 +34,15 @@ pub data Block {
 }
 
 pub fn encode(sheet: Sheet) -> Block {
+  // A field gets a parent only when that lowers its measured cost.
+  claim every field, link in result.tree.parents {
+    if link is some(parent) {
+      result.trials[field][parent].size < result.trials[field][field].size
+    }
+  }
+
   fields = lanes.run(sheet.field_count, index => Field.new(sheet.column(index)))
-  one_group = List.filled(sheet.row_count(), u32(0))
+  one_group = List.filled(sheet.row_count, u32(0))
   trials = measure(fields, one_group)
   chosen = tree.choose(trials.map(row => row.map(trial => trial.size)))
   coded = lanes.run(fields.size, index => {

@@ -15,7 +15,7 @@ pub fn sample_list(count: Size, order: sample.Order) -> List<u8> {
   list
 }
 
-pub fn sheet_of(text: [u8]) -> Sheet { Sheet.read(text, Layout.detect(text), (_, _) => true) }
+pub fn sheet_of(text: [u8]) -> Sheet { Sheet.read(text, Layout.detect(text), 1 << 30) }
 
 // Generated lists of these reach far more of the code than random bytes do.
 pub table Piece | text: Str {

@@ -9,6 +9,9 @@ import ./memory
 import ./report
 import ./sample
 
+// A file is only ever written whole, by a call that replaces it in one step.
+claim never uses files except [files.read, io.save_with, io.save_or_print]
+
 // Compresses address lists, by learning which fields predict others.
 type Command =
   | compress(list: cli.File, CompressOptions)  // write a list's archive
@@ -61,6 +64,8 @@ fn refuse_to_overwrite(input: cli.File, out: cli.File) {
 }
 
 fn compress(list: cli.File, options: CompressOptions) {
+  claim before io.save_with(_, _, _) { io.is_same_file returned false }
+
   limit = memory_limit(options.memory)
   refuse_to_overwrite(list, options.out)
   var input = io.reader(list.path())
@@ -74,6 +79,8 @@ fn compress(list: cli.File, options: CompressOptions) {
 }
 
 fn decompress(file: cli.File, options: DecompressOptions) {
+  claim before io.save_or_print(_, _) { options.out is none or io.is_same_file returned false }
+
   limit = memory_limit(options.memory)
   if options.out is some(out) { refuse_to_overwrite(file, out) }
   var input = io.reader(file.path())

@@ -36,13 +36,13 @@ pub fn Report.add(edit self, sheet: Sheet, block: Block, frame_size: Int) {
   for field, parent in block.tree.parents {
     trial = block.trials[field][parent else field]
     edit total = @links.get_or_insert(Link { field, parent, method: trial.method }, LinkTotal {})
-    total.rows += sheet.row_count()
+    total.rows += sheet.row_count
     total.bytes_alone += block.trials[field][field].size
     total.bytes += trial.size
     for other, tried in block.trials[field] { @sizes[field][other] += tried.size }
   }
 
-  for row in 0..sheet.row_count() {
+  for row in 0..sheet.row_count {
     text = sheet.row(row)
     cost = block.cell_costs.sum(costs => Int(costs[row]))
     is_header = @has_header and @row_count == 0

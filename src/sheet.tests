@@ -4,7 +4,7 @@ import ./layout { max_row_bytes }
 // Shows each row's cells with slashes between them.
 fn rows_of(text: Str) -> List<Text> {
   sheet = sheet_of(text)
-  List.filled_by(sheet.row_count(), row => {
+  List.filled_by(sheet.row_count, row => {
     List.filled_by(sheet.field_count, field => sheet.cell(row, field).utf8_lossy()).join("/")
   })
 }
@@ -51,8 +51,9 @@ test "a very long row goes on as another" {
 }
 
 test "a sheet stops at the last row that fits" {
-  text = "a,b\nc,d\ne,f\n"
+  text = "a,b\n".repeat(40_001)
   layout = Layout.detect(text)
-  expect Sheet.read(text, layout, (size, _) => size <= 11).text == "a,b\nc,d\n".bytes
-  expect Sheet.read(text, layout, (_, rows) => rows <= 1).row_count() == 1
+  exact = memory.needed(160_000, 40_000, 2)
+  expect Sheet.read(text, layout, exact).text == text[..160_000].bytes
+  expect Sheet.read(text, layout, exact - 1).row_count == 39_999
 }
