@@ -81,6 +81,9 @@ test "compress reports the tree and the costliest addresses" with scenarios {
     expect run_command("compress list.csv -o a --top 0 --no-header").stdout.contains("column 5")
     write_file("empty", "")
     expect run_command("compress empty -o a").stdout == "0 rows in 1 block: 0 bytes to 31\n"
+    expect run_command("analyze empty").stdout == "0 rows in 1 block: 0 bytes to 31\n"
+    write_file("one", "\n")
+    expect run_command("compress one -o a").stdout.starts_with("1 row in 1 block: 1 byte to 32 ")
   })
 }
 
@@ -130,7 +133,9 @@ test "a damaged archive is refused" with scenarios {
     expect refusal(concat(["MLDC9", bytes[5..]])) == "the archive is in another version's format"
     expect refusal(bytes[..each(4, 5, 20, bytes.size - 1)]) == "the archive is incomplete"
     expect refusal(bytes + [0]) == "the archive is damaged, at or after byte {bytes.size}"
-    expect refusal(concat([bytes[..40], "?", bytes[41..]]))
+
+    at = each(10, 40)  // in the header, or in the payload
+    expect refusal(concat([bytes[..at], "?", bytes[at + 1..]]))
       == "the archive is damaged, at or after byte 5"
   })
 }

@@ -69,7 +69,8 @@ fn excerpt(row: [u8]) -> Text {
 pub fn Report.text(self) -> Text {
   rows = @row_count.with_noun("row", "rows")
   blocks = @block_count.with_noun("block", "blocks")
-  var text = "{rows} in {blocks}: {@list_size.with_commas()} bytes to {@archive_size.with_commas()}"
+  bytes = @list_size.with_noun("byte", "bytes")
+  var text = "{rows} in {blocks}: {bytes} to {@archive_size.with_commas()}"
   if @list_size == 0 { return "{text}\n" }
 
   text.add(" ({percent(@archive_size, @list_size)})\n\n{@tree_table()}")

@@ -51,6 +51,9 @@ test "fields are named by the header, or else by their columns" {
   text = "\u{feff}\"name\";; address \r\nAnn;1;12 Mill Lane\r\nBo;2;14 Mill Lane\r\n"
   expect Layout.detect(text).field_names(text)
     == ["name", "column 2", "address (number)", "address (street)"]
+
+  german = "Straße\nMühlweg 12\nRing 3\n"
+  expect Layout.detect(german).field_names(german) == ["Straße (street)", "Straße (number)"]
 }
 
 test "a list can't send control codes to the terminal, or flood it" {
