@@ -10,5 +10,17 @@
 3. No field depends on itself, directly or through others, so every archive can be read.
 4. A run stays within the memory that I allow it, however long the list is.
 5. A damaged or incomplete archive is refused, and never passed off as my list.
-6. A run that fails leaves my files as they were, and none overwrites its own input.
+6. A run never leaves a half-written output file, and never overwrites its own input.
 7. The addresses that are listed as costliest are the ones that cost the most.
+
+## Other rules
+- `-o` replaces a file that's already there. The report is printed after the archive is saved, so an exit code of 3 for a lost report leaves a good archive.
+- Without `-o`, `decompress` prints each block once it's checked, so a damaged archive may print the start of its list before it's refused.
+- An archive can be restored with the limit that it was made with. If the limit is too low for a block, the message says what that block needs.
+- The same list and limit always give the same archive, on any number of cores.
+- Each block has its own tree, so the report may have several lines for one field. Any saving earns a parent, even one byte.
+- An address costs the bits of its own choices, and an equal share of the spelling of each value that it has. Of two that cost the same, the earlier is listed first. A block's first few addresses cost more, since nothing has been learned yet.
+- The report counts the header as a row, but never lists it as an address. It shows an address's first 120 bytes, with control characters replaced.
+- A block that wouldn't shrink is stored as it is. The report still shows what coding it would have cost.
+- The delimiter, the columns and the street lines are found from the first 200 rows. Only a line feed ends a row, with or without a carriage return.
+- Columns after the 48th stay in the 48th, and a row goes on as another after 64 KiB. Both only affect the size and the report.
