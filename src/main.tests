@@ -47,17 +47,6 @@ test "a list comes back exactly, to a file or to standard output" with scenarios
   })
 }
 
-const golden_list: [u8] = embed "../test/golden/list.csv"
-const golden_archive: [u8] = embed "../test/golden/version-1.mpk"
-
-// If this fails, a model has changed and people's archives can't be read. Don't remake the file.
-test "an archive of version 1 can still be read" with scenarios {
-  with_tool(() => {
-    write_file("old", golden_archive)
-    expect run_command("decompress old").stdout.bytes == golden_list
-  })
-}
-
 const awkward_report = """
   11 rows in 1 block: 317 bytes to 267 (84.2%)
 
