@@ -1,9 +1,16 @@
 // Pins version 1 of the format. If a test here fails, people's archives can't be read any more. So
-// don't remake an archive, or change how a list is made up: raise the version in archive.stet, and
-// keep a reader for this one.
+// don't remake an archive or a fingerprint, or change how an input is made up: raise the version in
+// archive.stet, and keep a reader for this one.
+import crc { crc64 }
 import random { Rng }
 import server/scenarios { read_file_bytes, run_command, write_file }
+import ./column { Dictionary }
+import ./helpers { column_of }
+import ./house_numbers
 import ./main
+import ./range_coder { Decoder, Encoder }
+import ./spelling
+import ./values { Groups }
 
 const tidy_list: [u8] = embed "../test/golden/list.csv"
 const tidy_archive: [u8] = embed "../test/golden/version-1.mpk"
@@ -80,4 +87,111 @@ fn wide_list() -> Text {
   }
 
   list
+}
+
+// An archive that reached the models' large counts and tables would be too large to keep here. So
+// each test below codes a large input, expects the very bytes that version 1 wrote, and reads them.
+fn fingerprint(bytes: [u8]) -> Text { "{bytes.size} bytes, {crc64(0, bytes).hex(16)}" }
+
+// Returns a number that's as likely to have one width as another, up to `bits`.
+fn skewed(edit rng: Rng, bits: Int) -> Int { rng.below(1 << rng.between(0, bits)) }
+
+// Values that share their starts and their words, and a few that are long, or aren't text.
+fn spellings(size: Int) -> Dictionary {
+  words = ["Mill Lane", "Mühlweg", "Kingston upon Hull", " ", ",", "\r\n", "\n"]
+  var rng = random.new(3), dictionary = Dictionary.new(), value = List<u8>()
+  while dictionary.bytes.size < size {
+    value.truncate(skewed(edit rng, 10))
+    for _ in 0..skewed(edit rng, 4) {
+      match rng.below(40) {
+        0 => value.extend(rng.bytes(skewed(edit rng, 9)))
+        1..=9 => value.extend("{skewed(edit rng, 20)}")
+        else => value.extend(words[rng.below(words.size)])
+      }
+    }
+
+    dictionary.push(value)
+  }
+
+  dictionary
+}
+
+fn spelled(dictionary: Dictionary) -> Text {
+  bytes = spelling.encode(dictionary).bytes
+  expect spelling.decode(bytes, dictionary.count(), dictionary.bytes.size) == dictionary
+  fingerprint(bytes)
+}
+
+// The tables' size has one rule up to 2 KiB of values, another up to 256 KiB, and then a third.
+test "values are spelled as they were, with tables of every size" {
+  set_time_limit(120s)
+  expect spelled(spellings(1500)) == "429 bytes, d655ca4b6094566a"
+  expect spelled(spellings(30_000)) == "7449 bytes, 9a009fb5fe7d966e"
+  expect spelled(spellings(600_000)) == "150784 bytes, 30dcbc3475ac35cd"
+}
+
+// Only the value above predicts these, and it's never wrong, so its weight keeps growing.
+test "values are spelled as they were once a weight has reached its limit" {
+  set_time_limit(120s)
+  var rng = random.new(6), dictionary = Dictionary.new()
+  for count in [4000, 10] {
+    value = List.filled_by(250, _ => u8(rng.between(48, 49)))
+    for _ in 0..count { dictionary.push(value) }
+  }
+
+  expect spelled(dictionary) == "1279 bytes, 1d8e0846e154fa33"
+}
+
+table Rows    | count: Size | value_bits: Int | group_bits: Int | run_bits: Int | pinned: Str {
+  many_values | 400_000     | 30              | 0               | 0             | "309554 bytes, 7caa5dd568f08982"
+  few_values  | 400_000     | 3               | 1               | 0             | "113079 bytes, b35063208a4a3b0a"
+  many_groups | 150_000     | 8               | 17              | 2             | "85512 bytes, 4e9eaf7fbf35e22f"
+  long_runs   | 1_500_000   | 5               | 2               | 18            | "1130 bytes, 6e7e27966c10c356"
+}
+
+test "values are coded as they were, however large their counts" {
+  set_time_limit(120s)
+  rows = each(Rows.all)
+  var rng = random.new(4), known = Map<Int, u32>(), ids = List<u32>(), parents = List<u32>()
+  while ids.size < rows.count {
+    // Now and then a value is new, as a misspelling would be, however late it comes.
+    value = if rng.below(20_000) == 0 { -ids.size } else { skewed(edit rng, rows.value_bits) }
+    id = known.get(value) else u32(known.size)
+    known[value] = id
+    run = 1 + skewed(edit rng, rng.between(0, rows.run_bits))
+    ids.grow_by(run, id)
+    parents.grow_by(run, u32(skewed(edit rng, rows.group_bits)))
+  }
+
+  var encoder = Encoder.new()
+  values.encode(edit encoder, ids, known.size, Groups.new(parents))
+  bytes = encoder.finish().bytes
+  expect fingerprint(bytes) == rows.pinned
+
+  var decoder = Decoder.new(bytes)
+  expect values.decode(edit decoder, known.size, Groups.new(parents)) == ids
+}
+
+test "house numbers are coded as they were, along many streets and long ones" {
+  set_time_limit(120s)
+  var rng = random.new(5), houses = Map<u32, Int>(), street = u32(0)
+  var numbers = List<u32>(), streets = List<u32>()
+  for _ in 0..150_000 {
+    if rng.below(3) == 0 { street = u32(skewed(edit rng, 17)) }
+    house = next_house(edit rng, houses.get(street) else 1)
+    houses[street] = house
+    numbers.push(u32(house))
+    streets.push(street)
+  }
+
+  forms = column_of(List.filled(numbers.size, "0"))
+  groups = Groups.new(streets)
+  var encoder = Encoder.new(), decoded = List<u32>()
+  expect house_numbers.code(edit encoder, forms, groups, row => numbers[row], (_, _) => {})
+  bytes = encoder.finish().bytes
+  expect fingerprint(bytes) == "119927 bytes, 8c758b10e05370d3"
+
+  var decoder = Decoder.new(bytes)
+  expect house_numbers.code(edit decoder, forms, groups, _ => 0, (_, n) => decoded.push(n))
+  expect decoded == numbers
 }
