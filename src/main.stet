@@ -3,6 +3,7 @@ import cli
 import cores
 import io
 import settings
+import tasks
 import ./archive { Refusal }
 import ./lanes
 import ./memory
@@ -11,6 +12,10 @@ import ./sample
 
 // A file is only ever written whole, by a call that replaces it in one step.
 claim never uses files except [files.read, io.save_with, io.save_or_print]
+
+// The runtime is told of the same memory limit as the blocks are sized by.
+claim before archive.compress(_, limit, _, _, _) { apply_memory_limit returned limit }
+claim before archive.decompress(_, limit, _) { apply_memory_limit returned limit }
 
 // Compresses address lists, by learning which fields predict others.
 type Command =
@@ -51,10 +56,16 @@ SampleOptions is cli.Cli { order as "--order" }
 
 const default_memory = "256M"
 
-fn memory_limit(text: Str) -> memory.Limit {
+fn apply_memory_limit(text: Str) -> memory.Limit {
   bytes = settings.SizeBase.binary.parse_size(text)
     else fail cli.invalid("mailpack", "--memory has to be a size, such as 64M or 2G")
-  memory.Limit.of(bytes) else fail cli.invalid("mailpack", "--memory has to be at least 32M")
+  limit =
+    memory.Limit.of(bytes) else fail cli.invalid("mailpack", "--memory has to be at least 32M")
+
+  // Unless the runtime knows the limit, each thread keeps megabytes that it has freed, and over a
+  // long list those add up to more than the limit. This never stops main's own work.
+  tasks.set_process_memory_limit(limit)
+  limit
 }
 
 fn refuse_to_overwrite(input: cli.File, out: cli.File) {
@@ -66,7 +77,7 @@ fn refuse_to_overwrite(input: cli.File, out: cli.File) {
 fn compress(list: cli.File, options: CompressOptions) {
   claim before io.save_with(_, _, _) { io.is_same_file returned false }
 
-  limit = memory_limit(options.memory)
+  limit = apply_memory_limit(options.memory)
   refuse_to_overwrite(list, options.out)
   var input = io.reader(list.path())
   var text = ""
@@ -81,14 +92,14 @@ fn compress(list: cli.File, options: CompressOptions) {
 fn decompress(file: cli.File, options: DecompressOptions) {
   claim before io.save_or_print(_, _) { options.out is none or io.is_same_file returned false }
 
-  limit = memory_limit(options.memory)
+  limit = apply_memory_limit(options.memory)
   if options.out is some(out) { refuse_to_overwrite(file, out) }
   var input = io.reader(file.path())
   io.save_or_print(options.out?.path(), add => archive.decompress(edit input, limit, add))
 }
 
 fn analyze(list: cli.File, options: AnalyzeOptions) {
-  limit = memory_limit(options.memory)
+  limit = apply_memory_limit(options.memory)
   var input = io.reader(list.path())
   summary = archive.compress(edit input, limit, not options.no_header, options.top, _ => {})
   io.write_stdout(summary.prediction_text() + summary.text())

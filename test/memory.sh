@@ -1,0 +1,44 @@
+#!/bin/sh
+# Measures the peak memory of the built program, $PROGRAM, on awkward lists, in an empty folder.
+# Usage: memory.sh [LIMIT_IN_MEBIBYTES [BLOCKS_IN_A_LONG_LIST]]. It needs python3 and GNU time.
+set -eu
+limit=${1:-32}
+long_blocks=${2:-28}
+
+# The peak creeps up as a list goes on, so these short ones have to leave a quarter to spare.
+allowed=$((limit * 3 / 4))
+
+# No block has more text than this, or more made-up addresses.
+block_bytes=$(((limit - 16) * 1048576 / 12))
+block_rows=$(((limit - 16) * 700))
+
+# Prints a run's peak in mebibytes, rounded up.
+peak() {
+  /usr/bin/time -f %M -o peak "$PROGRAM" "$@" -m "${limit}M" > /dev/null || exit 1
+  echo $((($(cat peak) + 1023) / 1024))
+}
+
+status=0
+
+# Usage: measure KIND BLOCKS
+measure() {
+  if [ "$1" = sample ]; then
+    "$PROGRAM" sample --order shuffled --rows $(($2 * block_rows))
+  else
+    python3 "$(dirname "$0")/awkward_list.py" "$1" $(($2 * block_bytes))
+  fi > list
+
+  packing=$(peak compress list -o archive --top 1000)
+  unpacking=$(peak decompress archive -o back)
+  cmp list back
+  echo "$1: ${packing}M to compress and ${unpacking}M to decompress, of ${allowed}M allowed"
+  if [ "$packing" -gt $allowed ] || [ "$unpacking" -gt $allowed ]; then status=1; fi
+}
+
+for kind in distinct numbers wide forms long binary blank; do measure $kind 2; done
+
+# These are long enough to go over if a run holds on to each block's text, frame or costs.
+measure shifting "$long_blocks"
+measure sample $((2 * long_blocks))
+
+exit $status
