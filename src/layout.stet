@@ -47,7 +47,11 @@ fn cell_count(rows: [List<[u8]>], percentile: Int) -> Int {
   rows.map(cells => cells.size).sorted().get(rows.size * percentile / 100) else 1
 }
 
-pub fn Layout.field_count(self) -> Int { @styles.size + @styles.count(style => style is not none) }
+pub fn Layout.field_count(self) -> Int {
+  claim 1 <= result <= 2 * max_columns
+
+  @styles.size + @styles.count(style => style is not none)
+}
 
 // Names each field for a report, by its column's title in `header` or else by the column's number.
 pub fn Layout.field_names(self, header: [u8]) -> List<Text> {
@@ -72,12 +76,32 @@ pub fn Layout.field_names(self, header: [u8]) -> List<Text> {
   names
 }
 
+pub spec fn is_rising(cuts: [u32]) -> Bool {
+  every j in 0..cuts.size {
+    every i in 0..j { cuts[i] <= cuts[j] }
+  }
+}
+
 // Cuts off the row that begins at `start`, and adds where each of its fields ends to `cuts`.
 pub fn Layout.cut_row(self, text: [u8], start: Int, edit cuts: List<u32>) {
+  proved require start < text.size and start + max_row_bytes <= u32.max_value()
+  proved require cuts.size > 0 and cuts[cuts.size - 1] == start and is_rising(cuts)
+  claim cuts.size == old cuts.size + @field_count()
+  claim (old cuts).is_prefix_of(cuts) and is_rising(cuts)
+  claim start < cuts[cuts.size - 1] <= min(text.size, start + max_row_bytes)
+
   row = text[start..].first_items(max_row_bytes)
   full_size = cuts.size + @field_count()
   var column = 0
   size = each_cell(row, @delimiter, (from, to) => {
+    invariant column >= 0
+      and cuts.size
+        == old cuts.size
+          + min(column, @styles.size - 1)
+          + @styles[..min(column, @styles.size)].count(style => style is not none)
+    invariant (old cuts).is_prefix_of(cuts) and is_rising(cuts)
+    invariant cuts[cuts.size - 1] <= start + from
+
     if @styles.get(column) is some(some(style)) {
       cuts.push(u32(start + from + style.cut(row[from..to])))
     }

@@ -1,6 +1,6 @@
 // Some whole rows of a list, cut into cells.
 import ./column { Builder, Column }
-import ./layout { Layout }
+import ./layout { Layout, is_rising }
 import ./memory
 
 // `cuts` has a 0, and then where each cell ends, row by row.
@@ -10,14 +10,30 @@ pub type Sheet {
   pub readonly field_count: Int,
   cuts: List<u32>,
 }
+  claim 0 <= @row_count <= @text.size and 1 <= @field_count <= 255
+
+  // Each byte of the text is in just one cell.
+  claim @cuts.size == 1 + @row_count * @field_count
+  claim @cuts[0] == 0 and @cuts[@cuts.size - 1] == @text.size and is_rising(@cuts)
 
 // Takes rows from the start of the text, for as long as they fit in the memory limit.
 pub fn Sheet.read(text: [u8], layout: Layout, limit: memory.Limit) -> Sheet {
   claim memory.fits(limit, u32(result.text.size), u32(result.row_count), u8(result.field_count))
 
+  // It's the start of the text, and takes at least a row of it, so that a run comes to an end.
+  claim result.text.is_prefix_of(text)
+  claim (result.row_count == 0) == text.is_empty()
+  claim result.field_count == layout.field_count()
+  claim never panics
+  claim terminates
+
   field_count = layout.field_count()
   var cuts: List<u32> = [0], size = 0, row_count = 0
   while size < text.size {
+    invariant 0 <= row_count <= size <= text.size
+    invariant cuts.size == 1 + row_count * field_count
+    invariant cuts[0] == 0 and cuts[cuts.size - 1] == size and is_rising(cuts)
+
     layout.cut_row(text, size, edit cuts)
     end = Int(cuts[cuts.size - 1])
     if not memory.fits(limit, u32(end), u32(row_count + 1), u8(field_count)) { break }
@@ -30,6 +46,16 @@ pub fn Sheet.read(text: [u8], layout: Layout, limit: memory.Limit) -> Sheet {
 }
 
 pub fn Sheet.row(self, row: Int) -> [u8] {
+  require 0 <= row < @row_count
+
+  // A row is its cells, joined.
+  claim result == range_list(0, @field_count).flat_map(field => @cell(row, field))
+
+  prove every count in 0..=@field_count {
+    range_list(0, count).flat_map(field => @cell(row, field))
+      == @text[@cuts[row * @field_count]..@cuts[row * @field_count + count]]
+  }
+
   @text[@cuts[row * @field_count]..@cuts[(row + 1) * @field_count]]
 }
 
