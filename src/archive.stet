@@ -1,6 +1,7 @@
 // Writes and reads an archive, a block at a time. It's the signature and then one or more frames.
-import crc { crc32 }
+import crc { crc32, crc32_of }
 import io
+import system
 import ./block { Shape }
 import ./frame { Header }
 import ./layout { Layout, max_row_bytes }
@@ -11,6 +12,21 @@ import ./sheet { Sheet }
 // The last byte is the format's version, which any change to a model's predictions has to raise.
 const signature: [u8; 5] = ['M', 'L', 'D', 'C', 1]
 
+// How much of the list has been passed on, either in frames or as it is.
+type Progress { crc: u32 = 0, list: ProofOnly<List<u8>> = proof_only([]) }
+  claim @crc == crc32_of(0, @list)
+
+// Passes `add` the bytes that stand for one block's text. Every block has to leave through here,
+// since the claims below can't see `add` itself.
+fn Progress.pass_on(edit self, text: [u8], bytes: [u8], add: fn([u8]) fails io.Error) {
+  claim if succeeds { @list == old @list + text }
+
+  add(bytes)
+  proof crc.crc32_of_concatenation(0, @list, text)
+  @crc = crc32(@crc, text)
+  @list = proof_only(@list + text)
+}
+
 // Passes `add` the archive's bytes. Whether the first row is a header only matters to the report.
 pub fn compress(
   edit input: io.Reader,
@@ -19,29 +35,63 @@ pub fn compress(
   top: report.TopCount,
   add: fn([u8]) fails io.Error,
 ) -> Report {
+  proved require input.position() == 0 and input.end == system.no_limit
+
   // No block is encoded that would need more memory than the limit.
   claim before block.encode(sheet) {
     shape = Shape.of(sheet)
     memory.needed(shape.size, shape.row_count, shape.field_count) <= limit
   }
 
+  // If the list doesn't change while it's read, each block is the next part of it, and a frame is
+  // marked last just when it ends the list.
+  claim never uses files except [files.read, add]
+  claim before Progress.pass_on(done, text, bytes, _) {
+    every list: List<u8> {
+      if io.holds(old input.name, list) {
+        (done.list + text).is_prefix_of(list)
+          and Header.read(bytes) is some(header)
+          and header.is_last == (done.list + text == list)
+      }
+    }
+  }
+
+  // Each frame restores its block, given the blocks before it.
+  claim before Progress.pass_on(done, text, bytes, _) { frame.restores(bytes, done.crc, text) }
+
+  // The archive ends with a frame that's marked last, and has no other.
+  claim before Progress.pass_on(_, _, _, _) { not has_passed_last_frame() }
+  claim if succeeds { has_passed_last_frame() }
+
   _ = input.fill(max_row_bytes)
   layout = Layout.detect(input.buffered())
   names = layout.field_names(if has_header { input.buffered() } else { [] })
-  var summary = Report.new(names, has_header, top, signature.size), list_crc = u32(0)
+  var summary = Report.new(names, has_header, top, signature.size), progress = Progress {}
   add(signature)
   loop {
+    invariant input.name == old input.name and input.end == system.no_limit
+    invariant not has_passed_last_frame()
+    invariant progress.list.size == input.position()
+    invariant every list: List<u8> {
+      if io.holds(input.name, list) { progress.list.is_prefix_of(list) }
+    }
+
     // With a row's bytes to spare, a block can take all that's buffered only at the list's end.
     buffered = input.fill(memory.max_block_size(limit) + max_row_bytes)
     sheet = Sheet.read(input.buffered(), layout, limit)
     size = sheet.text.size
     coded = block.encode(sheet)
-    wrapped = frame.wrap(sheet.text, coded.bytes, Shape.of(sheet), list_crc, size == buffered)
-    add(wrapped)
+    wrapped = frame.wrap(sheet.text, coded.bytes, Shape.of(sheet), progress.crc, size == buffered)
+    progress.pass_on(sheet.text, wrapped, add)
     summary.add(sheet, coded, wrapped.size)
     if size == buffered { return summary }
-    list_crc = crc32(list_crc, sheet.text)
     input.skip(size)
+  }
+}
+
+spec fn has_passed_last_frame() -> Bool {
+  any Progress.pass_on(_, _, bytes, _) returned _ {
+    Header.read(bytes) is some(header) and header.is_last
   }
 }
 

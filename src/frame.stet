@@ -35,6 +35,7 @@ pub fn wrap(text: [u8], coded: [u8], shape: Shape, earlier_crc: u32, is_last: Bo
   // Nothing is written that wouldn't restore the text.
   claim restores(result, earlier_crc, text)
   claim result.size <= header_size + text.size
+  claim Header.read(result) is some(header) and header.shape == shape and header.is_last == is_last
 
   payload = if coded.size < text.size { coded } else { text }
   var frame = List<u8>()
@@ -54,7 +55,7 @@ pub fn wrap(text: [u8], coded: [u8], shape: Shape, earlier_crc: u32, is_last: Bo
   frame
 }
 
-fn restores(frame: [u8], earlier_crc: u32, text: [u8]) -> Bool {
+pub fn restores(frame: [u8], earlier_crc: u32, text: [u8]) -> Bool {
   header = Header.read(frame) else return false
   restored = header.unwrap(frame[header_size..], earlier_crc) else return false
   restored == text
