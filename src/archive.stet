@@ -116,9 +116,24 @@ pub fn decompress(edit input: io.Reader, limit: Limit, add: fn([u8]) fails io.Er
     memory.needed(header.shape.size, header.shape.row_count, header.shape.field_count) <= limit
   }
 
+  // Text is passed on only if the whole list so far has the checksum that its frame recorded.
+  claim before Progress.pass_on(done, text, bytes, _) {
+    bytes == text
+      and last Header.read returned some(header)
+      and header.list_crc == crc32_of(0, done.list + text)
+  }
+
+  // It succeeds only once every frame has been passed on, up to one that's marked last, and only if
+  // nothing follows that.
+  claim if succeeds { Progress.pass_on.calls.size == Header.read.calls.size }
+  claim if succeeds { last Header.read returned some(header) and header.is_last }
+  claim if succeeds { last io.Reader.fill(_, 1) returned 0 }
+
   read_signature(edit input)
-  var list_crc = u32(0)
+  var progress = Progress {}
   loop {
+    invariant Progress.pass_on.calls.size == Header.read.calls.size
+
     offset = input.position()
     if input.fill(frame.header_size) < frame.header_size { fail Refusal.truncated }
     header = Header.read(input.buffered()) else fail Refusal.damaged(offset)
@@ -128,8 +143,8 @@ pub fn decompress(edit input: io.Reader, limit: Limit, add: fn([u8]) fails io.Er
     if needed > limit { fail Refusal.needs_memory(needed) }
     if input.fill(header.payload_size) < header.payload_size { fail Refusal.truncated }
     payload = input.buffered()[..header.payload_size]
-    add(header.unwrap(payload, list_crc) else fail Refusal.damaged(offset))
-    list_crc = header.list_crc
+    text = header.unwrap(payload, progress.crc) else fail Refusal.damaged(offset)
+    progress.pass_on(text, text, add)
     input.skip(header.payload_size)
     if header.is_last { break }
   }

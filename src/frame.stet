@@ -32,10 +32,29 @@ pub type Header {
 
 // `coded` is the block for `text`, and `earlier_crc` is the CRC-32 of the list before it.
 pub fn wrap(text: [u8], coded: [u8], shape: Shape, earlier_crc: u32, is_last: Bool) -> List<u8> {
+  proved require shape.size == text.size and shape.row_count <= shape.size <= max_size
+
   // Nothing is written that wouldn't restore the text.
   claim restores(result, earlier_crc, text)
   claim result.size <= header_size + text.size
   claim Header.read(result) is some(header) and header.shape == shape and header.is_last == is_last
+
+  frame = assemble(text, coded, shape, earlier_crc, is_last)
+
+  // The original may be thrown away, so a bug has to show now and not in some years.
+  if not restores(frame, earlier_crc, text) { panic("a block doesn't decode to its own text") }
+  frame
+}
+
+fn assemble(text: [u8], coded: [u8], shape: Shape, earlier_crc: u32, is_last: Bool) -> List<u8> {
+  proved require shape.size == text.size and shape.row_count <= shape.size <= max_size
+  claim result.size <= header_size + text.size
+  claim Header.read(result) is some(header) and header.shape == shape and header.is_last == is_last
+
+  // So only a fault in the block itself can fail the check in `wrap`.
+  claim if coded.size >= text.size or block.decode(coded, shape) == text {
+    restores(result, earlier_crc, text)
+  }
 
   payload = if coded.size < text.size { coded } else { text }
   var frame = List<u8>()
@@ -49,9 +68,6 @@ pub fn wrap(text: [u8], coded: [u8], shape: Shape, earlier_crc: u32, is_last: Bo
   frame.put_le32(crc32(earlier_crc, text))
   frame.put_le32(crc32(0, frame))
   frame.extend(payload)
-
-  // The original may be thrown away, so a bug has to show now and not in some years.
-  if not restores(frame, earlier_crc, text) { panic("a block doesn't decode to its own text") }
   frame
 }
 
