@@ -117,11 +117,33 @@ fn read_fields(bytes: [u8], count: Int) -> List<StoredField>? {
   if input.is_at_end() { fields } else { none }
 }
 
+spec fn are_from(sheet: Sheet, columns: [Column], shape: Shape) -> Bool {
+  shape.size == sheet.text.size
+    and shape.row_count == sheet.row_count
+    and columns.size == sheet.field_count
+    and every field, column in columns { sheet.has_column(field, column) }
+}
+
 fn join(columns: [Column], shape: Shape) -> List<u8>? {
+  // The columns of any sheet join back into its text.
+  claim every sheet: Sheet {
+    if are_from(sheet, columns, shape) { result is some(text) and text == sheet.text }
+  }
+
   var text = List<u8>()
   text.reserve_exact(shape.size)
   for row in 0..shape.row_count {
-    for column in columns {
+    invariant every sheet: Sheet {
+      if are_from(sheet, columns, shape) { text == sheet.text_before(row * sheet.field_count) }
+    }
+
+    for field, column in columns {
+      invariant every sheet: Sheet {
+        if are_from(sheet, columns, shape) {
+          text == sheet.text_before(row * sheet.field_count + field)
+        }
+      }
+
       cell = column.cell(row)
       if cell.size > shape.size - text.size { return none }
       text.extend(cell)

@@ -3,6 +3,7 @@ import splitmix
 
 // Distinct values, which are numbered from 0 in the order that they were added.
 pub type Dictionary { pub readonly bytes: List<u8> = [], bounds: List<u32> = [0] }
+  claim @bounds.size > 0 and @bounds[@bounds.size - 1] == @bytes.size and @bounds.is_sorted()
 
 pub fn Dictionary.new() -> Dictionary { Dictionary {} }
 
@@ -11,6 +12,9 @@ pub fn Dictionary.count(self) -> Int { @bounds.size - 1 }
 pub inline fn Dictionary.value(self, id: Int) -> [u8] { @bytes[@bounds[id]..@bounds[id + 1]] }
 
 pub fn Dictionary.push(edit self, value: [u8]) {
+  claim @count() == (old self).count() + 1 and @value(@count() - 1) == value
+  claim every id in 0..@count() - 1 { @value(id) == (old self).value(id) }
+
   @bytes.extend(value)
   @bounds.push(u32(@bytes.size))
 }
@@ -20,19 +24,33 @@ pub data Column { values: Dictionary, ids: List<u32> }
 
 pub fn Column.cell(self, row: Int) -> [u8] { @values.value(@ids[row]) }
 
-// Builds a Column a row at a time. Unlike a Map, it takes a known and small amount of memory.
-pub type Builder {
-  column: Column,
-  slots: List<u32>,  // A hash table of each id plus one, which is at most half full.
+// Whether it has this many rows, each with a value that exists.
+pub spec fn Column.has_rows(self, count: Int) -> Bool {
+  @ids.size == count and every id in @ids { id < @values.count() }
 }
 
+// Builds a Column a row at a time. Unlike a Map, it takes a known and small amount of memory.
+pub type Builder {
+  pub readonly column: Column,
+  slots: List<u32>,  // A hash table of each id plus one, which is at most half full.
+}
+  claim every id in @column.ids { id < @column.values.count() }
+  claim every slot in @slots { slot <= @column.values.count() }
+
 pub fn Builder.new(row_count: Size) -> Builder {
+  claim result.column.ids.is_empty()
+
   var ids = List<u32>()
   ids.reserve_exact(row_count)
   Builder { column: Column { values: Dictionary.new(), ids }, slots: List.filled(16, u32(0)) }
 }
 
 pub fn Builder.add(edit self, cell: [u8]) {
+  // The new row has exactly these bytes, whatever their hash, and no other row changes.
+  claim @column.ids.size == old @column.ids.size + 1
+  claim @column.cell(old @column.ids.size) == cell
+  claim every row in 0..old @column.ids.size { @column.cell(row) == (old @column).cell(row) }
+
   slot = @slot_for(cell)
   if @slots[slot] == 0 {
     @column.values.push(cell)
@@ -49,6 +67,9 @@ pub fn Builder.value_bytes(self) -> Int { @column.values.bytes.size }
 
 // Returns the slot that has the cell, or else the empty one where it belongs.
 fn Builder.slot_for(self, cell: [u8]) -> Int {
+  claim 0 <= result < @slots.size
+  claim @slots[result] == 0 or @column.values.value(@slots[result] - 1) == cell
+
   mask = @slots.size - 1
   var slot = Int(hash(cell) >> 1) & mask
   while @slots[slot] != 0 and @column.values.value(@slots[slot] - 1) != cell {
@@ -59,6 +80,8 @@ fn Builder.slot_for(self, cell: [u8]) -> Int {
 }
 
 fn Builder.grow(edit self) {
+  claim identical(@column, old @column)
+
   @slots = List.filled(2 * @slots.size, u32(0))
   for id in 0..@column.values.count() {
     slot = @slot_for(@column.values.value(id))

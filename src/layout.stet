@@ -76,18 +76,12 @@ pub fn Layout.field_names(self, header: [u8]) -> List<Text> {
   names
 }
 
-pub spec fn is_rising(cuts: [u32]) -> Bool {
-  every j in 0..cuts.size {
-    every i in 0..j { cuts[i] <= cuts[j] }
-  }
-}
-
 // Cuts off the row that begins at `start`, and adds where each of its fields ends to `cuts`.
 pub fn Layout.cut_row(self, text: [u8], start: Int, edit cuts: List<u32>) {
   proved require start < text.size and start + max_row_bytes <= u32.max_value()
-  proved require cuts.size > 0 and cuts[cuts.size - 1] == start and is_rising(cuts)
+  proved require cuts.size > 0 and cuts[cuts.size - 1] == start and cuts.is_sorted()
   claim cuts.size == old cuts.size + @field_count()
-  claim (old cuts).is_prefix_of(cuts) and is_rising(cuts)
+  claim (old cuts).is_prefix_of(cuts) and cuts.is_sorted()
   claim start < cuts[cuts.size - 1] <= min(text.size, start + max_row_bytes)
 
   row = text[start..].first_items(max_row_bytes)
@@ -99,7 +93,7 @@ pub fn Layout.cut_row(self, text: [u8], start: Int, edit cuts: List<u32>) {
         == old cuts.size
           + min(column, @styles.size - 1)
           + @styles[..min(column, @styles.size)].count(style => style is not none)
-    invariant (old cuts).is_prefix_of(cuts) and is_rising(cuts)
+    invariant (old cuts).is_prefix_of(cuts) and cuts.is_sorted()
     invariant cuts[cuts.size - 1] <= start + from
 
     if @styles.get(column) is some(some(style)) {

@@ -1,6 +1,6 @@
 // Some whole rows of a list, cut into cells.
 import ./column { Builder, Column }
-import ./layout { Layout, is_rising }
+import ./layout { Layout }
 import ./memory
 
 // `cuts` has a 0, and then where each cell ends, row by row.
@@ -14,7 +14,7 @@ pub type Sheet {
 
   // Each byte of the text is in just one cell.
   claim @cuts.size == 1 + @row_count * @field_count
-  claim @cuts[0] == 0 and @cuts[@cuts.size - 1] == @text.size and is_rising(@cuts)
+  claim @cuts[0] == 0 and @cuts[@cuts.size - 1] == @text.size and @cuts.is_sorted()
 
 // Takes rows from the start of the text, for as long as they fit in the memory limit.
 pub fn Sheet.read(text: [u8], layout: Layout, limit: memory.Limit) -> Sheet {
@@ -32,7 +32,7 @@ pub fn Sheet.read(text: [u8], layout: Layout, limit: memory.Limit) -> Sheet {
   while size < text.size {
     invariant 0 <= row_count <= size <= text.size
     invariant cuts.size == 1 + row_count * field_count
-    invariant cuts[0] == 0 and cuts[cuts.size - 1] == size and is_rising(cuts)
+    invariant cuts[0] == 0 and cuts[cuts.size - 1] == size and cuts.is_sorted()
 
     layout.cut_row(text, size, edit cuts)
     end = Int(cuts[cuts.size - 1])
@@ -65,7 +65,28 @@ pub inline fn Sheet.cell(self, row: Int, field: Int) -> [u8] {
 }
 
 pub fn Sheet.column(self, field: Int) -> Column {
+  require 0 <= field < @field_count
+  claim @has_column(field, result)
+
   var builder = Builder.new(@row_count)
-  for row in 0..@row_count { builder.add(@cell(row, field)) }
+  for row in 0..@row_count {
+    invariant builder.column.ids.size == row
+    invariant every done in 0..row { builder.column.cell(done) == @cell(done, field) }
+
+    builder.add(@cell(row, field))
+  }
+
   builder.finish()
+}
+
+// Whether a column has just the cells of this field, each in its own row.
+pub spec fn Sheet.has_column(self, field: Int, column: Column) -> Bool {
+  0 <= field < @field_count
+    and column.has_rows(@row_count)
+    and every row in 0..@row_count { column.cell(row) == @cell(row, field) }
+}
+
+// The text before a cell, where the cells are numbered row by row.
+pub spec fn Sheet.text_before(self, index: Int) -> [u8] {
+  if 0 <= index < @cuts.size { @text[..@cuts[index]] } else { [] }
 }
