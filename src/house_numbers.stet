@@ -14,11 +14,31 @@ const digits = ascii_set("0123456789")
 // `numbers` has one for each row, which is 0 if the row's form has no place for it.
 pub data Numbered { forms: Column, numbers: List<u32> }
 
+// The cell that a form and a number stand for.
+spec fn cell_of(form: [u8], number: Int) -> [u8] {
+  first = form.find_in(digits) else return form
+  end = form.skip(first, digits)
+  form[..end - 1] + signed_decimal(number) + form[end..]
+}
+
+spec fn Numbered.stands_for(self, column: Column) -> Bool {
+  @forms.has_rows(@numbers.size)
+    and column.has_rows(@numbers.size)
+    and every row, number in @numbers { cell_of(@forms.cell(row), number) == column.cell(row) }
+}
+
 // Returns none if the numbers aren't most of what makes the values differ.
 pub fn Numbered.of(column: Column) -> Numbered? {
+  claim if result is some(numbered) { numbered.stands_for(column) }
+
   count = column.values.count()
   var forms = Builder.new(count), numbers = List<u32>(), form = List<u8>()
   for id in 0..count {
+    invariant numbers.size == id and forms.column.ids.size == id
+    invariant every done in 0..id {
+      cell_of(forms.column.cell(done), numbers[done]) == column.values.value(done)
+    }
+
     numbers.push(take_apart(column.values.value(id), edit form))
     forms.add(form)
     if 2 * forms.value_count() > count { return none }
@@ -33,8 +53,17 @@ pub fn Numbered.of(column: Column) -> Numbered? {
 
 // Returns none if the column's distinct values would take more than `max_bytes`.
 pub fn Numbered.column(self, max_bytes: Int) -> Column? {
+  claim if result is some(column) and @forms.has_rows(@numbers.size) { @stands_for(column) }
+
   var builder = Builder.new(@numbers.size), cell = List<u8>()
   for row, number in @numbers {
+    invariant builder.column.ids.size == row
+    invariant if @forms.has_rows(@numbers.size) {
+      every done in 0..row {
+        builder.column.cell(done) == cell_of(@forms.cell(done), @numbers[done])
+      }
+    }
+
     put_together(@forms.cell(row), number, edit cell)
     builder.add(cell)
     if builder.value_bytes() > max_bytes { return none }
@@ -45,6 +74,12 @@ pub fn Numbered.column(self, max_bytes: Int) -> Column? {
 
 // The number is the end of the first run of digits, without any zeros in front of it.
 fn take_apart(cell: [u8], edit form: List<u8>) -> u32 {
+  // The form and the number make the cell again, and the number is one that can be coded.
+  claim cell_of(form, result) == cell
+  claim result < number_limit
+  claim form.size <= cell.size
+  claim never panics
+
   form.clear()
   first = cell.find_in(digits) else {
     form.extend(cell)
@@ -57,10 +92,15 @@ fn take_apart(cell: [u8], edit form: List<u8>) -> u32 {
   form.extend(cell[..start])
   form.push('0')
   form.extend(cell[end..])
+  proof one_decimal(cell[start..end])
+  prove form.find_in(digits) == first
+  prove form.skip(first, digits) == start + 1
   u32(cell[start..end].parse_digits(10) else panic("nine digits aren't a number"))
 }
 
 fn put_together(form: [u8], number: u32, edit cell: List<u8>) {
+  claim cell == cell_of(form, number)
+
   cell.clear()
   first = form.find_in(digits) else {
     cell.extend(form)
