@@ -54,8 +54,12 @@ pub fn encode(sheet: Sheet) -> Block {
   var bytes = List<u8>(), cell_costs = List<List<u32>>()
   for index, field in take coded {
     link = chosen.parents[index]
+    trial = trials[index][link else index]
+
+    // A parent was chosen for its measured size, which means nothing unless it's the real one.
+    if field.bytes.size != trial.size { panic("a field isn't the size that it was measured at") }
     bytes.push(u8(link.map(parent => parent + 1) else 0))
-    bytes.push(u8(Int(trials[index][link else index].method)))
+    bytes.push(u8(Int(trial.method)))
     bytes.extend(field.bytes)
     cell_costs.push(take field.costs)
   }

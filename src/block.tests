@@ -1,4 +1,6 @@
-import ./helpers { Piece, sample_list, sheet_of, text_of }
+import random
+import ./helpers { Piece, drawn_rows, sample_list, sheet_of, text_of }
+import ./house_numbers { Numbered }
 import ./sample
 
 fn restored(text: [u8]) -> List<u8>? {
@@ -41,8 +43,73 @@ test "the measured costs are the bytes that are written" {
   expect block.bytes.size == size
 }
 
+fn drawn_list(seed: Int) -> Text {
+  var rng = random.new(seed)
+  drawn_rows(edit rng, rng.below(200), rng.between(1, 6)).join("")
+}
+
+test "a drawn list comes back exactly" (seed: Int) {
+  list = drawn_list(seed)
+  expect restored(list) == list.bytes
+}
+
+// Writes a field with a parent, or with none if that's the field itself, by the smaller method.
+fn written(sheet: Sheet, index: Int, parent: Int) -> (Method, List<u8>) {
+  field = Field.new(sheet.column(index))
+  ids = if parent == index {
+    List.filled(sheet.row_count, u32(0))
+  } else {
+    sheet.column(parent).ids
+  }
+
+  by_values = field.encode(:values, Groups.new(ids)).bytes
+  if Numbered.of(field.column) is none { return (:values, by_values) }
+  by_steps = field.encode(:steps, Groups.new(ids)).bytes
+  if by_steps.size < by_values.size { (:steps, by_steps) } else { (:values, by_values) }
+}
+
+fn expect_true_sizes(list: [u8]) {
+  sheet = sheet_of(list)
+  block = encode(sheet)
+  for index in 0..sheet.field_count {
+    for parent in 0..sheet.field_count {
+      (method, bytes) = written(sheet, index, parent)
+      expect block.trials[index][parent] == Trial { method, size: bytes.size }
+    }
+  }
+
+  // This goes by the parents in the block's bytes, and not by what it says that it chose.
+  stored = read_fields(block.bytes, sheet.field_count) else panic("the block can't be read")
+  expect stored.map(field => field.parent) == block.tree.parents
+  var rest = block.bytes[..]
+  for index, field in stored {
+    (_, bytes) = written(sheet, index, field.parent else index)
+    expect field.parent is none or bytes.size < written(sheet, index, index).1.size
+    expect rest[2..].starts_with(bytes)
+    rest = rest[2 + bytes.size..]
+  }
+
+  expect rest.is_empty()
+}
+
+test "every measured size is what would be written, and a parent really saves" (seed: Int) {
+  expect_true_sizes(drawn_list(seed))
+}
+
+test "the measured sizes are true of any text" (pieces: List<Piece>) {
+  expect_true_sizes(text_of(pieces))
+}
+
+test "a drawn list's rows are charged for each field's bytes" (seed: Int) {
+  expect_rows_to_pay(drawn_list(seed))
+}
+
 test "a field's rows cost what the field does, apart from its lengths and its last bytes" {
-  block = encode(sheet_of(sample_list(300, each(sample.Order.all))))
+  expect_rows_to_pay(sample_list(300, each(sample.Order.all)))
+}
+
+fn expect_rows_to_pay(list: [u8]) {
+  block = encode(sheet_of(list))
   for field, link in block.tree.parents {
     charged = block.cell_costs[field].sum(cost => Int(cost)) / 800
     expect block.trials[field][link else field].size - charged is 0..=11

@@ -1,3 +1,4 @@
+import random { Rng }
 import ./column { Builder, Column }
 import ./layout { Layout }
 import ./sample
@@ -34,3 +35,37 @@ pub table Piece | text: Str {
 }
 
 pub fn text_of(pieces: [Piece]) -> Text { pieces.map(piece => piece.text).join("") }
+
+type Kind = unrelated | follower | house | street_line
+
+// Draws a list's rows. Each column after the first is unrelated to it, or follows it with a few
+// slips, or has house numbers along it. Some rows are duplicates, and some take two lines.
+pub fn drawn_rows(edit rng: Rng, row_count: Size, column_count: Size) -> List<Text> {
+  kinds = List.filled_by(column_count - 1, _ => Kind.all[rng.below(Kind.all.size)])
+  street_count = rng.between(1, 12)
+  var rows = List<Text>(), houses = List.filled(street_count, 0)
+  for _ in 0..row_count {
+    street = rng.below(street_count)
+    houses[street] += if rng.chance(0.05) { rng.below(100) } else { 1 + street % 2 }
+    cells = kinds.map(kind => drawn_cell(edit rng, kind, street, houses[street]))
+    row = ([word(street)] + cells).join(",") + "\n"
+    rows.push(if rng.chance(0.1) { rows.last() else row } else { row })
+  }
+
+  rows
+}
+
+fn drawn_cell(edit rng: Rng, kind: Kind, street: Int, house: Int) -> Text {
+  if rng.chance(0.02) {
+    return ["", "\"Flat 1,\nrear\"", word(rng.below(999))][rng.below(3)]
+  }
+
+  match kind {
+    :unrelated => word(rng.below(5))
+    :follower => word(street / 2)
+    :house => "{house}"
+    :street_line => "{house} {word(street)} Lane"
+  }
+}
+
+fn word(id: Int) -> Text { "{Char(u8(65 + id % 26))}{"a".repeat(id / 26)}" }
