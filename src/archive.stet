@@ -63,6 +63,16 @@ pub fn compress(
   claim before Progress.pass_on(_, _, _, _) { not has_passed_last_frame() }
   claim if succeeds { has_passed_last_frame() }
 
+  // Each block goes into the report once.
+  claim before Report.add(_, sheet, coded, _) {
+    last block.encode(encoded) returned made
+      and identical(encoded, sheet)
+      and identical(made, coded)
+      and Report.add.calls.size == block.encode.calls.size - 1
+  }
+
+  claim if succeeds { Report.add.calls.size == Progress.pass_on.calls.size }
+
   _ = input.fill(max_row_bytes)
   layout = Layout.detect(input.buffered())
   names = layout.field_names(if has_header { input.buffered() } else { [] })
@@ -70,6 +80,8 @@ pub fn compress(
   add(signature)
   loop {
     invariant input.name == old input.name and input.end == system.no_limit
+    invariant Report.add.calls.size == Progress.pass_on.calls.size
+    invariant Report.add.calls.size == block.encode.calls.size
     invariant not has_passed_last_frame()
     invariant progress.list.size == input.position()
     invariant every list: List<u8> {

@@ -15,6 +15,11 @@ pub type Costliest { pub readonly capacity: Size, pub readonly addresses: List<A
 
 pub fn Costliest.new(capacity: Size) -> Costliest { Costliest { capacity } }
 
+// Whether it's full, of addresses that each cost at least this much.
+pub spec fn Costliest.shuts_out(self, cost: Int) -> Bool {
+  @addresses.size == @capacity and every kept in @addresses { kept.cost >= cost }
+}
+
 // A tie goes to the address that came first.
 pub fn Costliest.has_room_for(self, cost: Int) -> Bool {
   claim result == (@addresses.size < @capacity or @addresses.any(kept => kept.cost < cost))
@@ -28,10 +33,12 @@ pub fn Costliest.offer(edit self, take address: Address) {
 
   // Nothing is made up, and whatever is left out costs no more than any address that's kept.
   claim every kept in @addresses { kept == old address or (old @addresses).has(kept) }
-  claim @addresses.has(old address) or @addresses.all(kept => kept.cost >= old address.cost)
-  claim every earlier in old @addresses {
-    @addresses.has(earlier) or @addresses.all(kept => kept.cost >= earlier.cost)
+  claim every cost: Int {
+    if (old self).shuts_out(cost) { @shuts_out(cost) }
   }
+
+  claim @addresses.has(old address) or @shuts_out(old address.cost)
+  claim every earlier in old @addresses { @addresses.has(earlier) or @shuts_out(earlier.cost) }
 
   place = @addresses.find_where(kept => kept.cost < address.cost) else @addresses.size
   @addresses.insert(place, address)

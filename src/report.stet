@@ -17,13 +17,28 @@ pub type Report {
   names: List<Text>,
   has_header: Bool,
   block_count: Int = 0,
-  row_count: Int = 0,
+  row_count: Size = 0,
   list_size: Int = 0,
   archive_size: Int,
   next_line: Int = 1,
   sizes: List<List<Int>>,  // each field's bytes with each parent, laid out as a `tree.Costs` is
   links: Map<Link, LinkTotal> = Map(),
   costliest: Costliest,
+  seen: ProofOnly<List<Seen>> = proof_only([]),  // every address so far, in all of the blocks
+}
+  // The list is as long as it can be, and has only real addresses, with their lines and costs.
+  claim @costliest.addresses.size == min(@seen.size, @costliest.capacity)
+  claim every kept in @costliest.addresses { @seen.has(Seen { line: kept.line, cost: kept.cost }) }
+
+  // No address that's left out costs more than one that's listed.
+  claim every address in @seen {
+    is_listed(address, @costliest) or @costliest.shuts_out(address.cost)
+  }
+
+spec data Seen { line: Int, cost: Int }
+
+spec fn is_listed(address: Seen, costliest: Costliest) -> Bool {
+  any kept in costliest.addresses { kept.line == address.line and kept.cost == address.cost }
 }
 
 // `start` is how many of the archive's bytes come before its first frame.
@@ -33,6 +48,11 @@ pub fn Report.new(take names: List<Text>, has_header: Bool, top: TopCount, start
 }
 
 pub fn Report.add(edit self, sheet: Sheet, block: Block, frame_size: Int) {
+  // Every row but the header is an address, which costs what its cells do.
+  claim @seen == old @seen + addresses_in(old self, sheet, block, sheet.row_count)
+  claim @next_line == old @next_line + line_feeds(sheet.text)
+  claim @row_count == old @row_count + sheet.row_count
+
   for field, parent in block.tree.parents {
     trial = block.trials[field][parent else field]
     edit total = @links.get_or_insert(Link { field, parent, method: trial.method }, LinkTotal {})
@@ -43,22 +63,58 @@ pub fn Report.add(edit self, sheet: Sheet, block: Block, frame_size: Int) {
   }
 
   for row in 0..sheet.row_count {
-    text = sheet.row(row)
-    cost = block.cell_costs.sum(costs => Int(costs[row]))
-    is_header = @has_header and @row_count == 0
-    if not is_header and @costliest.has_room_for(cost) {
-      costliest_field = block.cell_costs.find_max_by(costs => costs[row]) else panic("no fields")
-      @costliest.offer(Address { cost, line: @next_line, costliest_field, text: excerpt(text) })
-    }
+    invariant @seen == old @seen + addresses_in(old self, sheet, block, row)
+    invariant @next_line == old @next_line + line_feeds(sheet.text_before(row * sheet.field_count))
+    invariant @row_count == old @row_count + row
 
-    @next_line += text.count(byte => byte == '\n')
-    @row_count += 1
+    prove sheet.text_before((row + 1) * sheet.field_count)
+      == sheet.text_before(row * sheet.field_count) + sheet.row(row)
+    @add_row(sheet.row(row), block, row)
   }
 
   @block_count += 1
   @list_size += sheet.text.size
   @archive_size += frame_size
 }
+
+fn Report.add_row(edit self, text: [u8], block: Block, row: Int) {
+  claim @seen
+    == if @has_header and old @row_count == 0 {
+      old @seen
+    } else {
+      old @seen + [Seen { line: old @next_line, cost: row_cost(block, row) }]
+    }
+
+  claim @next_line == old @next_line + line_feeds(text) and @row_count == old @row_count + 1
+
+  cost = block.cell_costs.sum(costs => Int(costs[row]))
+  is_header = @has_header and @row_count == 0
+  if not is_header {
+    @seen = proof_only(@seen + [Seen { line: @next_line, cost }])
+    if @costliest.has_room_for(cost) {
+      costliest_field = block.cell_costs.find_max_by(costs => costs[row]) else panic("no fields")
+      @costliest.offer(Address { cost, line: @next_line, costliest_field, text: excerpt(text) })
+    }
+  }
+
+  @next_line += text.count(byte => byte == '\n')
+  @row_count += 1
+}
+
+// The addresses in the first `count` rows of the block that follows those in `report`.
+spec fn addresses_in(report: Report, sheet: Sheet, block: Block, count: Int) -> [Seen] {
+  first = if report.has_header and report.row_count == 0 { 1 } else { 0 }
+  range_list(first, count).map(row => Seen {
+    line: report.next_line + line_feeds(sheet.text_before(row * sheet.field_count)),
+    cost: row_cost(block, row),
+  })
+}
+
+spec fn row_cost(block: Block, row: Int) -> Int {
+  block.cell_costs.sum(costs => Int(costs.get(row) else 0))
+}
+
+spec fn line_feeds(text: [u8]) -> Int { text.count(byte => byte == '\n') }
 
 fn excerpt(row: [u8]) -> Text {
   line = row.trim_end_chars(ascii_set("\r\n"))
