@@ -1,5 +1,9 @@
-import ./helpers { sheet_of }
+import random
+import server/scenarios { read_file_bytes, run_command, write_file }
+import ./frame
+import ./helpers { drawn_rows, sheet_of }
 import ./layout { Layout }
+import ./main
 
 // Each of the texts is one block.
 fn report_on(texts: [Text], top: TopCount = 3) -> Report {
@@ -59,4 +63,82 @@ test "fields are named by the header, or else by their columns" {
 test "a list can't send control codes to the terminal, or flood it" {
   text = report_on(["a\u{1b}[2J,b\n\u{1b}[2J,{"é".repeat(500)}\n"]).text()
   expect not text.contains("\u{1b}") and text.contains("é…") and text.size < 500
+}
+
+// A plain model, which ranks every address. `block_rows` says how many rows each block has.
+fn ranking(rows: [Text], block_rows: [Int], has_header: Bool) -> List<Address> {
+  layout = Layout.detect(rows.join(""))
+  var addresses = List<Address>(), line = 1
+  for count in block_rows {
+    texts = rows[addresses.size..][..count]
+    cell_costs = block.encode(Sheet.read(texts.join(""), layout, 1 << 30)).cell_costs
+    for row, text in texts {
+      costs = cell_costs.map(field => Int(field[row]))
+      costliest_field = costs.find_where(cost => cost == costs.max()) else panic("no fields")
+      addresses.push(Address { cost: costs.sum(), line, costliest_field, text: text.trim_end() })
+      line += text.lines().size
+    }
+  }
+
+  expect addresses.size == rows.size
+  addresses[Int(has_header)..].sorted_by(address => (-address.cost, address.line))
+}
+
+test "the list is the top of a ranking of every address" (seed: Int, top: u8, has_header: Bool) {
+  var rng = random.new(seed), blocks = List<List<Text>>()
+  column_count = rng.between(1, 4)
+  for _ in 0..rng.between(2, 5) {
+    // A block that's repeated makes ties.
+    drawn = drawn_rows(edit rng, rng.between(1, 40), column_count)
+    blocks.push(if rng.chance(0.3) { blocks.last() else drawn } else { drawn })
+  }
+
+  rows = blocks.flat_map(each => each)
+  layout = Layout.detect(rows.join(""))
+  var report = Report.new(layout.field_names([]), has_header, top, 0)
+  for text in blocks.map(each => each.join("")) {
+    sheet = Sheet.read(text, layout, 1 << 30)
+    report.add(sheet, block.encode(sheet), 1)
+  }
+
+  expect report.costliest.addresses
+    == ranking(rows, blocks.map(each => each.size), has_header).first_items(top)
+}
+
+fn rows_in_frames(archive: [u8]) -> List<Int> {
+  var counts = List<Int>(), rest = archive[5..]
+  while frame.Header.read(rest) is some(header) {
+    counts.push(header.shape.row_count)
+    rest = rest[frame.header_size + header.payload_size..]
+  }
+
+  counts
+}
+
+test "compress prints that ranking, for a list of three blocks" with scenarios {
+  set_time_limit(120s)
+  has_header = each(true, false)
+  var rng = random.new(Int(has_header))
+  rows = drawn_rows(edit rng, 55_000, 3)
+  list = rows.join("")
+  names = Layout.detect(list).field_names(if has_header { list[..] } else { "" })
+  scenarios.run(main.main, autostart: false, () => {
+    write_file("in", list)
+    flag = if has_header { "" } else { "--no-header" }
+    printed = run_command("compress in -o out -m 32M --top 1000 {flag}").stdout
+    block_rows = rows_in_frames(read_file_bytes("out") else panic("no archive was written"))
+    expect block_rows.size == 3
+
+    ranked = ranking(rows, block_rows, has_header)
+    for rank, line in printed.lines().last_items(1000) {
+      address = ranked[rank]
+      bits = (F64(address.cost) / 100.0).to_fixed(1)
+      expect line.words()
+        .list()
+        .join(" ")
+        .starts_with(
+          "{bits} {address.line} {names[address.costliest_field]} {address.text.cut('\n').0}"
+        )
+    }
+  })
 }
