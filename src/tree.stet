@@ -28,7 +28,20 @@ pub fn Tree.of(parents: [Int?]) -> Tree? {
 
 // Returns the fields in an order that has each parent before its children.
 pub fn Tree.order(self) -> List<Int> {
-  List.filled_by(@parents.size, field => field).sorted_by(field => @depths[field])
+  claim is_permutation(result, range_list(0, @parents.size))
+  claim every at, field in result {
+    if @parents[field] is some(parent) { result[..at].has(parent) }
+  }
+
+  ordered = List.filled_by(@parents.size, field => field).sorted_by(field => @depths[field])
+  prove is_permutation(ordered, range_list(0, @parents.size))
+  prove every field in 0..@parents.size { range_list(0, @parents.size).has(field) }
+  prove every field in 0..@parents.size { ordered.has(field) }
+  prove every link in @parents {
+    if link is some(parent) { ordered.has(parent) }
+  }
+
+  ordered
 }
 
 // Returns a field and its ancestors, up to the root or the first repeat.
