@@ -74,8 +74,13 @@ fn refuse_to_overwrite(input: cli.File, out: cli.File) {
   }
 }
 
+// Whether this very path was compared with the one that's being read, and is another file.
+spec fn is_apart_from_input(out: Path) -> Bool {
+  last io.reader(input) returned _ and io.is_same_file(input, out) returned false
+}
+
 fn compress(list: cli.File, options: CompressOptions) {
-  claim before io.save_with(_, _, _) { io.is_same_file returned false }
+  claim before io.save_with(out, _, _) { is_apart_from_input(out) }
 
   limit = apply_memory_limit(options.memory)
   refuse_to_overwrite(list, options.out)
@@ -90,7 +95,9 @@ fn compress(list: cli.File, options: CompressOptions) {
 }
 
 fn decompress(file: cli.File, options: DecompressOptions) {
-  claim before io.save_or_print(_, _) { options.out is none or io.is_same_file returned false }
+  claim before io.save_or_print(out, _) {
+    if out is some(path) { is_apart_from_input(path) }
+  }
 
   limit = apply_memory_limit(options.memory)
   if options.out is some(out) { refuse_to_overwrite(file, out) }

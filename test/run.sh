@@ -30,6 +30,33 @@ test $code -eq 1
 test ! -e back.csv
 grep -q incomplete error
 
+# Printed, it gives only whole rows from the start of the list.
+code=0
+"$PROGRAM" decompress cut.mpk > start.csv 2> error || code=$?
+test $code -eq 1
+test -s start.csv
+head -n "$(wc -l < start.csv)" part.csv | cmp - start.csv
+
+# The input isn't overwritten under another name.
+ln -s file.mpk soft
+ln file.mpk hard
+for name in soft hard; do
+  for command in compress decompress; do
+    code=0
+    "$PROGRAM" $command file.mpk -o $name 2> error || code=$?
+    test $code -eq 2
+    grep -q 'same file' error
+  done
+done
+
+cmp file.mpk pipe.mpk
+
+# A report that's lost doesn't cost the archive.
+code=0
+"$PROGRAM" compress part.csv -o kept.mpk -m 32M > /dev/full 2> error || code=$?
+test $code -eq 3
+cmp kept.mpk file.mpk
+
 # A file that isn't a list comes back too, even with a row that's longer than a block.
 { cat walk.mpk; head -c 3000000 /dev/zero; } > other
 "$PROGRAM" compress other -o other.mpk -m 32M > /dev/null
