@@ -141,6 +141,19 @@ test "a damaged block is refused, or has the size that was promised" (at: u16, b
   if decode(bytes, Shape.of(sheet)) is some(text) { expect text.size == small_list.size }
 }
 
+test "a drawn block with wrong bytes or rows is refused, or has the promised size" (
+  seed: Int,
+  edits: List<(u16, u8)>,
+  rows: u8?,
+) {
+  list = drawn_list(seed)
+  sheet = sheet_of(list)
+  var bytes = encode(sheet).bytes, shape = Shape.of(sheet)
+  for (at, byte) in edits { bytes[Int(at) % bytes.size] = byte }
+  if rows is some(count) { shape.row_count = count }
+  expect (decode(bytes, shape)?.size else list.size) == list.size
+}
+
 test "a block that's cut short, too long or of another shape is refused" {
   sheet = sheet_of(small_list)
   shape = Shape.of(sheet)
