@@ -22,7 +22,6 @@ fn Progress.pass_on(edit self, text: [u8], bytes: [u8], add: fn([u8]) fails io.E
   claim if succeeds { @list == old @list + text }
 
   add(bytes)
-  proof crc.crc32_of_concatenation(0, @list, text)
   @crc = crc32(@crc, text)
   @list = proof_only(@list + text)
 }

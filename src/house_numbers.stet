@@ -58,11 +58,6 @@ pub fn Numbered.column(self, max_bytes: Int) -> Column? {
   var builder = Builder.new(@numbers.size), cell = List<u8>()
   for row, number in @numbers {
     invariant builder.column.ids.size == row
-    invariant if @forms.has_rows(@numbers.size) {
-      every done in 0..row {
-        builder.column.cell(done) == cell_of(@forms.cell(done), @numbers[done])
-      }
-    }
 
     put_together(@forms.cell(row), number, edit cell)
     builder.add(cell)

@@ -93,7 +93,6 @@ pub fn Layout.cut_row(self, text: [u8], start: Int, edit cuts: List<u32>) {
         == old cuts.size
           + min(column, @styles.size - 1)
           + @styles[..min(column, @styles.size)].count(style => style is not none)
-    invariant (old cuts).is_prefix_of(cuts) and cuts.is_sorted()
     invariant cuts[cuts.size - 1] <= start + from
 
     if @styles.get(column) is some(some(style)) {

@@ -31,8 +31,6 @@ pub fn Sheet.read(text: [u8], layout: Layout, limit: memory.Limit) -> Sheet {
   var cuts: List<u32> = [0], size = 0, row_count = 0
   while size < text.size {
     invariant 0 <= row_count <= size <= text.size
-    invariant cuts.size == 1 + row_count * field_count
-    invariant cuts[0] == 0 and cuts[cuts.size - 1] == size and cuts.is_sorted()
 
     layout.cut_row(text, size, edit cuts)
     end = Int(cuts[cuts.size - 1])

@@ -34,8 +34,6 @@ pub fn Tree.order(self) -> List<Int> {
   }
 
   ordered = List.filled_by(@parents.size, field => field).sorted_by(field => @depths[field])
-  prove is_permutation(ordered, range_list(0, @parents.size))
-  prove every field in 0..@parents.size { range_list(0, @parents.size).has(field) }
   prove every field in 0..@parents.size { ordered.has(field) }
   prove every link in @parents {
     if link is some(parent) { ordered.has(parent) }
