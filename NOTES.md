@@ -12,6 +12,7 @@
 5. A damaged or incomplete archive is refused, and never passed off as my list.
 6. A run never leaves a half-written output file, and never overwrites its own input.
 7. The addresses that are listed as costliest are the ones that cost the most.
+8. An archive that I made years ago can still be read.
 
 ## Other rules
 - `-o` replaces a file that's already there. The report is printed after the archive is saved, so an exit code of 3 for a lost report leaves a good archive.

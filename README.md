@@ -49,23 +49,41 @@ restoring them 0.5 and 1.4. The time to compress a row grows with the square of 
 
 ## How sure it is
 
-**Checked on every run.** Each block is decoded and compared with its text before it's written, and
-the run stops if they differ. The coders' round trip isn't proved. Restoring checks each block's
-CRC-32s, which catch accidents but not forgery. The chosen tree is checked for cycles.
+**Checked on every run.** Each block is decoded and compared with its text before it's written, each
+field has to take the bytes that it was measured at, and the chosen tree can't have a cycle. The run
+stops if one of these fails. Restoring checks CRC-32s, which catch accidents but not forgery.
 
-**Proved.**
+**Proved,** and where each proof stops:
+- If the list doesn't change while it's read, its blocks in order are the whole of it, and only the
+  final one is marked last. That the frames then reach the file, after the signature and with
+  nothing else, is only tested.
+- Cutting off a block never panics, and takes at least a row if any text is left.
+- These parts of the round trip lose nothing. A row is its cells joined. A column has exactly its
+  field's cells, and a block's columns join back into its text. A house number and its form make the
+  cell again, in every row. A frame's header reads back, and a frame restores its text if it's
+  stored as it is, or if its block decodes. What lies between them is only tested, and checked on
+  every run: the range coder, the models for spellings, values and steps, a block's own layout, and
+  that the decoder's limits let a good block through.
 - A field gets a parent only when its measured size is smaller with that parent than with none.
-  That the measured sizes are the bytes that get written is only tested.
-- No block is encoded or decoded whose estimated memory is over the limit, and the estimate always
-  leaves room for one row. That real memory stays under the estimate is only measured, by
-  slow/memory.sh, where the worst of eight kinds of list took 70% of the limit.
+  The size that's chosen is checked on every run. The others, including the one that it beat, are
+  only tested, against writing every field with every parent on drawn lists.
+- The order for decoding a tree has each field once, and after its parent.
+- Restoring gives out a block only if the whole list so far has the CRC-32 that its frame recorded.
+  It succeeds only after a frame that's marked last, with nothing behind it. That this refuses a
+  damaged or reordered archive, and accepts a good one, is only tested.
+- The list of the costliest is in order, and as long as it can be. Each entry has the line and the
+  cost of a row other than the header, and no address in any block is left out for a cheaper one.
+  What each cell costs is only tested. So are ties, that no address is listed twice, and what's
+  printed, against a ranking of every address in drawn lists of several blocks.
+- No block is encoded or decoded whose estimated memory is over the limit. Real memory is only
+  measured, on nine kinds of list: by test/memory.sh at 32M, and by slow/memory.sh on longer lists
+  and at up to 256M. Both allow 75% of the limit, and the worst took under 60%.
 - A block takes at most 26 bytes more than its text.
-- The list of the costliest is in order, and never drops an address that costs more than one it
-  keeps. Working out the costs, and offering it each address, are only tested.
+- An output file is saved only after the system has said that it isn't the input.
 
 **Only tested.** The tree is the cheapest there is (against trying them all, for up to five fields).
-The blocks join up into the whole list. A damaged, cut or reordered archive is refused. A crash or
-a failing disk leaves the old output file or the new one, and the input is never the output. An
-archive of version 1 can still be read.
+A crash or a failing disk leaves the old output file or the new one. Archives of version 1 can still
+be read: src/version_1.tests restores three, and pins each model's bytes on up to 1.5 million rows
+and a megabyte of spellings.
 
 The format is described at the tops of archive.stet, frame.stet, block.stet and field.stet in src/.

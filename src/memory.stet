@@ -9,7 +9,7 @@ pub const min_limit = 32 * mebibyte
 pub type Limit = Int where it >= min_limit
 
 // These allow for the worst case, in which no two cells are alike, with room for lists that are
-// growing and for the input's buffer. slow/memory.sh measures them.
+// growing and for the input's buffer. test/memory.sh measures them.
 const fixed_bytes = 16 * mebibyte  // the program, its threads and the smallest tables
 const bytes_per_text_byte = 12  // the input, dictionaries, spelling tables, output and its check
 const bytes_per_cell = 48  // cuts, ids and costs
