@@ -35,6 +35,7 @@ pub data Block {
 
 pub fn encode(sheet: Sheet) -> Block {
   // A field gets a parent only when that lowers its measured cost.
+  claim result.tree.parents.size == sheet.field_count
   claim every field, link in result.tree.parents {
     if link is some(parent) {
       result.trials[field][parent].size < result.trials[field][field].size
