@@ -131,6 +131,16 @@ test "house numbers follow their streets, even when two walks are interleaved" {
   expect restored(text) == text.bytes
 }
 
+test "house numbers still follow their street when a few houses have names" {
+  var text = ""
+  for row in 0..1000 {
+    name = "{Char(u8(65 + row / 40))} House"
+    text.add("{if row % 40 == 7 { name } else { "{1 + row % 20}" }},Street{row / 20}\n")
+  }
+
+  expect encode(sheet_of(text)).trials[0][1].method == :steps
+}
+
 const small_list = "12,Mill Lane,York\n14,Mill Lane,York\n16,Mill Lane,York\n18,Mill Lane,York\n"
   + ",,\n3a,Low Road,Hull\n20,Mill Lane,York\n22,Mill Lane,York\n"
 
