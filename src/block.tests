@@ -141,6 +141,37 @@ test "house numbers still follow their street when a few houses have names" {
   expect encode(sheet_of(text)).trials[0][1].method == :steps
 }
 
+fn odd_house(edit rng: random.Rng) -> Text {
+  match rng.below(3) {
+    0 => "{Char(u8(65 + rng.below(26)))}{Char(u8(97 + rng.below(26)))} Cottage"
+    1 => "{rng.below(99)}-{rng.below(99)}"
+    else => ""
+  }
+}
+
+test "a walk's numbers cost under two bits each, whatever else is in their column" (seed: Int) {
+  var rng = random.new(seed), walks = "", ones = ""
+  odd_share = 0.8 * rng.float()
+  for street in 0..20 {
+    step = [1, 2, -1, -2][rng.below(4)]
+    for stop in 0..30 {
+      while rng.chance(odd_share) {
+        row = "{odd_house(edit rng)},Street{street}\n"
+        walks.add(row)
+        ones.add(row)
+      }
+
+      walks.add("{60 + step * stop},Street{street}\n")
+      ones.add("1,Street{street}\n")
+    }
+  }
+
+  // The second list has all of the first but its numbers.
+  added = encode(sheet_of(walks)).trials[0][1].size - encode(sheet_of(ones)).trials[0][1].size
+  expect 8 * added < 2 * 600
+  expect restored(walks) == walks.bytes
+}
+
 const small_list = "12,Mill Lane,York\n14,Mill Lane,York\n16,Mill Lane,York\n18,Mill Lane,York\n"
   + ",,\n3a,Low Road,Hull\n20,Mill Lane,York\n22,Mill Lane,York\n"
 
