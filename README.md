@@ -76,7 +76,7 @@ stops if one of these fails. Restoring checks CRC-32s, which catch accidents but
   What each cell costs is only tested. So are ties, that no address is listed twice, and what's
   printed, against a ranking of every address in drawn lists of several blocks.
 - No block is encoded or decoded whose estimated memory is over the limit. Real memory is only
-  measured, on nine kinds of list: by test/memory.sh at 32M, and by slow/memory.sh on longer lists
+  measured, on ten kinds of list: by test/memory.sh at 32M, and by slow/memory.sh on longer lists
   and at up to 256M. Both allow 75% of the limit, and the worst took under 60%.
 - A block takes at most 26 bytes more than its text.
 - An output file is saved only after the system has said that it isn't the input.

@@ -141,28 +141,27 @@ test "house numbers still follow their street when a few houses have names" {
   expect encode(sheet_of(text)).trials[0][1].method == :steps
 }
 
-fn odd_house(edit rng: random.Rng) -> Text {
-  match rng.below(3) {
-    0 => "{Char(u8(65 + rng.below(26)))}{Char(u8(97 + rng.below(26)))} Cottage"
-    1 => "{rng.below(99)}-{rng.below(99)}"
-    else => ""
-  }
+fn name_or_blank(edit rng: random.Rng) -> Text {
+  if rng.chance(0.3) { return "" }
+  "{Char(u8(65 + rng.below(26)))}{Char(u8(97 + rng.below(26)))} Cottage"
 }
 
 test "a walk's numbers cost under two bits each, whatever else is in their column" (seed: Int) {
   var rng = random.new(seed), walks = "", ones = ""
-  odd_share = 0.8 * rng.float()
+  unnumbered_share = 0.8 * rng.float()
+  range_share = 0.8 * rng.float()
   for street in 0..20 {
     step = [1, 2, -1, -2][rng.below(4)]
     for stop in 0..30 {
-      while rng.chance(odd_share) {
-        row = "{odd_house(edit rng)},Street{street}\n"
+      while rng.chance(unnumbered_share) {
+        row = "{name_or_blank(edit rng)},Street{street}\n"
         walks.add(row)
         ones.add(row)
       }
 
-      walks.add("{60 + step * stop},Street{street}\n")
-      ones.add("1,Street{street}\n")
+      range_end = if rng.chance(range_share) { "-{rng.below(999)}" } else { "" }
+      walks.add("{60 + step * stop}{range_end},Street{street}\n")
+      ones.add("1{range_end},Street{street}\n")
     }
   }
 

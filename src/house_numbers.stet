@@ -27,7 +27,7 @@ spec fn Numbered.stands_for(self, column: Column) -> Bool {
     and every row, number in @numbers { cell_of(@forms.cell(row), number) == column.cell(row) }
 }
 
-// Returns none if the numbers aren't most of what makes the values differ.
+// Returns none if no two values differ by just their numbers, since then there are no steps.
 pub fn Numbered.of(column: Column) -> Numbered? {
   claim if result is some(numbered) { numbered.stands_for(column) }
 
@@ -41,9 +41,9 @@ pub fn Numbered.of(column: Column) -> Numbered? {
 
     numbers.push(take_apart(column.values.value(id), edit form))
     forms.add(form)
-    if 2 * forms.value_count() > count { return none }
   }
 
+  if forms.value_count() == count { return none }
   Column { values, ids } = forms.finish()
   Numbered {
     forms: Column { values, ids: column.ids.map(id => ids[id]) },

@@ -48,19 +48,19 @@ test "a list comes back exactly, to a file or to standard output" with scenarios
 }
 
 const awkward_report = """
-  11 rows in 1 block: 317 bytes to 267 (84.2%)
+  11 rows in 1 block: 317 bytes to 265 (83.6%)
 
   field     parent  by      rows  bytes alone  bytes
   name      -       values    11           76     76
-  number    -       values    11           33     33
+  number    -       steps     11           31     31
   street    -       values    11           42     42
   town      -       values    11           30     30
   postcode  -       values    11           45     45
 
   Costliest addresses
    bits  line  mostly    address
-  266.3     5  name      "Roy, ""Di""\", 5 ,Mill  lane,YORK,YO1 7AB
-  186.8    10  postcode  Gus Day,11,Mill Lane,York,YO1 7AB,extra
+  275.0     5  name      "Roy, ""Di""\", 5 ,Mill  lane,YORK,YO1 7AB
+  182.8    10  postcode  Gus Day,11,Mill Lane,York,YO1 7AB,extra
 
   """
 

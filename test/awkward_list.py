@@ -12,6 +12,11 @@ def shifting_rows():
     count = 2**20 // (sum(sizes) + 40)
     return b"".join(b",".join(map(noise, sizes)) + b"\n" for _ in range(count))
 
+# Two values in each field differ by just their numbers, so nearly every cell is a form as well.
+def many_forms():
+    rows = [row(8, lambda: b"1" + word(4)) for _ in range(1000)]
+    return row(8, lambda: b"1") + row(8, lambda: b"2") + b"".join(rows)
+
 random.seed(1)
 make_rows = {
     "distinct": lambda: row(4, lambda: word(5)),
@@ -19,6 +24,7 @@ make_rows = {
     "wide": lambda: row(48, lambda: b"%d %s" % (random.randrange(999), word(3))),
     "forms": lambda: (lambda text: b"".join(b"%d,1%s\n%d,2%s\n" % (n, text, n, text)
         for n in [random.randrange(9)]))(b"x" + noise(3000)),
+    "many_forms": many_forms,
     "long": lambda: row(4, lambda: noise(4000)),
     "binary": lambda: random.randbytes(5000),
     "blank": lambda: b"\n" * 5000,

@@ -35,7 +35,7 @@ measure() {
   if [ "$packing" -gt $allowed ] || [ "$unpacking" -gt $allowed ]; then status=1; fi
 }
 
-for kind in distinct numbers wide forms long binary blank; do measure $kind 2; done
+for kind in distinct numbers wide forms many_forms long binary blank; do measure $kind 2; done
 
 # These are long enough to go over if a run holds on to each block's text, frame or costs.
 measure shifting "$long_blocks"
