@@ -1,4 +1,5 @@
 // These tests run the real main on a simulated machine.
+import sim
 import server/scenarios { CommandResult, check_all_or_nothing, check_concurrent }
 import server/scenarios { read_file, read_file_bytes, run_command, write_file }
 import ./frame
@@ -154,6 +155,20 @@ test "two runs that share an archive act as if one ran after the other" with sce
       "compress list.csv -o packed",
       each("compress in -o packed", "decompress packed"),
     )
+  })
+}
+
+test "a list that gains a row while it's compressed isn't archived without it" with scenarios {
+  with_tool(() => {
+    (outcome, change) = sim.pause_at_file_operation(
+      10,  // The list has been read by then, and the archive not yet saved.
+      1m,
+      () => run_command("compress list.csv -o packed"),
+      _ => write_file("list.csv", "{awkward_list}\nIda Poe,15,Mill Lane,York,YO1 7AB"),
+    )
+
+    expect change is not none
+    expect outcome.exit_code == 3 and read_file("packed") is none
   })
 }
 
