@@ -172,6 +172,31 @@ test "a list that gains a row while it's compressed isn't archived without it" w
   })
 }
 
+test "whenever a list is changed, an archive has all of one version or the run fails"
+    with scenarios {
+  set_time_limit(120s)
+  with_tool(() => {
+    kept = archive_of("a,b\n")
+    before = "1,York\n".repeat(2000)  // This takes several reads.
+    after = "2,Hull\n".repeat(each(1000, 2000, 3000))
+    write_file("in", before)
+    operation = each(1..=30)
+    (outcome, change) = sim.pause_at_file_operation(
+      operation,
+      1m,
+      () => run_command("compress in -o packed"),
+      _ => write_file("in", after),
+    )
+
+    if operation == 30 { expect change is none }  // So no operation was left out.
+    if outcome.exit_code == 0 {
+      expect [before, after].has(run_command("decompress packed").stdout)
+    } else {
+      expect change is not none and outcome.exit_code == 3 and read_file_bytes("packed") == kept
+    }
+  })
+}
+
 test "sample prints a made-up list" with scenarios {
   with_tool(() => {
     expect run_command("sample --rows 0") == CommandResult { stdout: sample.header }
