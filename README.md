@@ -56,7 +56,7 @@ stops if one of these fails. Restoring checks CRC-32s, which catch accidents but
 **Proved,** and where each proof stops:
 - If the list doesn't change while it's read, its blocks in order are the whole of it, and only the
   final one is marked last. That the frames then reach the file, after the signature and with
-  nothing else, is only tested.
+  nothing else, is only tested. So is refusing a list that does change.
 - Cutting off a block never panics, and takes at least a row if any text is left.
 - These parts of the round trip lose nothing. A row is its cells joined. A column has exactly its
   field's cells, and a block's columns join back into its text. A house number and its form make the

@@ -7,7 +7,7 @@ import tasks
 import ./archive { Refusal }
 import ./lanes
 import ./memory
-import ./report
+import ./report { Report }
 import ./sample
 
 // A file is only ever written whole, by a call that replaces it in one step.
@@ -76,7 +76,22 @@ fn refuse_to_overwrite(input: cli.File, out: cli.File) {
 
 // Whether this very path was compared with the one that's being read, and is another file.
 spec fn is_apart_from_input(out: Path) -> Bool {
-  last io.reader(input) returned _ and io.is_same_file(input, out) returned false
+  last io.open(input) returned _ and io.is_same_file(input, out) returned false
+}
+
+// Fails if the list changes meanwhile, since the archive could then have parts of two versions.
+fn pack(
+  list: io.File,
+  limit: memory.Limit,
+  has_header: Bool,
+  top: report.TopCount,
+  add: fn([u8]) fails io.Error,
+) -> Report {
+  at_start = list.stat()
+  var input = list.reader()
+  summary = archive.compress(edit input, limit, has_header, top, add)
+  if at_start.kind == :file and list.stat() != at_start { fail list.error(:changed) }
+  summary
 }
 
 fn compress(list: cli.File, options: CompressOptions) {
@@ -84,10 +99,10 @@ fn compress(list: cli.File, options: CompressOptions) {
 
   limit = apply_memory_limit(options.memory)
   refuse_to_overwrite(list, options.out)
-  var input = io.reader(list.path())
+  file = io.open(list.path())
   var text = ""
   io.save_with(options.out.path(), add => {
-    text = archive.compress(edit input, limit, not options.no_header, options.top, add).text()
+    text = pack(file, limit, not options.no_header, options.top, add).text()
   })
 
   // This comes last, so that a reader who stops early doesn't cost the archive.
@@ -101,14 +116,15 @@ fn decompress(file: cli.File, options: DecompressOptions) {
 
   limit = apply_memory_limit(options.memory)
   if options.out is some(out) { refuse_to_overwrite(file, out) }
-  var input = io.reader(file.path())
+  opened = io.open(file.path())
+  var input = opened.reader()
   io.save_or_print(options.out?.path(), add => archive.decompress(edit input, limit, add))
 }
 
 fn analyze(list: cli.File, options: AnalyzeOptions) {
   limit = apply_memory_limit(options.memory)
-  var input = io.reader(list.path())
-  summary = archive.compress(edit input, limit, not options.no_header, options.top, _ => {})
+  file = io.open(list.path())
+  summary = pack(file, limit, not options.no_header, options.top, _ => {})
   io.write_stdout(summary.prediction_text() + summary.text())
 }
 
