@@ -57,6 +57,16 @@ code=0
 test $code -eq 3
 cmp kept.mpk file.mpk
 
+# A run that's told to stop leaves no part of its output, even under a hidden name.
+mkdir stopped
+"$PROGRAM" compress list.csv -o stopped/list.mpk -m 32M > /dev/null &
+while test -z "$(ls -A stopped)"; do kill -0 $!; sleep 0.05; done
+kill $!
+code=0
+wait $! || code=$?
+test $code -eq 143
+test -z "$(ls -A stopped)"
+
 # A file that isn't a list comes back too, even with a row that's longer than a block.
 { cat walk.mpk; head -c 3000000 /dev/zero; } > other
 "$PROGRAM" compress other -o other.mpk -m 32M > /dev/null
