@@ -1,7 +1,10 @@
 // These tests run the real main on a simulated machine.
 import sim
+import unix { SignalKind }
 import server/scenarios { CommandResult, check_all_or_nothing, check_concurrent }
-import server/scenarios { read_file, read_file_bytes, run_command, write_file }
+import server/scenarios {
+  main_host, read_file, read_file_bytes, run_command, start_command, write_file,
+}
 import ./frame
 import ./helpers { sample_list }
 
@@ -145,6 +148,32 @@ test "whatever fails, the output is the old file or the new one" with scenarios 
   with_tool(() => {
     _ = archive_of("a,b\n")
     check_all_or_nothing(each("compress list.csv -o packed", "decompress packed -o list.csv"))
+  })
+}
+
+fn file_names() -> Set<Text> { Set.of(main_host().edit_disk(disk => disk.files.keys())) }
+
+test "whenever a signal comes, the output is old or new, and no other file is left" with scenarios {
+  set_time_limit(120s)
+  with_tool(() => {
+    packed = archive_of(awkward_list)
+    (command, whole) = each(("compress in", packed[..]), ("decompress packed", awkward_list.bytes))
+    write_file("out", "as it was")
+    names = file_names()
+    signal = each(SignalKind.int, :term, :hup)
+    operation = each(1..=30)
+    process = start_command("{command} -o out")
+    (code, sent) = sim.pause_at_file_operation(
+      operation,
+      1m,
+      () => process.wait_for_exit(1s),
+      _ => process.signal(signal),
+    )
+
+    if operation == 30 { expect sent is none }  // So no operation was left out.
+    expect file_names() == names
+    expect code == if sent is none { 0 } else { signal.exit_code() }
+    expect read_file_bytes("out") == whole or (code != 0 and read_file("out") == "as it was")
   })
 }
 
