@@ -17,6 +17,7 @@
 ## Other rules
 - `-o` replaces a file that's already there. The report is printed after the archive is saved, so an exit code of 3 for a lost report leaves a good archive.
 - If a list's size or modification time changes while it's read, the run exits with 3 and saves nothing. A pipe is taken as it comes.
+- At Ctrl-C, SIGTERM or SIGHUP, a run with `-o` finishes its block, removes its unfinished file and ends by that signal. After a minute, a second Ctrl-C, SIGKILL or a power cut, a hidden `.NAME.*.saving~` may stay until the next save of NAME.
 - Without `-o`, `decompress` prints each block once it's checked, so a damaged archive may print the start of its list before it's refused.
 - An archive can be restored with the limit that it was made with. If the limit is too low for a block, the message says what that block needs.
 - The same list and limit always give the same archive, on any number of cores.

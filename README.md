@@ -82,8 +82,8 @@ stops if one of these fails. Restoring checks CRC-32s, which catch accidents but
 - An output file is saved only after the system has said that it isn't the input.
 
 **Only tested.** The tree is the cheapest there is (against trying them all, for up to five fields).
-A crash or a failing disk leaves the old output file or the new one. Archives of version 1 can still
-be read: src/version_1.tests restores three, and pins each model's bytes on up to 1.5 million rows
-and a megabyte of spellings.
+A crash or a failing disk leaves the old output file or the new one, and Ctrl-C leaves no other file.
+Archives of version 1 can still be read: src/version_1.tests restores three, and pins each model's
+bytes on up to 1.5 million rows and a megabyte of spellings.
 
 The format is described at the tops of archive.stet, frame.stet, block.stet and field.stet in src/.

@@ -3,6 +3,7 @@ import cli
 import cores
 import io
 import settings
+import sockets
 import tasks
 import ./archive { Refusal }
 import ./lanes
@@ -79,6 +80,15 @@ spec fn is_apart_from_input(out: Path) -> Bool {
   last io.open(input) returned _ and io.is_same_file(input, out) returned false
 }
 
+// A signal is only noticed between blocks, and a second Ctrl-C doesn't wait for that.
+const time_to_stop = 1m
+
+// Has a signal cancel the save before it ends the run, so that the unfinished file is removed.
+fn cancel_at_signal<E>(save: fn() fails E) {
+  (_, received) = sockets.until_signal([:int, :term, :hup], time_to_stop, save)
+  if received is some(signal) { Signals.exit_with_signal(signal) }
+}
+
 // Fails if the list changes meanwhile, since the archive could then have parts of two versions.
 fn pack(
   list: io.File,
@@ -101,9 +111,9 @@ fn compress(list: cli.File, options: CompressOptions) {
   refuse_to_overwrite(list, options.out)
   file = io.open(list.path())
   var text = ""
-  io.save_with(options.out.path(), add => {
+  cancel_at_signal(() => io.save_with(options.out.path(), add => {
     text = pack(file, limit, not options.no_header, options.top, add).text()
-  })
+  }))
 
   // This comes last, so that a reader who stops early doesn't cost the archive.
   io.write_stdout(text)
@@ -118,7 +128,13 @@ fn decompress(file: cli.File, options: DecompressOptions) {
   if options.out is some(out) { refuse_to_overwrite(file, out) }
   opened = io.open(file.path())
   var input = opened.reader()
-  io.save_or_print(options.out?.path(), add => archive.decompress(edit input, limit, add))
+  if options.out is some(out) {
+    cancel_at_signal(() => {
+      io.save_or_print(out.path(), add => archive.decompress(edit input, limit, add))
+    })
+  } else {
+    io.with_stdout(add => archive.decompress(edit input, limit, add))
+  }
 }
 
 fn analyze(list: cli.File, options: AnalyzeOptions) {
