@@ -1,3 +1,5 @@
+import random
+import splitmix
 import ./helpers { Piece, sheet_of, text_of }
 import ./layout { max_row_bytes }
 
@@ -56,4 +58,17 @@ test "a sheet stops at the last row that fits" {
   exact = memory.needed(160_000, 40_000, 2)
   expect Sheet.read(text, layout, exact).text == text[..160_000].bytes
   expect Sheet.read(text, layout, exact - 1).row_count == 39_999
+}
+
+test "cells that were made to have one hash are still numbered quickly" {
+  var rng = random.new(1), text = List<u8>()
+  while text.size < 17 * 300_000 {
+    // The second word undoes the first, in a hash that mixes in a word at a time.
+    word = u64(rng.below(1 << 62))
+    undoing = splitmix.mix((17 *% splitmix.increment) ^ word)
+    cell = concat([word.le_bytes(), undoing.le_bytes()])
+    if not cell.has('\n') and not cell.has('"') { text.extend(cell + ['\n']) }
+  }
+
+  expect Sheet.read(text, Layout.detect(""), 1 << 30).column(0).values.count() == 300_000
 }
