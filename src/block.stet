@@ -7,7 +7,7 @@
 //   1 byte    0 if it's coded by values, or 1 if by steps
 //   the rest  its two streams, as field.stet describes them
 import cursor
-import ./column { Column, Dictionary }
+import ./column { Column, Dictionary, HashKey }
 import ./field { Field, Method, Trial, decode_rows }
 import ./lanes
 import ./sheet { Sheet }
@@ -42,7 +42,8 @@ pub fn encode(sheet: Sheet) -> Block {
     }
   }
 
-  fields = lanes.run(sheet.field_count, index => Field.new(sheet.column(index)))
+  key = HashKey.of(sheet.text)
+  fields = lanes.run(sheet.field_count, index => Field.new(sheet.column(index, key), key))
   one_group = List.filled(sheet.row_count, u32(0))
   trials = measure(fields, one_group)
   chosen = tree.choose(trials.map(row => row.map(trial => trial.size)))
@@ -95,11 +96,13 @@ pub fn decode(bytes: [u8], shape: Shape) -> List<u8>? {
   var columns = List.filled(stored.size, Column { values: Dictionary.new(), ids: [] })
   var bytes_left = Int(shape.size)
   one_group = List.filled(shape.row_count, u32(0))
+  key = HashKey.of(bytes)
   for index in chosen.order() {
     field = stored[index]
     parent_ids = if field.parent is some(parent) { columns[parent].ids[..] } else { one_group[..] }
     words = try dictionaries[index].take()
-    column = try decode_rows(field.rows, field.method, words, Groups.new(parent_ids), bytes_left)
+    groups = Groups.new(parent_ids)
+    column = try decode_rows(field.rows, field.method, words, groups, bytes_left, key)
     bytes_left -= column.values.bytes.size
     columns[index] = column
   }

@@ -1,5 +1,5 @@
 import random
-import ./helpers { Piece, drawn_rows, sample_list, sheet_of, text_of }
+import ./helpers { Piece, any_key, drawn_rows, sample_list, sheet_of, text_of }
 import ./house_numbers { Numbered }
 import ./sample
 
@@ -55,15 +55,15 @@ test "a drawn list comes back exactly" (seed: Int) {
 
 // Writes a field with a parent, or with none if that's the field itself, by the smaller method.
 fn written(sheet: Sheet, index: Int, parent: Int) -> (Method, List<u8>) {
-  field = Field.new(sheet.column(index))
+  field = Field.new(sheet.column(index, any_key()), any_key())
   ids = if parent == index {
     List.filled(sheet.row_count, u32(0))
   } else {
-    sheet.column(parent).ids
+    sheet.column(parent, any_key()).ids
   }
 
   by_values = field.encode(:values, Groups.new(ids)).bytes
-  if Numbered.of(field.column) is none { return (:values, by_values) }
+  if Numbered.of(field.column, any_key()) is none { return (:values, by_values) }
   by_steps = field.encode(:steps, Groups.new(ids)).bytes
   if by_steps.size < by_values.size { (:steps, by_steps) } else { (:values, by_values) }
 }

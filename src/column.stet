@@ -1,5 +1,7 @@
 // One field of a list, kept as its distinct values and a number for each row.
-import splitmix
+import arrays
+import sha256 { sha256 }
+import siphash { siphash13 }
 
 // Distinct values, which are numbered from 0 in the order that they were added.
 pub type Dictionary { pub readonly bytes: List<u8> = [], bounds: List<u32> = [0] }
@@ -29,20 +31,30 @@ pub spec fn Column.has_rows(self, count: Int) -> Bool {
   @ids.size == count and every id in @ids { id < @values.count() }
 }
 
+// Keeps anyone from choosing cells that crowd a hash table. It has no effect on an archive's bytes.
+pub type HashKey { bytes: [u8; 16] }
+
+// `source` has to be all that the cells come from, so that changing any of them changes the key.
+pub fn HashKey.of(source: [u8]) -> HashKey {
+  digest = sha256(source)
+  HashKey { bytes: arrays.filled_by(at => digest[at]) }
+}
+
 // Builds a Column a row at a time. Unlike a Map, it takes a known and small amount of memory.
 pub type Builder {
   pub readonly column: Column,
   slots: List<u32>,  // A hash table of each id plus one, which is at most half full.
+  key: HashKey,
 }
   claim every id in @column.ids { id < @column.values.count() }
   claim every slot in @slots { slot <= @column.values.count() }
 
-pub fn Builder.new(row_count: Size) -> Builder {
+pub fn Builder.new(row_count: Size, key: HashKey) -> Builder {
   claim result.column.ids.is_empty()
 
   var ids = List<u32>()
   ids.reserve_exact(row_count)
-  Builder { column: Column { values: Dictionary.new(), ids }, slots: List.filled(16, u32(0)) }
+  Builder { column: Column { values: Dictionary.new(), ids }, slots: List.filled(16, u32(0)), key }
 }
 
 pub fn Builder.add(edit self, cell: [u8]) {
@@ -71,7 +83,7 @@ fn Builder.slot_for(self, cell: [u8]) -> Int {
   claim @slots[result] == 0 or @column.values.value(@slots[result] - 1) == cell
 
   mask = @slots.size - 1
-  var slot = Int(hash(cell) >> 1) & mask
+  var slot = Int(siphash13(@key.bytes, 0, cell) >> 1) & mask
   while @slots[slot] != 0 and @column.values.value(@slots[slot] - 1) != cell {
     slot = (slot + 1) & mask
   }
@@ -90,9 +102,3 @@ fn Builder.grow(edit self) {
 }
 
 pub fn Builder.finish(take self) -> Column { @column }
-
-fn hash(bytes: [u8]) -> u64 {
-  var state = u64(bytes.size) *% splitmix.increment
-  for at in 0..bytes.size by 8 { state = splitmix.mix(state ^ bytes[at..].load_le64_padded()) }
-  state
-}

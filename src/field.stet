@@ -4,7 +4,7 @@
 // coded by steps, and the second has the rows. A stream is a length in LEB128, and then that many
 // bytes from a range coder.
 import cursor
-import ./column { Column, Dictionary }
+import ./column { Column, Dictionary, HashKey }
 import ./house_numbers { Numbered }
 import ./range_coder { Coded, Decoder, Encoder }
 import ./spelling
@@ -22,8 +22,8 @@ pub type Field {
   form_spelling: Coded,
 }
 
-pub fn Field.new(take column: Column) -> Field {
-  numbered = Numbered.of(column)
+pub fn Field.new(take column: Column, key: HashKey) -> Field {
+  numbered = Numbered.of(column, key)
   form_spelling = if numbered is some(found) { spell(found.forms) } else { Coded {} }
   Field { spelling: spell(column), column, numbered, form_spelling }
 }
@@ -107,6 +107,7 @@ pub fn decode_rows(
   take words: Dictionary,
   groups: Groups,
   max_bytes: Int,
+  key: HashKey,
 ) -> Column? {
   if words.bytes.size > max_bytes { return none }
   var decoder = Decoder.new(rows)
@@ -123,5 +124,5 @@ pub fn decode_rows(
     (row, number) => { numbers[row] = number },
   )
 
-  if is_whole { Numbered { forms: column, numbers }.column(max_bytes) } else { none }
+  if is_whole { Numbered { forms: column, numbers }.column(max_bytes, key) } else { none }
 }

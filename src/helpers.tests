@@ -1,11 +1,13 @@
 import random { Rng }
-import ./column { Builder, Column }
+import ./column { Builder, Column, HashKey }
 import ./layout { Layout }
 import ./sample
 import ./sheet { Sheet }
 
+pub fn any_key() -> HashKey { HashKey.of("") }
+
 pub fn column_of(cells: [Text]) -> Column {
-  var builder = Builder.new(cells.size)
+  var builder = Builder.new(cells.size, any_key())
   for cell in cells { builder.add(cell) }
   builder.finish()
 }

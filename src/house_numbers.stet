@@ -3,7 +3,7 @@
 // A cell is taken apart into a number and a form, which is the cell with a 0 in the number's place.
 // So 12a is 12 in the form 0a, and 007 is 7 in the form 000. A cell with no digits is its own form.
 // The street is whichever field is the parent.
-import ./column { Builder, Column }
+import ./column { Builder, Column, HashKey }
 import ./range_coder { Coder, Odds, code_uniform }
 import ./values { Groups }
 
@@ -28,11 +28,11 @@ spec fn Numbered.stands_for(self, column: Column) -> Bool {
 }
 
 // Returns none if no two values differ by just their numbers, since then there are no steps.
-pub fn Numbered.of(column: Column) -> Numbered? {
+pub fn Numbered.of(column: Column, key: HashKey) -> Numbered? {
   claim if result is some(numbered) { numbered.stands_for(column) }
 
   count = column.values.count()
-  var forms = Builder.new(count), numbers = List<u32>(), form = List<u8>()
+  var forms = Builder.new(count, key), numbers = List<u32>(), form = List<u8>()
   for id in 0..count {
     invariant numbers.size == id and forms.column.ids.size == id
     invariant every done in 0..id {
@@ -52,10 +52,10 @@ pub fn Numbered.of(column: Column) -> Numbered? {
 }
 
 // Returns none if the column's distinct values would take more than `max_bytes`.
-pub fn Numbered.column(self, max_bytes: Int) -> Column? {
+pub fn Numbered.column(self, max_bytes: Int, key: HashKey) -> Column? {
   claim if result is some(column) and @forms.has_rows(@numbers.size) { @stands_for(column) }
 
-  var builder = Builder.new(@numbers.size), cell = List<u8>()
+  var builder = Builder.new(@numbers.size, key), cell = List<u8>()
   for row, number in @numbers {
     invariant builder.column.ids.size == row
 

@@ -1,4 +1,4 @@
-import ./helpers { Piece, column_of, text_of }
+import ./helpers { Piece, any_key, column_of, text_of }
 import ./range_coder { Decoder, Encoder }
 
 fn parts(cell: Str) -> (Text, u32) {
@@ -28,10 +28,10 @@ test "a form and its number make the cell again" (pieces: List<Piece>, run: u64)
 
 test "a column of house numbers comes apart and back together, and one of names is left alone" {
   column = column_of(["1", "3", "3a", "", "5", "7", "1", "9"])
-  numbered = Numbered.of(column) else panic("house numbers weren't recognized")
+  numbered = Numbered.of(column, any_key()) else panic("house numbers weren't recognized")
   expect numbered.numbers == [1, 3, 3, 0, 5, 7, 1, 9]
-  expect numbered.column(7) == column and numbered.column(6) is none
-  expect Numbered.of(column_of(["Ann", "Bo", "Cy 2"])) is none
+  expect numbered.column(7, any_key()) == column and numbered.column(6, any_key()) is none
+  expect Numbered.of(column_of(["Ann", "Bo", "Cy 2"]), any_key()) is none
 }
 
 // Returns the coded size in bytes, once it has checked the round trip.

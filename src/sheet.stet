@@ -1,5 +1,5 @@
 // Some whole rows of a list, cut into cells.
-import ./column { Builder, Column }
+import ./column { Builder, Column, HashKey }
 import ./layout { Layout }
 import ./memory
 
@@ -62,11 +62,11 @@ pub inline fn Sheet.cell(self, row: Int, field: Int) -> [u8] {
   @text[@cuts[index]..@cuts[index + 1]]
 }
 
-pub fn Sheet.column(self, field: Int) -> Column {
+pub fn Sheet.column(self, field: Int, key: HashKey) -> Column {
   require 0 <= field < @field_count
   claim @has_column(field, result)
 
-  var builder = Builder.new(@row_count)
+  var builder = Builder.new(@row_count, key)
   for row in 0..@row_count {
     invariant builder.column.ids.size == row
     invariant every done in 0..row { builder.column.cell(done) == @cell(done, field) }

@@ -1,6 +1,6 @@
 import random
 import splitmix
-import ./helpers { Piece, sheet_of, text_of }
+import ./helpers { Piece, any_key, sheet_of, text_of }
 import ./layout { max_row_bytes }
 
 // Shows each row's cells with slashes between them.
@@ -70,5 +70,6 @@ test "cells that were made to have one hash are still numbered quickly" {
     if not cell.has('\n') and not cell.has('"') { text.extend(cell + ['\n']) }
   }
 
-  expect Sheet.read(text, Layout.detect(""), 1 << 30).column(0).values.count() == 300_000
+  sheet = Sheet.read(text, Layout.detect(""), 1 << 30)
+  expect sheet.column(0, any_key()).values.count() == 300_000
 }
