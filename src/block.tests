@@ -1,6 +1,7 @@
 import random
-import ./helpers { Piece, any_key, drawn_rows, sample_list, sheet_of, text_of }
+import ./helpers { Piece, any_key, column_of, drawn_rows, sample_list, sheet_of, text_of }
 import ./house_numbers { Numbered }
+import ./range_coder { Encoder }
 import ./sample
 
 fn restored(text: [u8]) -> List<u8>? {
@@ -203,4 +204,21 @@ test "a block that's cut short, too long or of another shape is refused" {
   expect decode(bytes, Shape { ..shape, size: each(0, shape.size - 1, shape.size + 1) }) is none
   expect decode(bytes, Shape { ..shape, row_count: 0 }) is none
   expect decode(bytes, Shape { ..shape, field_count: 2 }) is none
+}
+
+// A block that no list gives, in which every cell is the same long one, and the shape that it
+// claims to have. That has room for each field's cell just once.
+fn forged(method: Method, cell_size: Size, rows: Size, fields: Size) -> (List<u8>, Shape) {
+  column = Column { ..column_of(["x".repeat(cell_size)]), ids: List.filled(rows, u32(0)) }
+  var encoder = Encoder.new(), bytes: List<u8> = [0, u8(Int(method))]
+  values.encode(edit encoder, column.ids, 1, Groups.new(column.ids))
+  cursor.put_length_prefixed(edit bytes, spelling.encode(column.values).bytes)
+  cursor.put_length_prefixed(edit bytes, encoder.finish().bytes)
+  shape = Shape { size: u32(cell_size * fields), row_count: u32(rows), field_count: u8(fields) }
+  (List.filled(fields, bytes).flat_map(each => each), shape)
+}
+
+test "a forged block with a long form in every row is refused quickly" {
+  (bytes, shape) = forged(:steps, 400_000, 400_000, 1)
+  expect decode(bytes, shape) is none
 }
