@@ -103,7 +103,7 @@ pub fn decode(bytes: [u8], shape: Shape) -> List<u8>? {
     words = try dictionaries[index].take()
     groups = Groups.new(parent_ids)
     column = try decode_rows(field.rows, field.method, words, groups, bytes_left, key)
-    bytes_left -= column.values.bytes.size
+    bytes_left -= column.size()
     columns[index] = column
   }
 

@@ -206,19 +206,13 @@ test "a block that's cut short, too long or of another shape is refused" {
   expect decode(bytes, Shape { ..shape, field_count: 2 }) is none
 }
 
-// A block that no list gives, in which every cell is the same long one, and the shape that it
-// claims to have. That has room for each field's cell just once.
-fn forged(method: Method, cell_size: Size, rows: Size, fields: Size) -> (List<u8>, Shape) {
-  column = Column { ..column_of(["x".repeat(cell_size)]), ids: List.filled(rows, u32(0)) }
-  var encoder = Encoder.new(), bytes: List<u8> = [0, u8(Int(method))]
-  values.encode(edit encoder, column.ids, 1, Groups.new(column.ids))
-  cursor.put_length_prefixed(edit bytes, spelling.encode(column.values).bytes)
-  cursor.put_length_prefixed(edit bytes, encoder.finish().bytes)
-  shape = Shape { size: u32(cell_size * fields), row_count: u32(rows), field_count: u8(fields) }
-  (List.filled(fields, bytes).flat_map(each => each), shape)
-}
-
 test "a forged block with a long form in every row is refused quickly" {
-  (bytes, shape) = forged(:steps, 400_000, 400_000, 1)
+  shape = Shape { size: 400_000, row_count: 400_000, field_count: 1 }
+  forms = column_of(["x".repeat(shape.size)]).values
+  ids = List.filled(shape.row_count, u32(0))
+  var encoder = Encoder.new(), bytes: List<u8> = [0, u8(Int(Method.steps))]
+  values.encode(edit encoder, ids, 1, Groups.new(ids))
+  cursor.put_length_prefixed(edit bytes, spelling.encode(forms).bytes)
+  cursor.put_length_prefixed(edit bytes, encoder.finish().bytes)
   expect decode(bytes, shape) is none
 }

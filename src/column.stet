@@ -26,6 +26,9 @@ pub data Column { values: Dictionary, ids: List<u32> }
 
 pub fn Column.cell(self, row: Int) -> [u8] { @values.value(@ids[row]) }
 
+// The bytes in all of its cells.
+pub fn Column.size(self) -> Int { @ids.sum(id => @values.value(id).size) }
+
 // Whether it has this many rows, each with a value that exists.
 pub spec fn Column.has_rows(self, count: Int) -> Bool {
   @ids.size == count and every id in @ids { id < @values.count() }
@@ -74,8 +77,6 @@ pub fn Builder.add(edit self, cell: [u8]) {
 }
 
 pub fn Builder.value_count(self) -> Int { @column.values.count() }
-
-pub fn Builder.value_bytes(self) -> Int { @column.values.bytes.size }
 
 // Returns the slot that has the cell, or else the empty one where it belongs.
 fn Builder.slot_for(self, cell: [u8]) -> Int {

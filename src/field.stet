@@ -100,7 +100,7 @@ fn Field.encode_rows(self, method: Method, groups: Groups, take costs: List<u32>
 }
 
 // `words` is what the first stream spelled. Returns none if the rows make no sense, or if the
-// column's distinct values would take more than `max_bytes`.
+// column's cells would take more than `max_bytes`.
 pub fn decode_rows(
   rows: [u8],
   method: Method,
@@ -109,11 +109,12 @@ pub fn decode_rows(
   max_bytes: Int,
   key: HashKey,
 ) -> Column? {
-  if words.bytes.size > max_bytes { return none }
   var decoder = Decoder.new(rows)
   ids = try values.decode(edit decoder, words.count(), groups)
   column = Column { values: words, ids }
-  if method == :values { return column }
+  if method == :values {
+    return if column.size() <= max_bytes { column } else { none }
+  }
 
   var numbers = List.filled(column.ids.size, u32(0))
   is_whole = house_numbers.code(

@@ -51,17 +51,18 @@ pub fn Numbered.of(column: Column, key: HashKey) -> Numbered? {
   }
 }
 
-// Returns none if the column's distinct values would take more than `max_bytes`.
+// Returns none if the column's cells would take more than `max_bytes`.
 pub fn Numbered.column(self, max_bytes: Int, key: HashKey) -> Column? {
   claim if result is some(column) and @forms.has_rows(@numbers.size) { @stands_for(column) }
 
-  var builder = Builder.new(@numbers.size, key), cell = List<u8>()
+  var builder = Builder.new(@numbers.size, key), cell = List<u8>(), size = 0
   for row, number in @numbers {
     invariant builder.column.ids.size == row
 
     put_together(@forms.cell(row), number, edit cell)
+    size += cell.size
+    if size > max_bytes { return none }
     builder.add(cell)
-    if builder.value_bytes() > max_bytes { return none }
   }
 
   builder.finish()

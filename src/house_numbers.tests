@@ -30,7 +30,7 @@ test "a column of house numbers comes apart and back together, and one of names 
   column = column_of(["1", "3", "3a", "", "5", "7", "1", "9"])
   numbered = Numbered.of(column, any_key()) else panic("house numbers weren't recognized")
   expect numbered.numbers == [1, 3, 3, 0, 5, 7, 1, 9]
-  expect numbered.column(7, any_key()) == column and numbered.column(6, any_key()) is none
+  expect numbered.column(8, any_key()) == column and numbered.column(7, any_key()) is none
   expect Numbered.of(column_of(["Ann", "Bo", "Cy 2"]), any_key()) is none
 }
 
