@@ -32,6 +32,16 @@ test "a quoted cell may hold delimiters, quotes and line breaks" {
   expect rows_of("\"a,\"\"b\"\"\nc\",d\ne,\"f\"\n") == ["\"a,\"\"b\"\"\nc\",/d\n", "e,/\"f\"\n"]
 }
 
+test "commas inside quotes don't make a comma the delimiter" {
+  expect rows_of(`"Lee, Ann";"Flat 2, Mill Lane";"York"`)
+    == [`"Lee, Ann";/"Flat 2, Mill Lane";/"York"`]
+}
+
+test "a byte order mark doesn't hide the first cell's quotes" {
+  expect rows_of("\u{feff}\"post\ntown\",code\nYork,YO1\n")
+    == ["\u{feff}\"post\ntown\",/code\n", "York,/YO1\n"]
+}
+
 test "a stray quote spoils no other row" {
   expect rows_of("\"a,b\nc,\"d\"\ne,\"f\n") == ["\"a,/b\n", "c,/\"d\"\n", "e,/\"f\n"]
 }
