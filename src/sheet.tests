@@ -42,6 +42,25 @@ test "a byte order mark doesn't hide the first cell's quotes" {
     == ["\u{feff}\"post\ntown\",/code\n", "York,/YO1\n"]
 }
 
+fn written_cell(edit rng: random.Rng) -> Text {
+  if rng.chance(0.4) { return "a".repeat(rng.below(3)) }
+  pieces = ["a", " ", ",", ";", "\t", "|", "\n", "\"\""]
+  "\"{List.filled_by(rng.below(8), _ => pieces[rng.below(pieces.size)]).join("")}\""
+}
+
+test "a properly quoted list is cut into the cells that it was written from" (seed: Int) {
+  var rng = random.new(seed)
+  delimiter = each(",", ";", "\t", "|")
+  line_break = each("\n", "\r\n")
+  column_count = rng.between(2, 5)
+  var rows = List.filled_by(rng.between(1, 6), _ => {
+    List.filled_by(column_count, _ => written_cell(edit rng)).join("{delimiter}/") + line_break
+  })
+
+  rows[0].insert(0, each("", "\u{feff}"))
+  expect rows_of(rows.join("").replace("/", "")) == rows
+}
+
 test "a stray quote spoils no other row" {
   expect rows_of("\"a,b\nc,\"d\"\ne,\"f\n") == ["\"a,/b\n", "c,/\"d\"\n", "e,/\"f\n"]
 }
