@@ -17,25 +17,34 @@ const max_name_bytes = 32
 // `styles` has an item for each column. One that holds a street line makes two fields.
 pub type Layout { delimiter: u8, styles: List<Style?> } where 1 <= styles.size <= max_columns
 
-// Takes the delimiter that gives a typical row the most cells. Rows may leave off blanks at their
-// ends, so there are as many columns as the longer rows have.
+// Rows may leave off blanks at their ends, so there are as many columns as the longer rows have.
 pub fn Layout.detect(text: [u8]) -> Layout {
-  delimiter =
-    delimiters.max_by(each => cell_count(first_rows(text, each), percentile: 50)) else delimiters[0]
-  rows = first_rows(text, delimiter)
-  styles = List.filled_by(min(cell_count(rows, percentile: 90), max_columns), column => {
+  delimiter = commonest_delimiter(text)
+  rows = first_rows(text, byte => byte == delimiter)
+  column_count = percentile(rows.map(cells => cells.size), 90) else 1
+  styles = List.filled_by(min(column_count, max_columns), column => {
     street_line.detect(rows.filter_map(cells => cells.get(column)))
   })
 
   Layout { delimiter, styles }
 }
 
+// Returns the one that a typical row has most of, outside of its quoted cells.
+fn commonest_delimiter(text: [u8]) -> u8 {
+  rows = first_rows(text, byte => delimiters.has(byte))
+  commonest = delimiters.max_by(delimiter => {
+    percentile(rows.map(cells => cells.count(cell => cell.last() == delimiter)), 50) else 0
+  })
+
+  commonest else panic("there are no delimiters")
+}
+
 // Returns the cells of each row at the start of the text.
-fn first_rows(text: [u8], delimiter: u8) -> List<List<[u8]>> {
+fn first_rows(text: [u8], is_delimiter: fn(u8) -> Bool) -> List<List<[u8]>> {
   var rows = List<List<[u8]>>(), rest = text.first_items(max_row_bytes)
   while not rest.is_empty() and rows.size < rows_to_examine {
     var cells = List<[u8]>()
-    size = each_cell(rest, delimiter, (start, end) => cells.push(rest[start..end]))
+    size = each_cell(rest, is_delimiter, (start, end) => cells.push(rest[start..end]))
     rows.push(cells)
     rest = rest[size..]
   }
@@ -43,8 +52,8 @@ fn first_rows(text: [u8], delimiter: u8) -> List<List<[u8]>> {
   rows
 }
 
-fn cell_count(rows: [List<[u8]>], percentile: Int) -> Int {
-  rows.map(cells => cells.size).sorted().get(rows.size * percentile / 100) else 1
+fn percentile(counts: [Int], percent: Int) -> Int? {
+  counts.sorted().get(counts.size * percent / 100)
 }
 
 pub fn Layout.field_count(self) -> Int {
@@ -55,7 +64,8 @@ pub fn Layout.field_count(self) -> Int {
 
 // Names each field for a report, by its column's title in `header` or else by the column's number.
 pub fn Layout.field_names(self, header: [u8]) -> List<Text> {
-  titles = first_rows(header.strip_prefix(byte_order_mark) else header, @delimiter).first() else []
+  unmarked = header.strip_prefix(byte_order_mark) else header
+  titles = first_rows(unmarked, byte => byte == @delimiter).first() else []
   var names = List<Text>()
   for column, style in @styles {
     cell = titles.get(column) else []
@@ -87,48 +97,53 @@ pub fn Layout.cut_row(self, text: [u8], start: Int, edit cuts: List<u32>) {
   row = text[start..].first_items(max_row_bytes)
   full_size = cuts.size + @field_count()
   var column = 0
-  size = each_cell(row, @delimiter, (from, to) => {
-    invariant column >= 0
-      and cuts.size
-        == old cuts.size
-          + min(column, @styles.size - 1)
-          + @styles[..min(column, @styles.size)].count(style => style is not none)
-    invariant cuts[cuts.size - 1] <= start + from
+  size = each_cell(
+    row,
+    byte => byte == @delimiter,
+    (from, to) => {
+      invariant column >= 0
+        and cuts.size
+          == old cuts.size
+            + min(column, @styles.size - 1)
+            + @styles[..min(column, @styles.size)].count(style => style is not none)
+      invariant cuts[cuts.size - 1] <= start + from
 
-    if @styles.get(column) is some(some(style)) {
-      cuts.push(u32(start + from + style.cut(row[from..to])))
-    }
+      if @styles.get(column) is some(some(style)) {
+        cuts.push(u32(start + from + style.cut(row[from..to])))
+      }
 
-    if column < @styles.size - 1 { cuts.push(u32(start + to)) }
-    column += 1
-  })
+      if column < @styles.size - 1 { cuts.push(u32(start + to)) }
+      column += 1
+    },
+  )
 
   // The last field takes all that's left, and any that the row doesn't reach are empty.
   cuts.grow_to(full_size, u32(start + size))
 }
 
 // Passes `visit` the start and end of each cell in the first row, and returns the row's size.
-inline fn each_cell(text: [u8], delimiter: u8, visit: fn(Int, Int)) -> Int {
-  var start = 0
+inline fn each_cell(text: [u8], is_delimiter: fn(u8) -> Bool, visit: fn(Int, Int)) -> Int {
+  var start = 0, at = if text.starts_with(byte_order_mark) { byte_order_mark.size } else { 0 }
   loop {
-    var at = start + quoted_size(text[start..], delimiter)
-    while at < text.size and text[at] != delimiter and text[at] != '\n' { at += 1 }
+    at += quoted_size(text[at..], is_delimiter)
+    while at < text.size and not is_delimiter(text[at]) and text[at] != '\n' { at += 1 }
     end = min(at + 1, text.size)
     visit(start, end)
     if end == text.size or text[at] == '\n' { return end }
     start = end
+    at = end
   }
 }
 
 // Returns the size of a cell that's properly quoted, or else 0, so that a stray quote doesn't
 // swallow the rows after it.
-inline fn quoted_size(text: [u8], delimiter: u8) -> Int {
+inline fn quoted_size(text: [u8], is_delimiter: fn(u8) -> Bool) -> Int {
   if text.first() != '"' { return 0 }
   var at = 1
   while text[at..].find('"') is some(offset) {
     at += offset + 1
     next = text.get(at) else return at
-    if next == delimiter or next is '\r' | '\n' { return at }
+    if is_delimiter(next) or next is '\r' | '\n' { return at }
     if next != '"' { return 0 }
     at += 1
   }
