@@ -127,6 +127,9 @@ pub fn decompress(edit input: io.Reader, limit: Limit, add: fn([u8]) fails io.Er
     memory.needed(header.shape.size, header.shape.row_count, header.shape.field_count) <= limit
   }
 
+  // Nor is one read in, whatever its header says.
+  claim before io.Reader.fill(_, wanted) { wanted <= limit / 10 }
+
   // Text is passed on only if the whole list so far has the checksum that its frame recorded.
   claim before Progress.pass_on(done, text, bytes, _) {
     bytes == text

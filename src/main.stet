@@ -14,6 +14,10 @@ import ./sample
 // A file is only ever written whole, by a call that replaces it in one step.
 claim never uses files except [files.read, io.save_with, io.save_or_print]
 
+// No command saves over its own input.
+claim before io.save_with(out, _, _) { is_apart_from_input(out) }
+claim before io.save_or_print(out, _) { out is some(path) and is_apart_from_input(path) }
+
 // The runtime is told of the same memory limit as the blocks are sized by.
 claim before archive.compress(_, limit, _, _, _) { apply_memory_limit returned limit }
 claim before archive.decompress(_, limit, _) { apply_memory_limit returned limit }
@@ -105,8 +109,6 @@ fn pack(
 }
 
 fn compress(list: cli.File, options: CompressOptions) {
-  claim before io.save_with(out, _, _) { is_apart_from_input(out) }
-
   limit = apply_memory_limit(options.memory)
   refuse_to_overwrite(list, options.out)
   file = io.open(list.path())
@@ -120,10 +122,6 @@ fn compress(list: cli.File, options: CompressOptions) {
 }
 
 fn decompress(file: cli.File, options: DecompressOptions) {
-  claim before io.save_or_print(out, _) {
-    if out is some(path) { is_apart_from_input(path) }
-  }
-
   limit = apply_memory_limit(options.memory)
   if options.out is some(out) { refuse_to_overwrite(file, out) }
   opened = io.open(file.path())
