@@ -3,6 +3,10 @@
 ## Open questions
 - SPEC.md names no file format for a list. It's taken to be delimited text, such as CSV, with one address in each row. Any other file is accepted too, and comes back exactly.
 - SPEC.md gives no figure for the memory limit. It's an option, and is taken to cover the whole process, for restoring a list as well as for compressing it.
+- Should a new archive or restored list be as private as its input? It gets the usual permissions, so the archive of a list that only its owner can read may be readable by everyone. The alternative is to copy the input's mode, as gzip does.
+- Should lists in UTF-16, or with only carriage returns between rows, be understood? They come back exactly, but their reports are garbled, and their archives are 1.3 and 2.2 times the size.
+- Should the costliest addresses allow for a block's cold start? They're ranked by their real bits, so on a million addresses at 32M, 23 of the top 100 are among a block's first 20 rows. The alternative would find more mistakes, but wouldn't be what they cost.
+- Should the report show a tab as a space? Like any control character it's shown as U+FFFD, which makes a tab-separated address hard to read.
 
 ## Rules that must always hold
 1. I get my list back byte for byte: spelling, blanks, order, duplicates and unusual towns.
@@ -18,6 +22,7 @@
 - `-o` replaces a file that's already there. The report is printed after the archive is saved, so an exit code of 3 for a lost report leaves a good archive.
 - If a list's size or modification time changes while it's read, the run exits with 3 and saves nothing. A pipe is taken as it comes.
 - At Ctrl-C, SIGTERM or SIGHUP, a run with `-o` finishes its block, removes its unfinished file and ends by that signal. After a minute, a second Ctrl-C, SIGKILL or a power cut, a hidden `.NAME.*.saving~` may stay until the next save of NAME.
+- Only `-o` is compared with the input. A shell's `>>` onto the input isn't noticed.
 - Without `-o`, `decompress` prints each block once it's checked, so a damaged archive may print the start of its list before it's refused.
 - An archive can be restored with the limit that it was made with. If the limit is too low for a block, the message says what that block needs.
 - The same list and limit always give the same archive, on any number of cores.
@@ -25,5 +30,5 @@
 - An address costs the bits of its own choices, and an equal share of the spelling of each value that it has. Of two that cost the same, the earlier is listed first. A block's first few addresses cost more, since nothing has been learned yet.
 - The report counts the header as a row, but never lists it as an address. It shows an address's first 120 bytes, with control characters replaced.
 - A block that wouldn't shrink is stored as it is. The report still shows what coding it would have cost.
-- The delimiter, the columns and the street lines are found from the first 200 rows. Only a line feed ends a row, with or without a carriage return.
+- The delimiter, the columns and the street lines are found from the first 200 rows, within the first 64 KiB. Only a line feed ends a row, with or without a carriage return.
 - Columns after the 48th stay in the 48th, and a row goes on as another after 64 KiB. Both only affect the size and the report.
