@@ -1,5 +1,4 @@
 // One field of a list, kept as its distinct values and a number for each row.
-import arrays
 import sha256 { sha256 }
 import siphash { siphash13 }
 
@@ -40,7 +39,9 @@ pub type HashKey { bytes: [u8; 16] }
 // `source` has to be all that the cells come from, so that changing any of them changes the key.
 pub fn HashKey.of(source: [u8]) -> HashKey {
   digest = sha256(source)
-  HashKey { bytes: arrays.filled_by(at => digest[at]) }
+  var bytes = [u8(0); 16]
+  bytes.copy_from(digest[..16])
+  HashKey { bytes }
 }
 
 // Builds a Column a row at a time. Unlike a Map, it takes a known and small amount of memory.
