@@ -27,6 +27,7 @@
 - An archive can be restored with the limit that it was made with. If the limit is too low for a block, the message says what that block needs.
 - The same list and limit always give the same archive, on any number of cores.
 - Each block has its own tree, so the report may have several lines for one field. Any saving earns a parent, even one byte.
+- A field is coded by steps when that measures cheaper. It isn't tried for free text, whose distinct cells, less their numbers, take over 32 bytes a row.
 - An address costs the bits of its own choices, and an equal share of the spelling of each value that it has. Of two that cost the same, the earlier is listed first. A block's first few addresses cost more, since nothing has been learned yet.
 - The report counts the header as a row, but never lists it as an address. It shows an address's first 120 bytes, with control characters replaced.
 - A block that wouldn't shrink is stored as it is. The report still shows what coding it would have cost.

@@ -27,7 +27,11 @@ spec fn Numbered.stands_for(self, column: Column) -> Bool {
     and every row, number in @numbers { cell_of(@forms.cell(row), number) == column.cell(row) }
 }
 
-// Returns none if no two values differ by just their numbers, since then there are no steps.
+// A column whose distinct forms take more than this is free text. Spelling them as well as its
+// values would take much time and memory.
+const max_form_bytes_per_row = 32
+
+// Returns none for free text, or if no two values differ by just their numbers.
 pub fn Numbered.of(column: Column, key: HashKey) -> Numbered? {
   claim if result is some(numbered) { numbered.stands_for(column) }
 
@@ -41,6 +45,7 @@ pub fn Numbered.of(column: Column, key: HashKey) -> Numbered? {
 
     numbers.push(take_apart(column.values.value(id), edit form))
     forms.add(form)
+    if forms.column.values.bytes.size > max_form_bytes_per_row * column.ids.size { return none }
   }
 
   if forms.value_count() == count { return none }

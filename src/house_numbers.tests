@@ -34,6 +34,12 @@ test "a column of house numbers comes apart and back together, and one of names 
   expect Numbered.of(column_of(["Ann", "Bo", "Cy 2"]), any_key()) is none
 }
 
+test "a column of free text is left alone, even if two of its cells are numbers" {
+  notes = ["1", "2", "Leave it with a neighbor. ".repeat(4)]
+  expect Numbered.of(column_of(notes), any_key()) is none
+  expect Numbered.of(column_of(notes + ["3"]), any_key()) is not none
+}
+
 // Returns the coded size in bytes, once it has checked the round trip.
 fn checked_size(numbers: [u32], streets: [u32]) -> Int {
   forms = column_of(List.filled(numbers.size, "0"))
