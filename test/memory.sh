@@ -4,6 +4,7 @@
 set -eu
 limit=${1:-32}
 long_blocks=${2:-28}
+awkward_list=$(realpath "$(dirname "$0")/awkward_list.py")
 
 # The peak creeps up as a list goes on, so these short ones have to leave a quarter to spare.
 allowed=$((limit * 3 / 4))
@@ -25,7 +26,7 @@ measure() {
   if [ "$1" = sample ]; then
     "$PROGRAM" sample --order shuffled --rows $(($2 * block_rows))
   else
-    python3 "$(dirname "$0")/awkward_list.py" "$1" $(($2 * block_bytes))
+    python3 "$awkward_list" "$1" $(($2 * block_bytes))
   fi > list
 
   packing=$(peak compress list -o archive --top 1000)
@@ -35,10 +36,17 @@ measure() {
   if [ "$packing" -gt $allowed ] || [ "$unpacking" -gt $allowed ]; then status=1; fi
 }
 
-for kind in distinct numbers wide forms many_forms long binary blank; do measure $kind 2; done
+# One run seldom fills the cores, so the short lists are measured beside the long ones.
+mkdir -p short
+(
+  cd short
+  for kind in distinct numbers wide forms many_forms long binary blank; do measure $kind 2; done
+  exit $status
+) &
 
 # These are long enough to go over if a run holds on to each block's text, frame or costs.
 measure shifting "$long_blocks"
 measure sample $((2 * long_blocks))
 
+wait $!
 exit $status
