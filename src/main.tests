@@ -1,4 +1,5 @@
 // These tests run the real main on a simulated machine.
+import file_details
 import sim
 import unix { SignalKind }
 import server/scenarios { CommandResult, check_all_or_nothing, check_concurrent }
@@ -174,6 +175,31 @@ test "whenever a signal comes, the output is old or new, and no other file is le
     expect file_names() == names
     expect code == if sent is none { 0 } else { signal.exit_code() }
     expect read_file_bytes("out") == whole or (code != 0 and read_file("out") == "as it was")
+  })
+}
+
+fn mode_of(name: Str) -> Int? {
+  main_host().edit_disk(disk => {
+    with Fs, Disk, FileInfo, FileControl = edit disk {
+      file_details.metadata("./{name}", follow: false)?.mode catch e { panic("{e}") }
+    }
+  })
+}
+
+fn set_mode(name: Str, mode: Int) {
+  main_host().edit_disk(disk => {
+    with Fs, Disk, FileInfo, FileControl = edit disk {
+      file_details.chmod("./{name}", mode) catch e { panic("{e}") }
+    }
+  })
+}
+
+test "a private list gets a private archive, which restores to a private list" with scenarios {
+  with_tool(() => {
+    set_mode("list.csv", 0o600)
+    expect run_command("compress list.csv -o packed").exit_code == 0
+    expect run_command("decompress packed -o back").exit_code == 0
+    expect mode_of("packed") == 0o600 and mode_of("back") == 0o600
   })
 }
 
