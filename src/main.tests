@@ -203,6 +203,70 @@ test "a private list gets a private archive, which restores to a private list" w
   })
 }
 
+fn modes_of_files_not_in(known: Set<Text>) -> List<Int> {
+  file_names().difference(known).keys().filter_map(name => mode_of(name))
+}
+
+test "a new file has the usual mode less what its input denies, and never more" (
+  bits: u16,
+  mask: u8,
+  operation: u8,
+) with scenarios {
+  with_tool(() => {
+    _ = archive_of("a,b\n")
+    (command, input) = each(("compress", "in"), ("decompress", "packed"))
+    mode = 0o400 | (Int(bits) & 0o7777)
+    umask = Int(mask) & 0o077
+    set_mode(input, mode)
+    main_host().edit_disk(disk => { disk.default_umask = umask })
+    names = file_names()
+    (outcome, unfinished) = sim.pause_at_file_operation(
+      1 + Int(operation) % 30,
+      1m,
+      () => run_command("{command} {input} -o out"),
+      _ => modes_of_files_not_in(names),
+    )
+
+    usual = 0o666 & ~umask
+    denied = 0o077 & ~mode
+    expect outcome.exit_code == 0 and mode_of("out") == usual & ~denied
+    expect (unfinished else []).all(seen => seen & (denied | umask) == 0)
+  })
+}
+
+test "a file that's replaced keeps its mode" with scenarios {
+  with_tool(() => {
+    _ = archive_of("a,b\n")
+    (command, input) = each(("compress", "in"), ("decompress", "packed"))
+    mode = each(0o600, 0o664)
+    set_mode(input, each(0o600, 0o644))
+    set_mode("list.csv", mode)
+    expect run_command("{command} {input} -o list.csv").exit_code == 0
+    expect mode_of("list.csv") == mode
+  })
+}
+
+test "an output that's removed during the run doesn't come back open to others" with scenarios {
+  set_time_limit(120s)
+  with_tool(() => {
+    _ = archive_of("a,b\n")
+    (command, input) = each(("compress", "in"), ("decompress", "packed"))
+    set_mode(input, 0o600)
+    write_file("out", "as it was")
+    set_mode("out", 0o600)
+    operation = each(1..=30)
+    (outcome, removal) = sim.pause_at_file_operation(
+      operation,
+      1m,
+      () => run_command("{command} {input} -o out"),
+      _ => main_host().edit_disk(disk => disk.files.swap_remove("out")),
+    )
+
+    if operation == 30 { expect removal is none }  // So no operation was left out.
+    expect outcome.exit_code == 0 and mode_of("out") is none | some(0o600)
+  })
+}
+
 test "two runs that share an archive act as if one ran after the other" with scenarios {
   with_tool(() => {
     _ = archive_of("a,b\n")

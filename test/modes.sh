@@ -1,0 +1,48 @@
+#!/bin/sh
+# Checks the modes of the files that the built program, $PROGRAM, makes in an empty folder.
+set -eu
+umask 022
+
+# Usage: has_mode FILE MODE
+has_mode() {
+  mode=$(stat -L -c %a "$1")
+  test "$mode" = "$2" || { echo "$1 has mode $mode, and not $2"; exit 1; }
+}
+
+"$PROGRAM" sample --rows 50 > list
+"$PROGRAM" compress list -o archive > /dev/null
+
+for run in "compress list" "decompress archive"; do
+  set -- $run
+  mkdir "$1"
+  for modes in 600:600 400:600 640:640 644:644 444:644 777:644; do
+    chmod "${modes%:*}" "$2"
+    "$PROGRAM" $run -o "$1/$modes" > /dev/null
+    has_mode "$1/$modes" "${modes#*:}"
+  done
+
+  # A pipe's own mode is 600, but it denies nothing.
+  cat "$2" | "$PROGRAM" "$1" /dev/stdin -o "$1/piped" > /dev/null
+  has_mode "$1/piped" 644
+
+  # It's the files that links lead to that count, and the links stay.
+  chmod 640 "$2"
+  ln -s "../$2" "$1/input"
+  ln -s target "$1/link"
+  "$PROGRAM" "$1" "$1/input" -o "$1/link" > /dev/null
+  test -L "$1/link"
+  has_mode "$1/target" 640
+
+  # In a folder with a default ACL, the umask doesn't apply. This one gives everyone everything.
+  mkdir "$1/shared"
+  python3 - "$1/shared" <<'END'
+import errno, os, struct, sys
+acl = struct.pack("<I", 2) + b"".join(struct.pack("<HHi", who, 7, -1) for who in (1, 4, 32))
+try:
+    os.setxattr(sys.argv[1], "system.posix_acl_default", acl)
+except OSError as failure:
+    if failure.errno != errno.ENOTSUP: raise
+END
+  "$PROGRAM" $run -o "$1/shared/out" > /dev/null
+  has_mode "$1/shared/out" 640
+done
