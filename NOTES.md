@@ -3,7 +3,6 @@
 ## Open questions
 - SPEC.md names no file format for a list. It's taken to be delimited text, such as CSV, with one address in each row. Any other file is accepted too, and comes back exactly.
 - SPEC.md gives no figure for the memory limit. It's an option, and is taken to cover the whole process, for restoring a list as well as for compressing it.
-- Should a new archive or restored list be as private as its input? It gets the usual permissions, so the archive of a list that only its owner can read may be readable by everyone. The alternative is to copy the input's mode, as gzip does.
 - Should lists in UTF-16, or with only carriage returns between rows, be understood? They come back exactly, but their reports are garbled, and their archives are 1.3 and 2.2 times the size.
 - Should the costliest addresses allow for a block's cold start? They're ranked by their real bits, so on a million addresses at 32M, 23 of the top 100 are among a block's first 20 rows. The alternative would find more mistakes, but wouldn't be what they cost.
 - Should the report show a tab as a space? Like any control character it's shown as U+FFFD, which makes a tab-separated address hard to read.
@@ -17,9 +16,11 @@
 6. A run never leaves a half-written output file, and never overwrites its own input.
 7. The addresses that are listed as costliest are the ones that cost the most.
 8. An archive that I made years ago can still be read.
+9. A new output file's mode never gives the group or others a permission that its input's mode denies them, even while it's being written.
 
 ## Other rules
 - `-o` replaces a file that's already there. The report is printed after the archive is saved, so an exit code of 3 for a lost report leaves a good archive.
+- The input's mode is read once, before anything is written. If an old output is removed just as it's about to be replaced, the new one gets mode 0600.
 - If a list's size or modification time changes while it's read, the run exits with 3 and saves nothing. A pipe is taken as it comes.
 - At Ctrl-C, SIGTERM or SIGHUP, a run with `-o` finishes its block, removes its unfinished file and ends by that signal. After a minute, a second Ctrl-C, SIGKILL or a power cut, a hidden `.NAME.*.saving~` may stay until the next save of NAME.
 - Only `-o` is compared with the input. A shell's `>>` onto the input isn't noticed.

@@ -37,6 +37,11 @@ first row names them, unless you pass `--no-header`. `--memory` is 256M by defau
 32M. A long list is cut into blocks that fit, so more memory gives a smaller archive. The exit code
 is 1 if an archive is refused, 2 for a bad command line, and 3 if reading or writing fails.
 
+A new output file gets the usual permissions, less any that its input denies to the group or to
+others, so a private list gets a private archive. An input that isn't a regular file, such as a
+pipe, denies nothing. A file that `-o` replaces keeps its mode. The input's owner and group aren't
+copied, so the group that may read the output can be another than the input's.
+
 These are the sizes of a million made-up addresses, which take 70.9 MB as text:
 
 | Order            | mailpack | bzip2 -9 | xz -9  | gzip -9 |
@@ -80,6 +85,9 @@ stops if one of these fails. Restoring checks CRC-32s, which catch accidents but
   and at up to 256M. Both allow 75% of the limit, and the worst took under 60%.
 - A block takes at most 26 bytes more than its text.
 - An output file is saved only after the system has said that it isn't the input.
+- Where a new output file is given a mode, that has no permission for the group or others that the
+  input's mode denies them. That every new file is given one or else is private, and the mode that
+  it really has, finished or not, are only tested.
 
 **Only tested.** The tree is the cheapest there is (against trying them all, for up to five fields).
 A crash or a failing disk leaves the old output file or the new one, and Ctrl-C leaves no other file.

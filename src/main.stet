@@ -1,22 +1,48 @@
 // The mailpack command, which reads its arguments and opens the files that they name.
 import cli
 import cores
+import file_details
 import io
 import settings
 import sockets
+import system
 import tasks
 import ./archive { Refusal }
 import ./lanes
 import ./memory
+import ./output
 import ./report { Report }
 import ./sample
 
 // A file is only ever written whole, by a call that replaces it in one step.
-claim never uses files except [files.read, io.save_with, io.save_or_print]
+claim never uses files except [
+  files.read,
+  io.save_with,
+  io.save_or_print,
+  file_details.with_parent,
+  io.Folder.save_with,
+]
 
 // No command saves over its own input.
 claim before io.save_with(out, _, _) { is_apart_from_input(out) }
 claim before io.save_or_print(out, _) { out is some(path) and is_apart_from_input(path) }
+
+claim before file_details.with_parent(place, _) {
+  last file_details.resolve_link(out) returned found
+    and identical(found, place)
+    and is_apart_from_input(out)
+}
+
+// A new file is made with no permission for the group or others that the input denies them.
+claim before io.Folder.save_with(_, _, mode, _, _) {
+  every io.open returned input {
+    any file_details.metadata_of<io.File>(file) returned metadata {
+      identical(file, input)
+        and mode is some(bits)
+        and (metadata.kind != :file or bits & 0o077 & ~metadata.mode == 0)
+    }
+  }
+}
 
 // The runtime is told of the same memory limit as the blocks are sized by.
 claim before archive.compress(_, limit, _, _, _) { apply_memory_limit returned limit }
@@ -113,7 +139,7 @@ fn compress(list: cli.File, options: CompressOptions) {
   refuse_to_overwrite(list, options.out)
   file = io.open(list.path())
   var text = ""
-  cancel_at_signal(() => io.save_with(options.out.path(), add => {
+  cancel_at_signal(() => output.save(options.out.path(), file, :refuse, add => {
     text = pack(file, limit, not options.no_header, options.top, add).text()
   }))
 
@@ -128,7 +154,7 @@ fn decompress(file: cli.File, options: DecompressOptions) {
   var input = opened.reader()
   if options.out is some(out) {
     cancel_at_signal(() => {
-      io.save_or_print(out.path(), add => archive.decompress(edit input, limit, add))
+      output.save(out.path(), opened, :write, add => archive.decompress(edit input, limit, add))
     })
   } else {
     io.with_stdout(add => archive.decompress(edit input, limit, add))
@@ -155,6 +181,9 @@ fn run() {
 fn main() -> u8 {
   // Each thread keeps some memory of its own, which the limit allows for only so many times.
   cores.at_most(lanes.count)
+
+  // This is for an old output that's removed just as it's about to be replaced.
+  system.private_file_modes()
   run() catch e {
     return match e {
       Refusal(refusal) => io.report(1, "mailpack: {refusal}")

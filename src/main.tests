@@ -267,6 +267,15 @@ test "an output that's removed during the run doesn't come back open to others" 
   })
 }
 
+test "a missing device isn't made as a file" with scenarios {
+  with_tool(() => {
+    _ = archive_of("a,b\n")
+    names = file_names()
+    expect run_command("{each("compress in", "decompress packed")} -o /dev/tape").exit_code == 3
+    expect file_names() == names
+  })
+}
+
 test "two runs that share an archive act as if one ran after the other" with scenarios {
   with_tool(() => {
     _ = archive_of("a,b\n")
@@ -280,7 +289,7 @@ test "two runs that share an archive act as if one ran after the other" with sce
 test "a list that gains a row while it's compressed isn't archived without it" with scenarios {
   with_tool(() => {
     (outcome, change) = sim.pause_at_file_operation(
-      10,  // The list has been read by then, and the archive not yet saved.
+      16,  // The list has been read by then, and the archive not yet saved.
       1m,
       () => run_command("compress list.csv -o packed"),
       _ => write_file("list.csv", "{awkward_list}\nIda Poe,15,Mill Lane,York,YO1 7AB"),

@@ -1,0 +1,38 @@
+// Saves an output file, without opening it to anyone whom the input is closed to.
+import file_details
+import io
+import unix { Metadata }
+
+// What to do with an output that isn't a regular file, such as a pipe or a terminal.
+pub type Streams = refuse | write
+
+// Replaces `out` in one step, and keeps its mode. If it's new, its mode follows the input's.
+pub fn save<E>(
+  out: Path,
+  input: io.File,
+  streams: Streams,
+  fill: fn(fn([u8]) fails io.Error) fails E | io.Error,
+) {
+  // The mode is given as the file is made, since a folder's default ACL overrides a umask.
+  if place_of_new_file(out) is some(place) {
+    mode = new_file_mode(file_details.metadata_of(input))
+    file_details.with_parent(place, (folder, name) => folder.save_with(name, mode, fill))
+  } else if streams == :write {
+    io.save_or_print(out, fill)
+  } else {
+    io.save_with(out, fill)
+  }
+}
+
+// Returns where `out` leads, unless that exists. A missing device isn't to be made as a file.
+fn place_of_new_file(out: Path) -> Path? {
+  if io.stat(out) is not none { return none }
+  place = file_details.resolve_link(out)
+  name = place.display()
+  if name.starts_with("/dev/") and not name.starts_with("/dev/shm/") { none } else { place }
+}
+
+// The system takes the umask off this.
+fn new_file_mode(input: Metadata) -> Int {
+  if input.kind == :file { 0o600 | (input.mode & 0o066) } else { 0o666 }
+}
