@@ -51,6 +51,12 @@ done
 
 cmp file.mpk pipe.mpk
 
+# Nor is it added to by a shell's >>.
+code=0
+"$PROGRAM" decompress file.mpk >> file.mpk 2> error || code=$?
+cmp file.mpk pipe.mpk
+test $code -eq 2
+
 # A report that's lost doesn't cost the archive.
 code=0
 "$PROGRAM" compress part.csv -o kept.mpk -m 32M > /dev/full 2> error || code=$?
