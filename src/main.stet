@@ -33,6 +33,12 @@ claim before file_details.with_parent(place, _) {
     and is_apart_from_input(out)
 }
 
+// Nor does one print into it: no input is opened if it may be the regular file that output goes to.
+claim before io.open(input) {
+  io.is_same_file(input, stdout_path()) returned false
+    or any io.stat(path) returned found { identical(path, input) and found?.kind != :file }
+}
+
 // A new file is made with no permission for the group or others that the input denies them.
 claim before io.Folder.save_with(_, _, mode, _, _) {
   every io.open returned input {
@@ -98,6 +104,8 @@ fn apply_memory_limit(text: Str) -> memory.Limit {
   tasks.set_process_memory_limit(limit)
   limit
 }
+
+fn stdout_path() -> Path { "/dev/stdout" }
 
 fn refuse_to_overwrite(input: cli.File, out: cli.File) {
   if io.is_same_file(input.path(), out.path()) {

@@ -1,0 +1,38 @@
+#!/bin/sh
+# Checks that no redirection makes the built program, $PROGRAM, print into its own input.
+set -eu
+
+"$PROGRAM" sample --rows 50 > list
+"$PROGRAM" compress list -o archive > /dev/null
+touch input
+ln -s input soft
+ln input hard
+
+# Usage: is_refused ORIGINAL ARGUMENTS_AND_REDIRECTIONS
+is_refused() {
+  cat "$1" > input
+  code=0
+  eval "\"\$PROGRAM\" $2" 2> error || code=$?
+  cmp -s input "$1" || { echo "$2 changed its input"; exit 1; }
+  test $code -eq 2 || { echo "$2 exited with $code"; exit 1; }
+  test ! -e out
+}
+
+for run in "list analyze" "list compress -o out" "archive decompress" "archive decompress -o out" \
+  "archive decompress -o /dev/stdout"; do
+  for operand in input ./soft hard "/dev/stdin < input"; do
+    for redirection in ">> input" ">> soft" ">> hard" "1<> input"; do
+      is_refused "${run%% *}" "${run#* } $operand $redirection"
+      grep -q 'standard output is the same file as the input' error
+
+      # The message itself would spoil the input here.
+      is_refused "${run%% *}" "${run#* } $operand $redirection 2>&1"
+    done
+  done
+done
+
+# A copy of the input is written as usual, and so is a device that is the input.
+cp list twin
+"$PROGRAM" analyze list >> twin
+grep -q '^51 rows' twin
+"$PROGRAM" analyze /dev/null > /dev/null
