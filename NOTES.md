@@ -13,7 +13,7 @@
 3. No field depends on itself, directly or through others, so every archive can be read.
 4. A run stays within the memory that I allow it, however long the list is.
 5. A damaged or incomplete archive is refused, and never passed off as my list.
-6. A run never leaves a half-written output file, and never overwrites its own input.
+6. A run never leaves a half-written output file, and never changes its input through `-o` or standard output.
 7. The addresses that are listed as costliest are the ones that cost the most.
 8. An archive that I made years ago can still be read.
 9. A new output file's mode never gives the group or others a permission that its input's mode denies them, even while it's being written.
@@ -23,7 +23,7 @@
 - The input's mode is read once, before anything is written. If an old output is removed just as it's about to be replaced, the new one gets mode 0600.
 - If a list's size or modification time changes while it's read, the run exits with 3 and saves nothing. A pipe is taken as it comes.
 - At Ctrl-C, SIGTERM or SIGHUP, a run with `-o` finishes its block, removes its unfinished file and ends by that signal. After a minute, a second Ctrl-C, SIGKILL or a power cut, a hidden `.NAME.*.saving~` may stay until the next save of NAME.
-- Only `-o` is compared with the input. A shell's `>>` onto the input isn't noticed.
+- A run whose standard output is its input is refused even if it would print nothing. If standard error is that file too, as after `2>&1`, it exits with 2 and no message. Standard error by itself isn't compared with the input, and a shell's `>` empties the input before the run starts.
 - Without `-o`, `decompress` prints each block once it's checked, so a damaged archive may print the start of its list before it's refused.
 - An archive can be restored with the limit that it was made with. If the limit is too low for a block, the message says what that block needs.
 - The same list and limit always give the same archive, on any number of cores.

@@ -35,7 +35,8 @@ Build it with `stet build -o tmp/mailpack`, and put that on your PATH.
 A list has an address in each row, with commas, tabs, semicolons or bars between its fields. Its
 first row names them, unless you pass `--no-header`. `--memory` is 256M by default, and at least
 32M. A long list is cut into blocks that fit, so more memory gives a smaller archive. The exit code
-is 1 if an archive is refused, 2 for a bad command line, and 3 if reading or writing fails.
+is 1 if an archive is refused, 2 for a bad command line, and 3 if reading or writing fails. It's 2
+as well if `-o` or standard output is the same file as the input, and nothing is written.
 
 A new output file gets the usual permissions, less any that its input denies to the group or to
 others, so a private list gets a private archive. An input that isn't a regular file, such as a
@@ -84,7 +85,8 @@ stops if one of these fails. Restoring checks CRC-32s, which catch accidents but
   measured, on ten kinds of list: by test/memory.sh at 32M, and by slow/memory.sh on longer lists
   and at up to 256M. Both allow 75% of the limit, and the worst took under 60%.
 - A block takes at most 26 bytes more than its text.
-- An output file is saved only after the system has said that it isn't the input.
+- An output file is saved only after the system has said that it isn't the input. An input is opened
+  only after the system has said that it isn't a regular file, or isn't standard output.
 - Where a new output file is given a mode, that has no permission for the group or others that the
   input's mode denies them. That every new file is given one or else is private, and the mode that
   it really has, finished or not, are only tested.

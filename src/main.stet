@@ -107,6 +107,17 @@ fn apply_memory_limit(text: Str) -> memory.Limit {
 
 fn stdout_path() -> Path { "/dev/stdout" }
 
+// Standard error is the input too, as after `2>&1`, so even a message would spoil it.
+type NowhereToReport {}
+
+// A terminal may well be both the input and the output, so only a regular file is refused.
+fn refuse_to_print_into(input: cli.File) {
+  if io.stat(input.path())?.kind == :file and io.is_same_file(input.path(), stdout_path()) {
+    if io.is_same_file(input.path(), "/dev/stderr") { fail NowhereToReport {} }
+    fail cli.invalid("mailpack", "standard output is the same file as the input")
+  }
+}
+
 fn refuse_to_overwrite(input: cli.File, out: cli.File) {
   if io.is_same_file(input.path(), out.path()) {
     fail cli.invalid("mailpack", "--out is the same file as the input")
@@ -143,6 +154,7 @@ fn pack(
 }
 
 fn compress(list: cli.File, options: CompressOptions) {
+  refuse_to_print_into(list)
   limit = apply_memory_limit(options.memory)
   refuse_to_overwrite(list, options.out)
   file = io.open(list.path())
@@ -156,6 +168,7 @@ fn compress(list: cli.File, options: CompressOptions) {
 }
 
 fn decompress(file: cli.File, options: DecompressOptions) {
+  refuse_to_print_into(file)
   limit = apply_memory_limit(options.memory)
   if options.out is some(out) { refuse_to_overwrite(file, out) }
   opened = io.open(file.path())
@@ -170,6 +183,7 @@ fn decompress(file: cli.File, options: DecompressOptions) {
 }
 
 fn analyze(list: cli.File, options: AnalyzeOptions) {
+  refuse_to_print_into(list)
   limit = apply_memory_limit(options.memory)
   file = io.open(list.path())
   summary = pack(file, limit, not options.no_header, options.top, _ => {})
@@ -196,6 +210,7 @@ fn main() -> u8 {
     return match e {
       Refusal(refusal) => io.report(1, "mailpack: {refusal}")
       cli.Error(misuse) => cli.report(misuse)
+      NowhereToReport(_) => 2
       io.Error(failure) => io.report(3, "mailpack: {failure}")
     }
   }

@@ -289,7 +289,7 @@ test "two runs that share an archive act as if one ran after the other" with sce
 test "a list that gains a row while it's compressed isn't archived without it" with scenarios {
   with_tool(() => {
     (outcome, change) = sim.pause_at_file_operation(
-      16,  // The list has been read by then, and the archive not yet saved.
+      19,  // The list has been read by then, and the archive not yet saved.
       1m,
       () => run_command("compress list.csv -o packed"),
       _ => write_file("list.csv", "{awkward_list}\nIda Poe,15,Mill Lane,York,YO1 7AB"),
