@@ -15,6 +15,13 @@ done
 test "$(size walk.mpk)" -lt 2200000
 test "$(size shuffled.mpk)" -lt 5700000
 
+# Carriage returns between the rows do as well as line feeds.
+"$PROGRAM" sample --rows 20000 | tr '\n' '\r' > mac.csv
+"$PROGRAM" compress mac.csv -o mac.mpk > report
+"$PROGRAM" decompress mac.mpk | cmp - mac.csv
+grep -q '^20,001 rows' report
+test "$(size mac.mpk)" -lt 46000
+
 # The archive doesn't depend on the cores, or on how the list arrives.
 head -n 100000 list.csv > part.csv
 "$PROGRAM" compress part.csv -o file.mpk -m 32M > /dev/null
