@@ -1,5 +1,7 @@
 // The whole command, on lists as other programs export them.
+import random
 import server/scenarios { CommandResult, run_command, write_file }
+import ./helpers { drawn_rows }
 import ./main
 
 fn with_tool(scene: fn()) { scenarios.run(main.main, autostart: false, scene) }
@@ -94,5 +96,37 @@ test "a carriage return before a line feed isn't counted" with scenarios {
     list = "name,town\r\nAnn,Le\reds\r\nBob,York\r\n"
     write_file("dos.csv", list)
     expect run_command("compress dos.csv -o dos.mpk") == CommandResult { stdout: dos_report }
+  })
+}
+
+test "each address is listed at its line, whatever ends the lines" (seed: Int) with scenarios {
+  var rng = random.new(seed), lines = List<Int>(), line = 1
+  rows = drawn_rows(edit rng, rng.between(1, 30), 3)
+  for row in rows {
+    lines.push(line)
+    line += row.count("\n")
+  }
+
+  list = rows.join("").replace("\n", each("\n", "\r\n", "\r"))
+  with_tool(() => {
+    write_file("in", list)
+    printed = run_command("analyze in --no-header --top 30").stdout.lines().last_items(rows.size)
+    expect printed.filter_map(address => address.words().get(1)?.to_int()).sorted() == lines
+  })
+}
+
+// The list is `padding` bytes of a row, and then `rest`.
+fn rows_found(padding: Int, rest: Str) -> Int? {
+  write_file("in", "x".repeat(padding) + rest)
+  run_command("analyze in").stdout.cut_text("\n\n").1?.words().first()?.to_int()
+}
+
+test "only the first 64 KiB decide, and the choice then holds throughout" with scenarios {
+  set_time_limit(120s)
+  with_tool(() => {
+    expect rows_found(65_535, "\ra\rb\nc\nd\ne") == 3  // The first return is the last to count.
+    expect rows_found(65_536, "\ra\rb\rc\rd") == 2     // Here none does, and a long row goes on.
+    expect rows_found(65_535, "\r\na\rb\rc\r") == 3    // Its line feed is just outside.
+    expect rows_found(65_534, "\n\ra\rb\rc") == 2      // It's a tie.
   })
 }

@@ -26,6 +26,7 @@ pub table Piece | text: Str {
   tab           | "\t"
   quote         | "\""
   line_feed     | "\n"
+  lone_return   | "\r"
   line_break    | "\r\n"
   space         | " "
   zero          | "0"

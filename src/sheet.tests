@@ -61,6 +61,30 @@ test "a properly quoted list is cut into the cells that it was written from" (se
   expect rows_of(rows.join("").replace("/", "")) == rows
 }
 
+fn has_more_lone_returns(text: Str) -> Bool {
+  text.replace("\r\n", "").count("\r") > text.count("\n")
+}
+
+test "rows end at whichever is commoner, lone carriage returns or line feeds" (
+  pieces: List<Piece>,
+) {
+  text = text_of(pieces).replace("\"", "")
+  line_end = if has_more_lone_returns(text) { "\r" } else { "\n" }
+  rows = text.replace(line_end, "{line_end}/").split('/').filter(row => not row.is_empty())
+  expect rows_of(text).map(row => row.replace("/", "")) == rows.map(row => "{row}")
+}
+
+test "carriage returns then do all that line feeds would, and those nothing" (pieces: List<Piece>) {
+  drawn = text_of(pieces)
+  text = "\r".repeat(1 + drawn.count("\n")) + drawn
+  with_line_feeds = rows_of(text.replace("\n", "~").replace("\r", "\n"))
+  expect rows_of(text) == with_line_feeds.map(row => row.replace("\n", "\r").replace("~", "\n"))
+}
+
+test "a line feed after a quote doesn't close the cell, if carriage returns end the rows" {
+  expect rows_of("\"a,b\"\nc\rd,e\r") == ["\"a,/b\"\nc\r", "d,/e\r"]
+}
+
 test "a stray quote spoils no other row" {
   expect rows_of("\"a,b\nc,\"d\"\ne,\"f\n") == ["\"a,/b\n", "c,/\"d\"\n", "e,/\"f\n"]
 }
