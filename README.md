@@ -38,6 +38,10 @@ first row names them, unless you pass `--no-header`. `--memory` is 256M by defau
 is 1 if an archive is refused, 2 for a bad command line, and 3 if reading or writing fails. It's 2
 as well if `-o` or standard output is the same file as the input, and nothing is written.
 
+Rows end in a line feed, with or without a carriage return. But if a list's first 64 KiB has more
+carriage returns that no line feed follows than it has line feeds, then carriage returns end its
+rows and count its lines throughout, and a line feed is an ordinary byte.
+
 A new output file gets the usual permissions, less any that its input denies to the group or to
 others, so a private list gets a private archive. An input that isn't a regular file, such as a
 pipe, denies nothing. A file that `-o` replaces keeps its mode. The input's owner and group aren't

@@ -4,7 +4,7 @@ import io
 import system
 import ./block { Shape }
 import ./frame { Header }
-import ./layout { Layout, max_row_bytes }
+import ./layout { Layout, bytes_to_detect, max_row_bytes }
 import ./memory { Limit, mebibyte }
 import ./report { Report }
 import ./sheet { Sheet }
@@ -72,7 +72,7 @@ pub fn compress(
 
   claim if succeeds { Report.add.calls.size == Progress.pass_on.calls.size }
 
-  _ = input.fill(max_row_bytes)
+  _ = input.fill(bytes_to_detect)
   layout = Layout.detect(input.buffered())
   names = layout.field_names(if has_header { input.buffered() } else { [] })
   var summary = Report.new(names, has_header, top, signature.size), progress = Progress {}

@@ -9,29 +9,45 @@ import ./street_line { Style }
 pub const max_row_bytes = 1 << 16
 const max_columns = 48
 
+// `Layout.detect` needs one byte more than it examines, to see what follows a carriage return.
+pub const bytes_to_detect = max_row_bytes + 1
+
 const delimiters: [u8; 4] = [',', '\t', ';', '|']
 const rows_to_examine = 200
 const byte_order_mark: [u8; 3] = [0xef, 0xbb, 0xbf]
 const max_name_bytes = 32
 
 // `styles` has an item for each column. One that holds a street line makes two fields.
-pub type Layout { delimiter: u8, styles: List<Style?> } where 1 <= styles.size <= max_columns
+pub type Layout { pub readonly line_end: u8, delimiter: u8, styles: List<Style?> }
+  where 1 <= styles.size <= max_columns
 
 // Rows may leave off blanks at their ends, so there are as many columns as the longer rows have.
 pub fn Layout.detect(text: [u8]) -> Layout {
-  delimiter = commonest_delimiter(text)
-  rows = first_rows(text, byte => byte == delimiter)
+  line_end = commonest_line_end(text)
+  delimiter = commonest_delimiter(text, line_end)
+  rows = first_rows(text, line_end, byte => byte == delimiter)
   column_count = percentile(rows.map(cells => cells.size), 90) else 1
   styles = List.filled_by(min(column_count, max_columns), column => {
     street_line.detect(rows.filter_map(cells => cells.get(column)))
   })
 
-  Layout { delimiter, styles }
+  Layout { line_end, delimiter, styles }
+}
+
+// Returns a line feed, unless there are more carriage returns that no line feed follows.
+fn commonest_line_end(text: [u8]) -> u8 {
+  var line_feeds = 0, lone_returns = 0
+  for at, byte in text.first_items(max_row_bytes) {
+    if byte == '\n' { line_feeds += 1 }
+    if byte == '\r' and text.get(at + 1) != '\n' { lone_returns += 1 }
+  }
+
+  if lone_returns > line_feeds { '\r' } else { '\n' }
 }
 
 // Returns the one that a typical row has most of, outside of its quoted cells.
-fn commonest_delimiter(text: [u8]) -> u8 {
-  rows = first_rows(text, byte => delimiters.has(byte))
+fn commonest_delimiter(text: [u8], line_end: u8) -> u8 {
+  rows = first_rows(text, line_end, byte => delimiters.has(byte))
   commonest = delimiters.max_by(delimiter => {
     percentile(rows.map(cells => cells.count(cell => cell.last() == delimiter)), 50) else 0
   })
@@ -40,11 +56,11 @@ fn commonest_delimiter(text: [u8]) -> u8 {
 }
 
 // Returns the cells of each row at the start of the text.
-fn first_rows(text: [u8], is_delimiter: fn(u8) -> Bool) -> List<List<[u8]>> {
+fn first_rows(text: [u8], line_end: u8, is_delimiter: fn(u8) -> Bool) -> List<List<[u8]>> {
   var rows = List<List<[u8]>>(), rest = text.first_items(max_row_bytes)
   while not rest.is_empty() and rows.size < rows_to_examine {
     var cells = List<[u8]>()
-    size = each_cell(rest, is_delimiter, (start, end) => cells.push(rest[start..end]))
+    size = each_cell(rest, line_end, is_delimiter, (start, end) => cells.push(rest[start..end]))
     rows.push(cells)
     rest = rest[size..]
   }
@@ -65,7 +81,7 @@ pub fn Layout.field_count(self) -> Int {
 // Names each field for a report, by its column's title in `header` or else by the column's number.
 pub fn Layout.field_names(self, header: [u8]) -> List<Text> {
   unmarked = header.strip_prefix(byte_order_mark) else header
-  titles = first_rows(unmarked, byte => byte == @delimiter).first() else []
+  titles = first_rows(unmarked, @line_end, byte => byte == @delimiter).first() else []
   var names = List<Text>()
   for column, style in @styles {
     cell = titles.get(column) else []
@@ -99,6 +115,7 @@ pub fn Layout.cut_row(self, text: [u8], start: Int, edit cuts: List<u32>) {
   var column = 0
   size = each_cell(
     row,
+    @line_end,
     byte => byte == @delimiter,
     (from, to) => {
       invariant column >= 0
@@ -122,14 +139,19 @@ pub fn Layout.cut_row(self, text: [u8], start: Int, edit cuts: List<u32>) {
 }
 
 // Passes `visit` the start and end of each cell in the first row, and returns the row's size.
-inline fn each_cell(text: [u8], is_delimiter: fn(u8) -> Bool, visit: fn(Int, Int)) -> Int {
+inline fn each_cell(
+  text: [u8],
+  line_end: u8,
+  is_delimiter: fn(u8) -> Bool,
+  visit: fn(Int, Int),
+) -> Int {
   var start = 0, at = if text.starts_with(byte_order_mark) { byte_order_mark.size } else { 0 }
   loop {
-    at += quoted_size(text[at..], is_delimiter)
-    while at < text.size and not is_delimiter(text[at]) and text[at] != '\n' { at += 1 }
+    at += quoted_size(text[at..], line_end, is_delimiter)
+    while at < text.size and not is_delimiter(text[at]) and text[at] != line_end { at += 1 }
     end = min(at + 1, text.size)
     visit(start, end)
-    if end == text.size or text[at] == '\n' { return end }
+    if end == text.size or text[at] == line_end { return end }
     start = end
     at = end
   }
@@ -137,13 +159,13 @@ inline fn each_cell(text: [u8], is_delimiter: fn(u8) -> Bool, visit: fn(Int, Int
 
 // Returns the size of a cell that's properly quoted, or else 0, so that a stray quote doesn't
 // swallow the rows after it.
-inline fn quoted_size(text: [u8], is_delimiter: fn(u8) -> Bool) -> Int {
+inline fn quoted_size(text: [u8], line_end: u8, is_delimiter: fn(u8) -> Bool) -> Int {
   if text.first() != '"' { return 0 }
   var at = 1
   while text[at..].find('"') is some(offset) {
     at += offset + 1
     next = text.get(at) else return at
-    if is_delimiter(next) or next is '\r' | '\n' { return at }
+    if is_delimiter(next) or next == '\r' or next == line_end { return at }
     if next != '"' { return 0 }
     at += 1
   }

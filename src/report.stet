@@ -50,7 +50,7 @@ pub fn Report.new(take names: List<Text>, has_header: Bool, top: TopCount, start
 pub fn Report.add(edit self, sheet: Sheet, block: Block, frame_size: Int) {
   // Every row but the header is an address, which costs what its cells do.
   claim @seen == old @seen + addresses_in(old self, sheet, block, sheet.row_count)
-  claim @next_line == old @next_line + line_feeds(sheet.text)
+  claim @next_line == old @next_line + line_ends(sheet.text, sheet.line_end)
   claim @row_count == old @row_count + sheet.row_count
 
   for field, parent in block.tree.parents {
@@ -64,12 +64,12 @@ pub fn Report.add(edit self, sheet: Sheet, block: Block, frame_size: Int) {
 
   for row in 0..sheet.row_count {
     invariant @seen == old @seen + addresses_in(old self, sheet, block, row)
-    invariant @next_line == old @next_line + line_feeds(sheet.text_before(row * sheet.field_count))
+    invariant @next_line == old @next_line + lines_before(sheet, row)
     invariant @row_count == old @row_count + row
 
     prove sheet.text_before((row + 1) * sheet.field_count)
       == sheet.text_before(row * sheet.field_count) + sheet.row(row)
-    @add_row(sheet.row(row), block, row)
+    @add_row(sheet.row(row), sheet.line_end, block, row)
   }
 
   @block_count += 1
@@ -77,7 +77,7 @@ pub fn Report.add(edit self, sheet: Sheet, block: Block, frame_size: Int) {
   @archive_size += frame_size
 }
 
-fn Report.add_row(edit self, text: [u8], block: Block, row: Int) {
+fn Report.add_row(edit self, text: [u8], line_end: u8, block: Block, row: Int) {
   claim @seen
     == if @has_header and old @row_count == 0 {
       old @seen
@@ -85,7 +85,8 @@ fn Report.add_row(edit self, text: [u8], block: Block, row: Int) {
       old @seen + [Seen { line: old @next_line, cost: row_cost(block, row) }]
     }
 
-  claim @next_line == old @next_line + line_feeds(text) and @row_count == old @row_count + 1
+  claim @next_line == old @next_line + line_ends(text, line_end)
+    and @row_count == old @row_count + 1
 
   cost = block.cell_costs.sum(costs => Int(costs[row]))
   is_header = @has_header and @row_count == 0
@@ -93,11 +94,12 @@ fn Report.add_row(edit self, text: [u8], block: Block, row: Int) {
     @seen = proof_only(@seen + [Seen { line: @next_line, cost }])
     if @costliest.has_room_for(cost) {
       costliest_field = block.cell_costs.find_max_by(costs => costs[row]) else panic("no fields")
-      @costliest.offer(Address { cost, line: @next_line, costliest_field, text: excerpt(text) })
+      shown = excerpt(text, line_end)
+      @costliest.offer(Address { cost, line: @next_line, costliest_field, text: shown })
     }
   }
 
-  @next_line += text.count(byte => byte == '\n')
+  @next_line += text.count(byte => byte == line_end)
   @row_count += 1
 }
 
@@ -105,7 +107,7 @@ fn Report.add_row(edit self, text: [u8], block: Block, row: Int) {
 spec fn addresses_in(report: Report, sheet: Sheet, block: Block, count: Int) -> [Seen] {
   first = if report.has_header and report.row_count == 0 { 1 } else { 0 }
   range_list(first, count).map(row => Seen {
-    line: report.next_line + line_feeds(sheet.text_before(row * sheet.field_count)),
+    line: report.next_line + lines_before(sheet, row),
     cost: row_cost(block, row),
   })
 }
@@ -114,10 +116,14 @@ spec fn row_cost(block: Block, row: Int) -> Int {
   block.cell_costs.sum(costs => Int(costs.get(row) else 0))
 }
 
-spec fn line_feeds(text: [u8]) -> Int { text.count(byte => byte == '\n') }
+spec fn line_ends(text: [u8], line_end: u8) -> Int { text.count(byte => byte == line_end) }
 
-fn excerpt(row: [u8]) -> Text {
-  line = row.trim_end_chars(ascii_set("\r\n"))
+spec fn lines_before(sheet: Sheet, row: Int) -> Int {
+  line_ends(sheet.text_before(row * sheet.field_count), sheet.line_end)
+}
+
+fn excerpt(row: [u8], line_end: u8) -> Text {
+  line = row.trim_end_chars(if line_end == '\n' { ascii_set("\r\n") } else { ascii_set("\r") })
   if line.size <= max_shown_bytes { return line.utf8_lossy() }
   "{line[..max_shown_bytes].trim_partial_char().utf8_lossy()}…"
 }

@@ -60,6 +60,10 @@ test "fields are named by the header, or else by their columns" {
   expect Layout.detect(german).field_names(german) == ["Straße (street)", "Straße (number)"]
 }
 
+test "a line feed is shown as part of an address, if carriage returns end the rows" {
+  expect report_on(["a,b\r1,2\n\r"]).costliest.addresses[0].text == "1,2\n"
+}
+
 test "a list can't send control codes to the terminal, or flood it" {
   text = report_on(["a\u{1b}[2J,b\n\u{1b}[2J,{"é".repeat(500)}\n"]).text()
   expect not text.contains("\u{1b}") and text.contains("é…") and text.size < 500

@@ -8,6 +8,7 @@ pub type Sheet {
   pub readonly text: [u8],
   pub readonly row_count: Int,
   pub readonly field_count: Int,
+  pub readonly line_end: u8,
   cuts: List<u32>,
 }
   claim 0 <= @row_count <= @text.size and 1 <= @field_count <= 255
@@ -23,7 +24,7 @@ pub fn Sheet.read(text: [u8], layout: Layout, limit: memory.Limit) -> Sheet {
   // It's the start of the text, and takes at least a row of it, so that a run comes to an end.
   claim result.text.is_prefix_of(text)
   claim (result.row_count == 0) == text.is_empty()
-  claim result.field_count == layout.field_count()
+  claim result.field_count == layout.field_count() and result.line_end == layout.line_end
   claim never panics
   claim terminates
 
@@ -40,7 +41,7 @@ pub fn Sheet.read(text: [u8], layout: Layout, limit: memory.Limit) -> Sheet {
   }
 
   cuts.truncate(1 + row_count * field_count)
-  Sheet { text: text[..size], row_count, field_count, cuts }
+  Sheet { text: text[..size], row_count, field_count, line_end: layout.line_end, cuts }
 }
 
 pub fn Sheet.row(self, row: Int) -> [u8] {

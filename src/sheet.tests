@@ -76,7 +76,7 @@ test "rows end at whichever is commoner, lone carriage returns or line feeds" (
 
 test "carriage returns then do all that line feeds would, and those nothing" (pieces: List<Piece>) {
   drawn = text_of(pieces)
-  text = "\r".repeat(1 + drawn.count("\n")) + drawn
+  text = "\r".repeat(2 + drawn.count("\n")) + drawn  // The last of those may not be lone.
   with_line_feeds = rows_of(text.replace("\n", "~").replace("\r", "\n"))
   expect rows_of(text) == with_line_feeds.map(row => row.replace("\n", "\r").replace("~", "\n"))
 }
