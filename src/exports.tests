@@ -130,3 +130,55 @@ test "only the first 64 KiB decide, and the choice then holds throughout" with s
     expect rows_found(65_534, "\n\ra\rb\rc") == 2      // It's a tie.
   })
 }
+
+const tabs_report = """
+  What each field costs alone, and how much of that each parent saves
+     field  bits a row  1  2  3
+  1  name        53.33  .  .  .
+  2  flat        45.33  .  .  .
+  3  town        64.00  .  .  .
+
+  3 rows in 1 block: 39 bytes to 70 (179.5%)
+
+  field  parent  by      rows  bytes alone  bytes
+  name   -       values     3           20     20
+  flat   -       values     3           17     17
+  town   -       values     3           24     24
+
+  Costliest addresses
+   bits  line  mostly  address
+  117.8     3  town    B\u{fffd}b→Top→York
+  105.0     2  town    Ann→→Leeds
+
+  """
+
+test "a tab in a listed address is shown as an arrow" with scenarios {
+  with_tool(() => {
+    list = "name\tflat\ttown\nAnn\t\tLeeds\nB\u{1b}b\tTop\tYork\n"
+    write_file("tabs.txt", list)
+    expect run_command("analyze tabs.txt") == CommandResult { stdout: tabs_report }
+  })
+}
+
+const mac_tabs_report = """
+  2 rows in 1 block: 19 bytes to 50 (263.2%)
+
+  field     parent  by      rows  bytes alone  bytes
+  column 1  -       values     2           15     15
+  column 2  -       values     2           18     18
+
+  Costliest addresses
+  bits  line  mostly    address
+  96.4     1  column 2  Ann→Leeds
+  81.5     2  column 2  Bob→York
+
+  """
+
+test "a list may have both tabs and carriage returns" with scenarios {
+  with_tool(() => {
+    list = "Ann\tLeeds\rBob\tYork\r"
+    write_file("both.txt", list)
+    expect run_command("compress both.txt -o both.mpk --no-header")
+      == CommandResult { stdout: mac_tabs_report }
+  })
+}
