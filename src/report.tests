@@ -69,6 +69,19 @@ test "a list can't send control codes to the terminal, or flood it" {
   expect not text.contains("\u{1b}") and text.contains("é…") and text.size < 500
 }
 
+test "an address's first 120 bytes are each shown, and just its tabs as arrows" (seed: Int) {
+  var rng = random.new(seed), address = "", shown = ""
+  glyphs = [("a", "a"), (",", ","), ("\t", "→"), ("\u{b}", "\u{fffd}"), ("\u{1b}", "\u{fffd}")]
+  for at in 0..rng.between(1, 130) {
+    (byte, glyph) = glyphs[rng.below(glyphs.size)]
+    address.add(byte)
+    if at < 120 { shown.add(glyph) }
+  }
+
+  if address.size > 120 { shown.add("…") }
+  expect report_on(["title\n{address}\n"]).text().ends_with("  {shown}\n")
+}
+
 // A plain model, which ranks every address. `block_rows` says how many rows each block has.
 fn ranking(rows: [Text], block_rows: [Int], has_header: Bool) -> List<Address> {
   layout = Layout.detect(rows.join(""))
