@@ -5,7 +5,6 @@
 - SPEC.md gives no figure for the memory limit. It's an option, and is taken to cover the whole process, for restoring a list as well as for compressing it.
 - Should lists in UTF-16 be understood? They come back exactly, but their reports are garbled, and their archives are 1.3 times the size.
 - Should the costliest addresses allow for a block's cold start? They're ranked by their real bits, so on a million addresses at 32M, 23 of the top 100 are among a block's first 20 rows. The alternative would find more mistakes, but wouldn't be what they cost.
-- Should the report show a tab as a space? Like any control character it's shown as U+FFFD, which makes a tab-separated address hard to read.
 
 ## Rules that must always hold
 1. I get my list back byte for byte: spelling, blanks, order, duplicates and unusual towns.
@@ -30,7 +29,7 @@
 - Each block has its own tree, so the report may have several lines for one field. Any saving earns a parent, even one byte.
 - A field is coded by steps when that measures cheaper. It isn't tried for free text, whose distinct cells, less their numbers, take over 32 bytes a row.
 - An address costs the bits of its own choices, and an equal share of the spelling of each value that it has. Of two that cost the same, the earlier is listed first. A block's first few addresses cost more, since nothing has been learned yet.
-- The report counts the header as a row, but never lists it as an address. It shows an address's first 120 bytes, with control characters replaced.
+- The report counts the header as a row, but never lists it as an address. It shows an address's first 120 bytes, with each tab as `→` and any other control character as U+FFFD. A tab in a field's name is U+FFFD too.
 - A block that wouldn't shrink is stored as it is. The report still shows what coding it would have cost.
 - The delimiter, the columns and the street lines are found from the first 200 rows, within the first 64 KiB.
 - Lone carriage returns and line feeds are counted inside quotes too. A carriage return that's the last byte of the first 64 KiB isn't lone if the next byte is a line feed.

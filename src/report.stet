@@ -184,7 +184,8 @@ fn Report.costliest_table(self) -> Text {
   var rows: List<List<Text>> = [["bits", "line", "mostly", "address"]]
   for address in @costliest.addresses {
     bits = (F64(address.cost) / 100.0).to_fixed(1)
-    rows.push([bits, "{address.line}", @names[address.costliest_field], address.text])
+    shown = address.text.replace("\t", "→")  // The table replaces other control characters.
+    rows.push([bits, "{address.line}", @names[address.costliest_field], shown])
   }
 
   format_table(rows, [Align.right, :right])
