@@ -182,3 +182,27 @@ test "a list may have both tabs and carriage returns" with scenarios {
       == CommandResult { stdout: mac_tabs_report }
   })
 }
+
+const utf16_warning = "mailpack: this list looks like UTF-16; as UTF-8 it would give a readable "
+  + "report and a smaller archive\n"
+
+const utf16_report = """
+  2 rows in 1 block: 12 bytes to 43 (358.3%)
+
+  field  parent  by      rows  bytes alone  bytes
+  ??a?   -       values     2           13     13
+  ?b???  -       values     2           13     13
+
+  Costliest addresses
+  bits  line  mostly  address
+  21.6     2  ??a?    ?
+
+  """.replace("?", "\u{fffd}")
+
+test "a UTF-16 list's garbled report comes with the reason" with scenarios {
+  with_tool(() => {
+    write_file("in", [0xff, 0xfe, 'a', 0, ',', 0, 'b', 0, '\r', 0, '\n', 0])
+    expect run_command("compress in -o out")
+      == CommandResult { stdout: utf16_report, stderr: utf16_warning }
+  })
+}
