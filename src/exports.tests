@@ -1,6 +1,6 @@
 // The whole command, on lists as other programs export them.
 import random
-import server/scenarios { CommandResult, run_command, write_file }
+import server/scenarios { CommandResult, read_file_bytes, run_command, write_file }
 import ./helpers { drawn_rows }
 import ./main
 
@@ -204,5 +204,21 @@ test "a UTF-16 list's garbled report comes with the reason" with scenarios {
     write_file("in", [0xff, 0xfe, 'a', 0, ',', 0, 'b', 0, '\r', 0, '\n', 0])
     expect run_command("compress in -o out")
       == CommandResult { stdout: utf16_report, stderr: utf16_warning }
+  })
+}
+
+test "just a list that begins with a UTF-16 mark is warned of, and it comes back" with scenarios {
+  set_time_limit(120s)
+  with_tool(() => {
+    bytes: [u8; 3] = [0xff, 0xfe, 'a']
+    list = concat([[each(bytes), each(bytes), each(bytes)]])[..each(0..=3)]
+    is_marked = list.be16(0) is some(0xfffe | 0xfeff)
+    write_file("in", list)
+    outcome = run_command(each("analyze in", "compress in -o out"))
+    expect outcome.exit_code == 0 and outcome.stderr == if is_marked { utf16_warning } else { "" }
+    if read_file_bytes("out") is not none {
+      expect run_command("decompress out -o back") == CommandResult {}
+      expect read_file_bytes("back") == list
+    }
   })
 }

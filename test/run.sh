@@ -29,6 +29,11 @@ cat part.csv | STET_CORES=1 "$PROGRAM" compress /dev/stdin -o pipe.mpk -m 32M > 
 cmp file.mpk pipe.mpk
 cat pipe.mpk | "$PROGRAM" decompress /dev/stdin -m 32M | cmp - part.csv
 
+# A UTF-16 list of several blocks is warned of once, even if its first byte comes by itself.
+{ printf '\376'; sleep 0.2; printf '\377'; cat part.csv; } |
+  "$PROGRAM" analyze /dev/stdin -m 32M > /dev/null 2> error
+test "$(grep -c UTF-16 error)" -eq 1
+
 # Damage in a late block leaves no part of the list behind.
 head -c $(($(size file.mpk) - 1)) file.mpk > cut.mpk
 code=0
