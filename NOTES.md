@@ -3,7 +3,7 @@
 ## Open questions
 - SPEC.md names no file format for a list. It's taken to be delimited text, such as CSV, with one address in each row. Any other file is accepted too, and comes back exactly.
 - SPEC.md gives no figure for the memory limit. It's an option, and is taken to cover the whole process, for restoring a list as well as for compressing it.
-- Should lists in UTF-16 be understood? They come back exactly, but their reports are garbled, and their archives are 1.3 times the size.
+- Should a UTF-16 list be left out of the rule for carriage returns? The rule goes by bytes, so it's taken to cover one too. Such a list with more 0D than 0A bytes in its first 64 KiB is now cut differently, and still comes back exactly.
 - Should the costliest addresses allow for a block's cold start? They're ranked by their real bits, so on a million addresses at 32M, 23 of the top 100 are among a block's first 20 rows. The alternative would find more mistakes, but wouldn't be what they cost.
 
 ## Rules that must always hold

@@ -42,6 +42,10 @@ Rows end in a line feed, with or without a carriage return. But if a list's firs
 carriage returns that no line feed follows than it has line feeds, then carriage returns end its
 rows and count its lines throughout, and a line feed is an ordinary byte.
 
+UTF-16 isn't understood. Such a list comes back exactly, but its report is garbled, and its archive
+is larger than it would be as UTF-8. `compress` and `analyze` warn of that on standard error, if the
+list begins with the bytes FF FE or FE FF.
+
 A new output file gets the usual permissions, less any that its input denies to the group or to
 others, so a private list gets a private archive. An input that isn't a regular file, such as a
 pipe, denies nothing. A file that `-o` replaces keeps its mode. The input's owner and group aren't

@@ -138,6 +138,16 @@ fn cancel_at_signal<E>(save: fn() fails E) {
   if received is some(signal) { Signals.exit_with_signal(signal) }
 }
 
+fn warn_of_utf16(edit input: io.Reader) {
+  _ = input.fill(2)
+  if input.buffered() is [0xff, 0xfe, ..] | [0xfe, 0xff, ..] {
+    io.print_error(
+      "mailpack: this list looks like UTF-16; "
+        + "as UTF-8 it would give a readable report and a smaller archive"
+    )
+  }
+}
+
 // Fails if the list changes meanwhile, since the archive could then have parts of two versions.
 fn pack(
   list: io.File,
@@ -148,6 +158,7 @@ fn pack(
 ) -> Report {
   at_start = list.stat()
   var input = list.reader()
+  warn_of_utf16(edit input)
   summary = archive.compress(edit input, limit, has_header, top, add)
   if at_start.kind == :file and list.stat() != at_start { fail list.error(:changed) }
   summary
