@@ -1,10 +1,8 @@
 # Notes
 
 ## Open questions
-- SPEC.md names no file format for a list. It's taken to be delimited text, such as CSV, with one address in each row. Any other file is accepted too, and comes back exactly.
-- SPEC.md gives no figure for the memory limit. It's an option, and is taken to cover the whole process, for restoring a list as well as for compressing it.
 - Should a UTF-16 list be left out of the rule for carriage returns? The rule goes by bytes, so it's taken to cover one too. Such a list with more 0D than 0A bytes in its first 64 KiB is now cut differently, and still comes back exactly.
-- Should the costliest addresses allow for a block's cold start? They're ranked by their real bits, so on a million addresses at 32M, 23 of the top 100 are among a block's first 20 rows. The alternative would find more mistakes, but wouldn't be what they cost.
+- Should the message about standard output be given even when standard error is the input too, as in `>> a.mpk 2>&1`? It would be added to the input, so the run exits with 2 and says nothing.
 
 ## Rules that must always hold
 1. I get my list back byte for byte: spelling, blanks, order, duplicates and unusual towns.
@@ -18,17 +16,18 @@
 9. A new output file's mode never gives the group or others a permission that its input's mode denies them, even while it's being written.
 
 ## Other rules
+- A list is delimited text, but any other file is accepted too, and comes back exactly.
 - `-o` replaces a file that's already there. The report is printed after the archive is saved, so an exit code of 3 for a lost report leaves a good archive.
 - The input's mode is read once, before anything is written. If an old output is removed just as it's about to be replaced, the new one gets mode 0600.
 - If a list's size or modification time changes while it's read, the run exits with 3 and saves nothing. A pipe is taken as it comes.
 - At Ctrl-C, SIGTERM or SIGHUP, a run with `-o` finishes its block, removes its unfinished file and ends by that signal. After a minute, a second Ctrl-C, SIGKILL or a power cut, a hidden `.NAME.*.saving~` may stay until the next save of NAME.
-- A run whose standard output is its input is refused even if it would print nothing. If standard error is that file too, as after `2>&1`, it exits with 2 and no message. Standard error by itself isn't compared with the input, and a shell's `>` empties the input before the run starts.
+- A run whose standard output is its input is refused even if it would print nothing. Standard error by itself isn't compared with the input, and a shell's `>` empties the input before the run starts.
 - Without `-o`, `decompress` prints each block once it's checked, so a damaged archive may print the start of its list before it's refused.
 - An archive can be restored with the limit that it was made with. If the limit is too low for a block, the message says what that block needs.
 - The same list and limit always give the same archive, on any number of cores.
 - Each block has its own tree, so the report may have several lines for one field. Any saving earns a parent, even one byte.
 - A field is coded by steps when that measures cheaper. It isn't tried for free text, whose distinct cells, less their numbers, take over 32 bytes a row.
-- An address costs the bits of its own choices, and an equal share of the spelling of each value that it has. Of two that cost the same, the earlier is listed first. A block's first few addresses cost more, since nothing has been learned yet.
+- An address costs the bits of its own choices, and an equal share of the spelling of each value that it has. Of two that cost the same, the earlier is listed first.
 - The report counts the header as a row, but never lists it as an address. It shows an address's first 120 bytes, with each tab as `→` and any other control character as U+FFFD. A tab in a field's name is U+FFFD too.
 - A block that wouldn't shrink is stored as it is. The report still shows what coding it would have cost.
 - The delimiter, the columns and the street lines are found from the first 200 rows, within the first 64 KiB.

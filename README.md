@@ -12,7 +12,7 @@ Build it with `stet build -o tmp/mailpack`, and put that on your PATH.
     mailpack decompress list.mpk | cmp - list.csv   # or write it to a file, with -o
     mailpack analyze list.csv --memory 32M          # what each field saves on every other
 
-`compress` prints the tree, and the costliest addresses, which are often the ones with a mistake:
+`compress` prints the tree, and the costliest addresses:
 
     20,001 rows in 1 block: 1,405,241 bytes to 45,164 (3.2%)
 
@@ -32,11 +32,17 @@ Build it with `stet build -o tmp/mailpack`, and put that on your PATH.
      97.7  5386  town    Ms,Laura,Brookener,16,Ashringdale Road,Fairmingford,Kingsingbyshire,AS3 7CA
      88.0  3144  town    Mrs,Emma,Eastlefield,10,Dunercombe Street,Dundale,Kingsingbyshire,BR2 2CA
 
-A list has an address in each row, with commas, tabs, semicolons or bars between its fields. Its
-first row names them, unless you pass `--no-header`. `--memory` is 256M by default, and at least
-32M. A long list is cut into blocks that fit, so more memory gives a smaller archive. The exit code
-is 1 if an archive is refused, 2 for a bad command line, and 3 if reading or writing fails. It's 2
-as well if `-o` or standard output is the same file as the input, and nothing is written.
+Addresses are ranked by the bits that they really cost. A mistake can cost much, but so do rare
+names, new streets and a block's first rows, so this isn't a way to find mistakes. Of 50 wrong towns
+put into 100,000 addresses in street order, the top 100 had 3.
+
+A list is delimited text. It has an address in each row, with commas, tabs, semicolons or bars
+between its fields. Its first row names them, unless you pass `--no-header`. `--memory` covers the
+whole process, when restoring too, and is 256M by default and at least 32M. A long list is cut into
+blocks that fit, so more memory gives a smaller archive.
+
+The exit code is 1 if an archive is refused, 2 for a bad command line, and 3 if reading or writing
+fails. If `-o` or standard output is the same file as the input, it's 2, and nothing is written.
 
 Rows end in a line feed, with or without a carriage return. But if a list's first 64 KiB has more
 carriage returns that no line feed follows than it has line feeds, then carriage returns end its
@@ -87,8 +93,9 @@ stops if one of these fails. Restoring checks CRC-32s, which catch accidents but
   damaged or reordered archive, and accepts a good one, is only tested.
 - The list of the costliest is in order, and as long as it can be. Each entry has the line and the
   cost of a row other than the header, and no address in any block is left out for a cheaper one.
-  What each cell costs is only tested. So are ties, that no address is listed twice, and what's
-  printed, against a ranking of every address in drawn lists of several blocks.
+  Which byte ends a line, and what each cell costs, are only tested. So are ties, that no address is
+  listed twice, and what's printed, against a ranking of every address in drawn lists of several
+  blocks.
 - No block is encoded or decoded whose estimated memory is over the limit. Real memory is only
   measured, on ten kinds of list: by test/memory.sh at 32M, and by slow/memory.sh on longer lists
   and at up to 256M. Both allow 75% of the limit, and the worst took under 60%.
