@@ -39,6 +39,10 @@ claim before io.open(input) {
     or any io.stat(path) returned found { identical(path, input) and found?.kind != :file }
 }
 
+// No command gets round that by opening its input in another way.
+claim before archive.compress(_, _, _, _, _) { io.open returned _ }
+claim before archive.decompress(_, _, _) { io.open returned _ }
+
 // A new file is made with no permission for the group or others that the input denies them.
 claim before io.Folder.save_with(_, _, mode, _, _) {
   every io.open returned input {
