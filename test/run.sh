@@ -29,6 +29,10 @@ cat part.csv | STET_CORES=1 "$PROGRAM" compress /dev/stdin -o pipe.mpk -m 32M > 
 cmp file.mpk pipe.mpk
 cat pipe.mpk | "$PROGRAM" decompress /dev/stdin -m 32M | cmp - part.csv
 
+# A carriage return isn't taken to be lone because a pipe pauses after it, at just 64 KiB.
+{ head -c 65535 /dev/zero; printf '\r'; sleep 0.5; printf '\na\rb\rc\r'; } |
+  "$PROGRAM" analyze /dev/stdin | grep -q '^3 rows'
+
 # A UTF-16 list of several blocks is warned of once, even if its first byte comes by itself.
 { printf '\376'; sleep 0.2; printf '\377'; cat part.csv; } |
   "$PROGRAM" analyze /dev/stdin -m 32M > /dev/null 2> error
