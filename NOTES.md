@@ -1,19 +1,22 @@
 # Notes
 
 ## Open questions
-- Should a UTF-16 list be left out of the rule for carriage returns? The rule goes by bytes, so it's taken to cover one too. Such a list with more 0D than 0A bytes in its first 64 KiB is now cut differently, and still comes back exactly.
-- Should the message about standard output be given even when standard error is the input too, as in `>> a.mpk 2>&1`? It would be added to the input, so the run exits with 2 and says nothing.
+- Should a run be refused if standard error by itself is the base, as in `2>> jan.mpk`? The list has no such rule, but any message would change the base. So the run exits with 2 and says nothing.
+- Should a base that isn't read, because the archive stands alone, still narrow a new output's mode? It's taken not to. It still can't be `-o` or standard output.
 
 ## Rules that must always hold
 1. I get my list back byte for byte: spelling, blanks, order, duplicates and unusual towns.
 2. A field gets a parent only when that lowers its measured cost.
 3. No field depends on itself, directly or through others, so every archive can be read.
-4. A run stays within the memory that I allow it, however long the list is.
+4. A run stays within the memory that I allow it, however long the list or its base is.
 5. A damaged or incomplete archive is refused, and never passed off as my list.
 6. A run never leaves a half-written output file, and never changes its input through `-o` or standard output.
 7. The addresses that are listed as costliest are the ones that cost the most.
 8. An archive that I made years ago can still be read.
-9. A new output file's mode never gives the group or others a permission that its input's mode denies them, even while it's being written.
+9. A new output file's mode never gives the group or others a permission that either input's mode denies them, even while it's being written.
+10. With the right base, I get my list back byte for byte. With a missing, wrong or damaged one, I get a refusal, and never other addresses.
+11. A run never changes its base.
+12. A field draws on the base only where that lowers its measured cost.
 
 ## Other rules
 - A list is delimited text, but any other file is accepted too, and comes back exactly.
@@ -22,9 +25,10 @@
 - If a list's size or modification time changes while it's read, the run exits with 3 and saves nothing. A pipe is taken as it comes.
 - At Ctrl-C, SIGTERM or SIGHUP, a run with `-o` finishes its block, removes its unfinished file and ends by that signal. After a minute, a second Ctrl-C, SIGKILL or a power cut, a hidden `.NAME.*.saving~` may stay until the next save of NAME.
 - A run whose standard output is its input is refused even if it would print nothing. Standard error by itself isn't compared with the input, and a shell's `>` empties the input before the run starts.
+- If standard error is the input as well as standard output, as in `>> a.mpk 2>&1`, the run exits with 2 and says nothing.
 - Without `-o`, `decompress` prints each block once it's checked, so a damaged archive may print the start of its list before it's refused.
 - An archive can be restored with the limit that it was made with. If the limit is too low for a block, the message says what that block needs.
-- The same list and limit always give the same archive, on any number of cores.
+- The same list and limit always give the same archive, on any number of cores. With a base, that takes the same base list and file name too.
 - Each block has its own tree, so the report may have several lines for one field. Any saving earns a parent, even one byte.
 - A field is coded by steps when that measures cheaper. It isn't tried for free text, whose distinct cells, less their numbers, take over 32 bytes a row.
 - An address costs the bits of its own choices, and an equal share of the spelling of each value that it has. Of two that cost the same, the earlier is listed first.
@@ -32,4 +36,14 @@
 - A block that wouldn't shrink is stored as it is. The report still shows what coding it would have cost.
 - The delimiter, the columns and the street lines are found from the first 200 rows, within the first 64 KiB.
 - Lone carriage returns and line feeds are counted inside quotes too. A carriage return that's the last byte of the first 64 KiB isn't lone if the next byte is a line feed.
+- The rule for carriage returns goes by bytes, so it covers a UTF-16 list too.
 - Columns after the 48th stay in the 48th, and a row goes on as another after 64 KiB. Both only affect the size and the report.
+
+## Other rules for a base
+- A base has changed if its size, its modification time or its list has, or if its name no longer leads to the same file.
+- A base whose blocks need more memory than the limit is refused with 1, and the message says what the base needs.
+- The name that's recorded is the last part of the path as it was typed, even if that's a link.
+- The base's list is cut into rows and fields as the new list is, so one with another delimiter, or with lone carriage returns for line feeds, gains nothing.
+- A block draws on the base only if that saves more than it takes to say which rows match. Its matched rows are counted either way, and the header counts as a row.
+- An address also costs the bits that say which row it matches.
+- "Bytes alone", and the first table of `analyze`, leave the base out.
