@@ -70,6 +70,7 @@ data CompressOptions {
   memory: Text = default_memory,  // the most memory to use, from 32M up
   top: report.TopCount = 10,      // how many of the costliest addresses to list
   no_header: Bool,                // the first row is an address, and not the fields' names
+  quiet: Bool,                    // leave out the report
 }
 
 data DecompressOptions {
@@ -179,7 +180,7 @@ fn compress(list: cli.File, options: CompressOptions) {
   }))
 
   // This comes last, so that a reader who stops early doesn't cost the archive.
-  io.write_stdout(text)
+  if not options.quiet { io.write_stdout(text) }
 }
 
 fn decompress(file: cli.File, options: DecompressOptions) {

@@ -81,6 +81,18 @@ test "compress reports the tree and the costliest addresses" with scenarios {
   })
 }
 
+test "--quiet leaves out the report, but no warning or error" with scenarios {
+  with_tool(() => {
+    expect run_command("compress list.csv -o a --quiet") == CommandResult {}
+    expect read_file_bytes("a") == archive_of(awkward_list)
+    write_file("utf16", [0xff, 0xfe, 'a', 0])
+    warned = run_command("compress utf16 -o a --quiet")
+    expect warned.stdout == "" and warned.stderr.contains("UTF-16")
+    expect run_command("compress x -o a --quiet")
+      == CommandResult { exit_code: 3, stderr: "mailpack: \"x\": no such file or folder\n" }
+  })
+}
+
 test "analyze shows which fields predict which, and then what compress would say" with scenarios {
   with_tool(() => {
     write_file("made-up.csv", sample_list(400, :shuffled))
