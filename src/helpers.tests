@@ -72,3 +72,26 @@ fn drawn_cell(edit rng: Rng, kind: Kind, street: Int, house: Int) -> Text {
 }
 
 fn word(id: Int) -> Text { "{Char(u8(65 + id % 26))}{"a".repeat(id / 26)}" }
+
+// Returns made-up addresses, without a header or line feeds.
+pub fn addresses(count: Size, order: sample.Order = :walk) -> List<Text> {
+  sample_list(count, order).utf8_lossy().lines()[1..].map(line => "{line}")
+}
+
+// Gives each address a running number, and a barcode of the job, that number and the postcode.
+pub fn job_list(job: Int, rows: [Text]) -> Text {
+  var list = ""
+  for index, row in rows {
+    number = (index + 1).zero_pad(7)
+    postcode = (row.cut_last(',').1 else "").replace(" ", "")
+    list.add("{number},{row},J{job}{number}{postcode}\n")
+  }
+
+  list
+}
+
+pub fn with_surname(address: Str, surname: Str) -> Text {
+  var cells = address.split(',').list()
+  cells[2] = surname
+  cells.join(",")
+}
