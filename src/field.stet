@@ -30,14 +30,14 @@ pub fn Field.new(take column: Column, key: HashKey) -> Field {
 
 fn spell(column: Column) -> Coded { stream(spelling.encode(column.values)) }
 
-fn stream(take coded: Coded) -> Coded {
+pub fn stream(take coded: Coded) -> Coded {
   var bytes = List<u8>()
   cursor.put_length_prefixed(edit bytes, coded.bytes)
   Coded { bytes, costs: take coded.costs }
 }
 
 // `size` is how many bytes `Field.encode` returns for this method.
-pub data Trial { method: Method, size: Int }
+pub data Trial { method: Method, size: Int, draws_on_base: Bool = false }
 
 pub fn Field.measure(self, groups: Groups) -> Trial {
   by_values = @spelling.bytes.size + @encode_rows(:values, groups, []).bytes.size

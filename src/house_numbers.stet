@@ -165,7 +165,12 @@ const width_bits = 5
 const learned_bits = 4
 
 // A jump is coded as its width in bits, and then as the bits below its highest.
-type JumpOdds { width: [Odds; 1 << width_bits], top_bits: [[Odds; 1 << learned_bits]; 32] }
+pub type JumpOdds { width: [Odds; 1 << width_bits], top_bits: [[Odds; 1 << learned_bits]; 32] }
+
+pub fn JumpOdds.new() -> JumpOdds {
+  even = Odds.new()
+  JumpOdds { width: [even; 1 << width_bits], top_bits: [[even; 1 << learned_bits]; 32] }
+}
 
 type Model { steps: List<StepOdds>, jumps: List<JumpOdds> }
 
@@ -179,8 +184,7 @@ fn Model.new() -> Model {
     skipped: [[even; max_step / 2]; 2],
   }
 
-  jump = JumpOdds { width: [even; 1 << width_bits], top_bits: [[even; 1 << learned_bits]; 32] }
-  Model { steps: List.filled(2 * Stride.all.size, step), jumps: List.filled(2, jump) }
+  Model { steps: List.filled(2 * Stride.all.size, step), jumps: List.filled(2, JumpOdds.new()) }
 }
 
 // `is_run` says that the row before was on the same street.
@@ -223,7 +227,7 @@ table next_stride(stride: Stride, is_down: Bool, is_odd: Bool, distance: Int) ->
   _             | true  | false | _ => :down_by_twos
 }
 
-fn JumpOdds.code<C: Coder>(edit self, edit coder: C, wanted: Int) -> Int {
+pub fn JumpOdds.code<C: Coder>(edit self, edit coder: C, wanted: Int) -> Int {
   width = code_bits(edit coder, edit @width, width_bits, wanted.bit_width())
   if width == 0 { return 0 }
   top_count = min(width - 1, learned_bits)
