@@ -37,7 +37,7 @@ pub fn compress(
   proved require input.position() == 0 and input.end == system.no_limit
 
   // No block is encoded that would need more memory than the limit.
-  claim before block.encode(sheet) {
+  claim before block.encode(sheet, _) {
     shape = Shape.of(sheet)
     memory.needed(shape.size, shape.row_count, shape.field_count) <= limit
   }
@@ -64,7 +64,7 @@ pub fn compress(
 
   // Each block goes into the report once.
   claim before Report.add(_, sheet, coded, _) {
-    last block.encode(encoded) returned made
+    last block.encode(encoded, _) returned made
       and identical(encoded, sheet)
       and identical(made, coded)
       and Report.add.calls.size == block.encode.calls.size - 1

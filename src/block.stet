@@ -4,12 +4,17 @@
 // A block has this for each field in turn:
 //
 //   1 byte    0 if it has no parent, or else the parent's number plus one
-//   1 byte    0 if it's coded by values, or 1 if by steps
+//   1 byte    0 if it's coded by values, or 1 if by steps, plus 2 if it draws on the base
+//   a stream  its flags, only if it draws on the base, as changes.stet describes them
 //   the rest  its two streams, as field.stet describes them
+//
+// If any field draws on the base, the stream of matches follows the last field.
 import cursor
+import ./changes { Changes }
 import ./column { Column, Dictionary, HashKey }
 import ./field { Field, Method, Trial, decode_rows }
 import ./lanes
+import ./matching { Window }
 import ./sheet { Sheet }
 import ./spelling
 import ./tree { Tree }
@@ -29,11 +34,16 @@ pub fn Shape.of(sheet: Sheet) -> Shape {
 pub data Block {
   bytes: List<u8>,
   tree: Tree,
-  trials: List<List<Trial>>,    // what the tree was chosen from, laid out as a `tree.Costs` is
+  trials: List<List<Trial>>,  // what the tree was chosen from, laid out as a `tree.Costs` is
+  unaided: List<List<Trial>>,  // the same trials without the base
   cell_costs: List<List<u32>>,  // by field and then by row, in hundredths of a bit
+  matches: List<u32?>,  // empty if there's no base
+  matches_size: Int?,  // if they're written, which makes them one more field in `cell_costs`
 }
 
-pub fn encode(sheet: Sheet) -> Block {
+const base_flag = 2
+
+pub fn encode(sheet: Sheet, window: Window? = none) -> Block {
   // A field gets a parent only when that lowers its measured cost.
   claim result.tree.parents.size == sheet.field_count
   claim every field, link in result.tree.parents {
@@ -42,18 +52,35 @@ pub fn encode(sheet: Sheet) -> Block {
     }
   }
 
+  // A field draws on the base only where that lowers its measured cost.
+  claim every field, link in result.tree.parents {
+    trial = result.trials[field][link else field]
+    if trial.draws_on_base { trial.size < result.unaided[field][link else field].size }
+  }
+
   key = HashKey.of(sheet.text)
   fields = lanes.run(sheet.field_count, index => Field.new(sheet.column(index, key), key))
   one_group = List.filled(sheet.row_count, u32(0))
-  trials = measure(fields, one_group)
-  chosen = tree.choose(trials.map(row => row.map(trial => trial.size)))
+  unaided = measure(fields, one_group)
+  matches = window.map(found => matching.find(sheet, found, cell_weights(unaided, sheet))) else []
+  changed =
+    lanes.run(fields.size, index => { Changes.of(sheet, index, (try window).sheet, matches, key) })
+
+  coded_matches = changes.encode_matches(matches)
+  trials = with_base(unaided, measure_changes(fields, changed, one_group), coded_matches.bytes.size)
+  chosen = choose(trials)
   coded = lanes.run(fields.size, index => {
     link = chosen.parents[index]
     parent_ids = if link is some(parent) { fields[parent].column.ids[..] } else { one_group[..] }
-    fields[index].encode(trials[index][link else index].method, Groups.new(parent_ids))
+    trial = trials[index][link else index]
+    if trial.draws_on_base and changed[index] is some(found) {
+      found.encode(trial.method, parent_ids)
+    } else {
+      fields[index].encode(trial.method, Groups.new(parent_ids))
+    }
   })
 
-  var bytes = List<u8>(), cell_costs = List<List<u32>>()
+  var bytes = List<u8>(), cell_costs = List<List<u32>>(), matches_size: Int? = none
   for index, field in take coded {
     link = chosen.parents[index]
     trial = trials[index][link else index]
@@ -61,12 +88,33 @@ pub fn encode(sheet: Sheet) -> Block {
     // A parent was chosen for its measured size, which means nothing unless it's the real one.
     if field.bytes.size != trial.size { panic("a field isn't the size that it was measured at") }
     bytes.push(u8(link.map(parent => parent + 1) else 0))
-    bytes.push(u8(Int(trial.method)))
+    bytes.push(u8(Int(trial.method) + base_flag * Int(trial.draws_on_base)))
     bytes.extend(field.bytes)
     cell_costs.push(take field.costs)
+    if trial.draws_on_base { matches_size = coded_matches.bytes.size }
   }
 
-  Block { bytes, tree: chosen, trials, cell_costs }
+  if matches_size is not none {
+    bytes.extend(coded_matches.bytes)
+    cell_costs.push(take coded_matches.costs)
+  }
+
+  Block { bytes, tree: chosen, trials, unaided, cell_costs, matches, matches_size }
+}
+
+fn choose(trials: [List<Trial>]) -> Tree {
+  tree.choose(trials.map(row => row.map(trial => trial.size)))
+}
+
+// Returns each field's size in the cheapest tree.
+fn cheapest_sizes(trials: [List<Trial>]) -> List<Int> {
+  chosen = choose(trials)
+  List.filled_by(trials.size, field => trials[field][chosen.parents[field] else field].size)
+}
+
+// Returns what a cell of each field costs on average, in hundredths of a bit.
+fn cell_weights(trials: [List<Trial>], sheet: Sheet) -> List<Int> {
+  cheapest_sizes(trials).map(size => (800 * size).ceil_div(max(sheet.row_count, 1)))
 }
 
 fn measure(fields: [Field], one_group: [u32]) -> List<List<Trial>> {
@@ -81,12 +129,48 @@ fn measure(fields: [Field], one_group: [u32]) -> List<List<Trial>> {
   List.filled_by(fields.size, index => by_parent.map(trials => trials[index]))
 }
 
-type StoredField { parent: Int?, method: Method, spelling: [u8], rows: [u8] }
+fn measure_changes(fields: [Field], changed: [Changes?], one_group: [u32]) -> List<List<Trial?>> {
+  by_parent = lanes.run(fields.size, parent => {
+    List.filled_by(fields.size, index => {
+      parent_ids = if index == parent { one_group } else { fields[parent].column.ids[..] }
+      changed[index]?.measure(parent_ids)
+    })
+  })
+
+  List.filled_by(fields.size, index => by_parent.map(trials => trials[index]))
+}
+
+// Takes the cheaper of each two trials, unless all that the base saves wouldn't pay for the
+// matches.
+fn with_base(
+  unaided: [List<Trial>],
+  aided: [List<Trial?>],
+  matches_size: Int,
+) -> List<List<Trial>> {
+  cheaper = List.filled_by(unaided.size, field => {
+    List.filled_by(unaided.size, parent => {
+      plain = unaided[field][parent]
+      if aided[field][parent] is some(trial) and trial.size < plain.size { trial } else { plain }
+    })
+  })
+
+  is_worth_it = cheaper != unaided
+    and cheapest_sizes(cheaper).sum() + matches_size < cheapest_sizes(unaided).sum()
+  if is_worth_it { cheaper } else { copy unaided }
+}
+
+type StoredField { parent: Int?, method: Method, flags: [u8]?, spelling: [u8], rows: [u8] }
 
 // Returns none if the bytes aren't a block of this shape. Whatever they are, the shape bounds the
-// time and the memory that this takes.
-pub fn decode(bytes: [u8], shape: Shape) -> List<u8>? {
-  stored = try (read_fields(bytes, shape.field_count) catch _ { return none })
+// time and the memory that this takes. `window` has to begin with the rows that the encoder had.
+pub fn decode(bytes: [u8], shape: Shape, window: Sheet? = none) -> List<u8>? {
+  (stored, stored_matches) = try (read_fields(bytes, shape.field_count) catch _ { return none })
+  var matches = List<u32?>()
+  if stored_matches is some(stream) {
+    if window?.field_count != shape.field_count { return none }
+    matches = try changes.decode_matches(stream, shape.row_count, (try window).row_count)
+  }
+
   chosen = try Tree.of(stored.map(field => field.parent))
   if stored.sum(field => spelling.decoded_size(field.spelling)) > shape.size { return none }
   var dictionaries = lanes.run(stored.size, index => {
@@ -96,13 +180,20 @@ pub fn decode(bytes: [u8], shape: Shape) -> List<u8>? {
   var columns = List.filled(stored.size, Column { values: Dictionary.new(), ids: [] })
   var bytes_left = Int(shape.size)
   one_group = List.filled(shape.row_count, u32(0))
-  key = HashKey.of(bytes)
+  key = HashKey.of(bytes, window?.text else [])
   for index in chosen.order() {
     field = stored[index]
     parent_ids = if field.parent is some(parent) { columns[parent].ids[..] } else { one_group[..] }
     words = try dictionaries[index].take()
-    groups = Groups.new(parent_ids)
-    column = try decode_rows(field.rows, field.method, words, groups, bytes_left, key)
+    column = if field.flags is some(flags) {
+      rows = changes.decode_flags(flags, matches)
+      ids = rows.map(row => parent_ids[row])
+      rest = try decode_rows(field.rows, field.method, words, Groups.new(ids), bytes_left, key)
+      try changes.merge(rest, rows, index, try window, matches, bytes_left, key)
+    } else {
+      try decode_rows(field.rows, field.method, words, Groups.new(parent_ids), bytes_left, key)
+    }
+
     bytes_left -= column.size()
     columns[index] = column
   }
@@ -110,19 +201,25 @@ pub fn decode(bytes: [u8], shape: Shape) -> List<u8>? {
   join(columns, shape)
 }
 
-fn read_fields(bytes: [u8], count: Int) -> List<StoredField>? {
+// Returns the fields, and the stream of matches if there is one.
+fn read_fields(bytes: [u8], count: Int) -> (List<StoredField>, [u8]?)? {
   var input = cursor.new(bytes), fields = List<StoredField>()
   for _ in 0..count {
     link = input.u8()
+    kind = input.u8()
+    draws_on_base = kind >= base_flag
     fields.push(StoredField {
       parent: if link == 0 { none } else { some(Int(link) - 1) },
-      method: try Method.all.get(input.u8()),
+      method: try Method.all.get(kind - base_flag * Int(draws_on_base)),
+      flags: if draws_on_base { some(input.length_prefixed()) } else { none },
       spelling: input.length_prefixed(),
       rows: input.length_prefixed(),
     })
   }
 
-  if input.is_at_end() { fields } else { none }
+  has_matches = fields.any(field => field.flags is not none)
+  matches = if has_matches { some(input.length_prefixed()) } else { none }
+  if input.is_at_end() { (fields, matches) } else { none }
 }
 
 spec fn are_from(sheet: Sheet, columns: [Column], shape: Shape) -> Bool {

@@ -1,6 +1,8 @@
 import random
 import ./helpers { Piece, any_key, column_of, drawn_rows, sample_list, sheet_of, text_of }
+import ./helpers { addresses, job_list, with_surname }
 import ./house_numbers { Numbered }
+import ./layout { Layout }
 import ./range_coder { Encoder }
 import ./sample
 
@@ -80,7 +82,7 @@ fn expect_true_sizes(list: [u8]) {
   }
 
   // This goes by the parents in the block's bytes, and not by what it says that it chose.
-  stored = read_fields(block.bytes, sheet.field_count) else panic("the block can't be read")
+  (stored, _) = read_fields(block.bytes, sheet.field_count) else panic("the block can't be read")
   expect stored.map(field => field.parent) == block.tree.parents
   var rest = block.bytes[..]
   for index, field in stored {
@@ -215,4 +217,85 @@ test "a forged block with a long form in every row is refused quickly" {
   cursor.put_length_prefixed(edit bytes, spelling.encode(forms).bytes)
   cursor.put_length_prefixed(edit bytes, encoder.finish().bytes)
   expect decode(bytes, shape) is none
+}
+
+// Returns the block, once it has checked the round trip and the sizes.
+fn checked_against(list: [u8], base: [u8]) -> Block {
+  layout = Layout.detect(list)
+  (sheet, window) = (Sheet.read(list, layout, 1 << 30), Sheet.read(base, layout, 1 << 30))
+  block = encode(sheet, Window { sheet: window })
+  expect decode(block.bytes, Shape.of(sheet), window) == list
+
+  alone = encode(sheet)
+  expect block.unaided == alone.trials
+  var size = block.matches_size else 0
+  for field, link in block.tree.parents {
+    trial = block.trials[field][link else field]
+    expect not trial.draws_on_base or trial.size < written(sheet, field, link else field).1.size
+    expect trial.size - block.cell_costs[field].sum(cost => Int(cost)) / 800 is 0..=14
+    size += 2 + trial.size
+  }
+
+  expect block.bytes.size == size
+  if block.matches_size is some(matches_size) {
+    expect size < alone.bytes.size and decode(block.bytes, Shape.of(sheet)) is none
+    expect matches_size - block.cell_costs[sheet.field_count].sum(cost => Int(cost)) / 800 is 0..=3
+  } else {
+    expect block.bytes == alone.bytes
+  }
+
+  block
+}
+
+// Returns a drawn list with rows dropped, added and moved, and the list that it was made from.
+fn drawn_repeat(seed: Int) -> (Text, Text) {
+  var rng = random.new(seed), list = ""
+  columns = rng.between(1, 6)
+  base = drawn_rows(edit rng, rng.between(1, 150), columns)
+  var at = 0
+  for other in drawn_rows(edit rng, rng.below(150), columns) {
+    if rng.chance(0.05) { at = rng.below(base.size) }
+    list.add(if rng.chance(0.1) { other } else { base[at % base.size] })
+    at += rng.between(0, 10) / 10 + 1
+  }
+
+  (list, base.join(""))
+}
+
+test "a drawn repeat comes back exactly, and the base is used only if it saves" (seed: Int) {
+  (list, base) = drawn_repeat(seed)
+  _ = checked_against(list, base)
+}
+
+test "any text comes back exactly, against any other" (
+  shared: List<Piece>,
+  added: List<Piece>,
+  dropped: List<Piece>,
+) {
+  _ = checked_against(text_of(shared + added + shared), text_of(dropped + shared + shared))
+}
+
+test "a repeat job's names draw on the base, and its running numbers and barcodes don't" {
+  base = addresses(500)
+  rows = base[3..200] + [with_surname(base[200], "Poe")] + base[210..]
+  block = checked_against(job_list(4502, rows), job_list(4501, base))
+  drawing = List.filled_by(10, field => {
+    block.trials[field][block.tree.parents[field] else field].draws_on_base
+  })
+
+  expect drawing == [false] + List.filled(8, true) + [false]
+  expect block.matches.all(found => found is not none)
+}
+
+test "with wrong bytes or another window, a block is refused or has the promised size" (
+  seed: Int,
+  edits: List<(u16, u8)>,
+  other_seed: Int?,
+) {
+  (list, base) = drawn_repeat(seed)
+  (sheet, other) = (sheet_of(list), drawn_repeat(other_seed else seed).1)
+  window = Window { sheet: Sheet.read(base, Layout.detect(list), 1 << 30) }
+  var bytes = encode(sheet, window).bytes
+  for (at, byte) in edits { bytes[Int(at) % bytes.size] = byte }
+  expect (decode(bytes, Shape.of(sheet), sheet_of(other))?.size else list.size) == list.size
 }

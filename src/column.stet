@@ -1,5 +1,5 @@
 // One field of a list, kept as its distinct values and a number for each row.
-import sha256 { sha256 }
+import sha256 { Sha256 }
 import siphash { siphash13 }
 
 // Distinct values, which are numbered from 0 in the order that they were added.
@@ -36,9 +36,11 @@ pub spec fn Column.has_rows(self, count: Int) -> Bool {
 // Keeps anyone from choosing cells that crowd a hash table. It has no effect on an archive's bytes.
 pub type HashKey { bytes: [u8; 16] }
 
-// `source` has to be all that the cells come from, so that changing any of them changes the key.
-pub fn HashKey.of(source: [u8]) -> HashKey {
-  digest = sha256(source)
+// These have to be all that the cells come from, so that changing any of them changes the key.
+pub fn HashKey.of(source: [u8], base: [u8] = []) -> HashKey {
+  var hash = Sha256.new()
+  hash.add(source)
+  digest = hash.digest_with(base)
   var bytes = [u8(0); 16]
   bytes.copy_from(digest[..16])
   HashKey { bytes }
