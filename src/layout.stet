@@ -1,7 +1,9 @@
 // Works out how a list is laid out, and where the fields of a row end.
 //
 // A cell keeps its quotes, and the delimiter or line break that ends it, so a row is just its cells
-// joined. A wrong guess here makes an archive larger, but can't lose anything.
+// joined. A wrong guess here makes an archive larger, but can't lose anything. But a base's rows
+// are cut again when restoring, so what `Layout.cut_row` does is part of version 2 of the format.
+import cursor
 import ./street_line { Style }
 
 // These two bound what one row needs, for the memory limit. Neither refuses a list: the rest of a
@@ -76,6 +78,26 @@ pub fn Layout.field_count(self) -> Int {
   claim 1 <= result <= 2 * max_columns
 
   @styles.size + @styles.count(style => style is not none)
+}
+
+// Writes its line end, its delimiter, its number of columns, and then a byte for each column's
+// style.
+pub fn Layout.put(self, edit bytes: List<u8>) {
+  bytes.extend([@line_end, @delimiter, u8(@styles.size)])
+  for style in @styles { bytes.push(u8(style.map(found => Int(found) + 1) else 0)) }
+}
+
+pub fn Layout.read(edit input: cursor.Cursor) -> Layout? {
+  line_end = input.u8()
+  delimiter = input.u8()
+  count = input.u8()
+  if not (1 <= count <= max_columns) { return none }
+  var styles = List<Style?>()
+  for code in input.bytes(count) {
+    styles.push(if code == 0 { none } else { some(try Style.all.get(code - 1)) })
+  }
+
+  Layout { line_end, delimiter, styles }
 }
 
 // Names each field for a report, by its column's title in `header` or else by the column's number.
