@@ -1,16 +1,20 @@
 // Writes and reads an archive, a block at a time. It's the signature and then one or more frames.
+// One that needs a base also has the records that reference.stet describes.
 import crc { crc32, crc32_of }
 import io
 import system
+import ./base { BaseRefusal }
 import ./block { Shape }
 import ./frame { Header }
 import ./layout { Layout, bytes_to_detect, max_row_bytes }
 import ./memory { Limit, mebibyte }
+import ./reference { Reference }
 import ./report { Report }
 import ./sheet { Sheet }
 
 // The last byte is the format's version, which any change to a model's predictions has to raise.
 const signature: [u8; 5] = ['M', 'L', 'D', 'C', 1]
+const signature_with_base: [u8; 5] = ['M', 'L', 'D', 'C', 2]
 
 // How much of the list has been passed on, either in frames or as it is.
 type Progress { crc: u32 = 0, list: ProofOnly<List<u8>> = proof_only([]) }
@@ -109,14 +113,16 @@ spec fn has_passed_last_frame() -> Bool {
 pub type Refusal = not_an_archive | unknown_version | truncated | damaged(Int) | needs_memory(Int)
 
 Refusal is Shown {
-  fn text(self) -> LogLine {
-    match self {
-      :not_an_archive => "this isn't a mailpack archive"
-      :unknown_version => "the archive is in another version's format"
-      :truncated => "the archive is incomplete"
-      :damaged(offset) => "the archive is damaged, at or after byte {offset}"
-      :needs_memory(bytes) => "the archive needs --memory {bytes.ceil_div(mebibyte)}M or more"
-    }
+  fn text(self) -> LogLine { @about("the archive") }
+}
+
+pub fn Refusal.about(self, subject: LogLine) -> LogLine {
+  match self {
+    :not_an_archive => "this isn't a mailpack archive"
+    :unknown_version => "{subject} is in another version's format"
+    :truncated => "{subject} is incomplete"
+    :damaged(offset) => "{subject} is damaged, at or after byte {offset}"
+    :needs_memory(bytes) => "{subject} needs --memory {bytes.ceil_div(mebibyte)}M or more"
   }
 }
 
@@ -143,33 +149,61 @@ pub fn decompress(edit input: io.Reader, limit: Limit, add: fn([u8]) fails io.Er
   claim if succeeds { last Header.read returned some(header) and header.is_last }
   claim if succeeds { last io.Reader.fill(_, 1) returned 0 }
 
-  read_signature(edit input)
+  if read_start(edit input) is some(wanted) { fail BaseRefusal.missing(wanted.name) }
   var progress = Progress {}
   loop {
     invariant Progress.pass_on.calls.size == Header.read.calls.size
 
     offset = input.position()
-    if input.fill(frame.header_size) < frame.header_size { fail Refusal.truncated }
-    header = Header.read(input.buffered()) else fail Refusal.damaged(offset)
-    input.skip(frame.header_size)
-
-    needed = memory.needed(header.shape.size, header.shape.row_count, header.shape.field_count)
-    if needed > limit { fail Refusal.needs_memory(needed) }
-    if input.fill(header.payload_size) < header.payload_size { fail Refusal.truncated }
-    payload = input.buffered()[..header.payload_size]
-    text = header.unwrap(payload, progress.crc) else fail Refusal.damaged(offset)
+    header = read_header(edit input, limit)
+    text = read_payload(edit input, header, progress.crc) else fail Refusal.damaged(offset)
     progress.pass_on(text, text, add)
-    input.skip(header.payload_size)
     if header.is_last { break }
   }
 
-  if input.fill(1) > 0 { fail Refusal.damaged(input.position()) }
+  read_end(edit input)
 }
 
-fn read_signature(edit input: io.Reader) {
+// Reads all that comes before the first block, and returns none if the archive stands alone.
+pub fn read_start(edit input: io.Reader) -> Reference? {
   size = input.fill(signature.size)
   if not input.buffered().starts_with(signature[..4]) { fail Refusal.not_an_archive }
   if size < signature.size { fail Refusal.truncated }
-  if not input.buffered().starts_with(signature) { fail Refusal.unknown_version }
+  has_base = input.buffered().starts_with(signature_with_base)
+  if not has_base and not input.buffered().starts_with(signature) { fail Refusal.unknown_version }
   input.skip(signature.size)
+  if not has_base { return none }
+  Reference.read(read_record(edit input)) else fail Refusal.damaged(signature.size)
+}
+
+fn read_record(edit input: io.Reader) -> List<u8> {
+  if input.fill(reference.size_bytes) < reference.size_bytes { fail Refusal.truncated }
+  size = reference.record_size(input.buffered())
+  if input.fill(size) < size { fail Refusal.truncated }
+  record = copy input.buffered()[..size]
+  input.skip(size)
+  record
+}
+
+// Fails unless the frame's block fits in the limit.
+pub fn read_header(edit input: io.Reader, limit: Limit) -> Header {
+  if input.fill(frame.header_size) < frame.header_size { fail Refusal.truncated }
+  header = Header.read(input.buffered()) else fail Refusal.damaged(input.position())
+  input.skip(frame.header_size)
+
+  needed = memory.needed(header.shape.size, header.shape.row_count, header.shape.field_count)
+  if needed > limit { fail Refusal.needs_memory(needed) }
+  header
+}
+
+// Returns the block's text, or none if it's damaged.
+pub fn read_payload(edit input: io.Reader, header: Header, earlier_crc: u32) -> List<u8>? {
+  if input.fill(header.payload_size) < header.payload_size { fail Refusal.truncated }
+  text = header.unwrap(input.buffered()[..header.payload_size], earlier_crc)
+  input.skip(header.payload_size)
+  text
+}
+
+pub fn read_end(edit input: io.Reader) {
+  if input.fill(1) > 0 { fail Refusal.damaged(input.position()) }
 }

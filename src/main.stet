@@ -8,6 +8,7 @@ import sockets
 import system
 import tasks
 import ./archive { Refusal }
+import ./base { BaseRefusal }
 import ./lanes
 import ./memory
 import ./output
@@ -225,6 +226,7 @@ fn main() -> u8 {
   run() catch e {
     return match e {
       Refusal(refusal) => io.report(1, "mailpack: {refusal}")
+      BaseRefusal(refusal) => io.report(1, "mailpack: {refusal}")
       cli.Error(misuse) => cli.report(misuse)
       NowhereToReport(_) => 2
       io.Error(failure) => io.report(3, "mailpack: {failure}")

@@ -1,0 +1,111 @@
+// Reads the list in a base archive. That's done twice, a block at a time: first to check it and to
+// learn which list it is, and then as the other list goes by. Places are offsets in the list, so it
+// makes no difference how the base was cut into blocks.
+import io
+import sha256 { Sha256 }
+import system
+import ./archive { Refusal }
+import ./memory { Limit }
+import ./reference { Digest }
+
+pub type BaseRefusal = missing(Text) | wrong(Text) | not_alone | faulty(Refusal)
+
+BaseRefusal is Shown {
+  fn text(self) -> LogLine {
+    match self {
+      :missing(name) => "the archive needs its base, which was named {system.unquoted_line(name)}"
+      :wrong(name) => "this isn't the archive's base, which was named {system.unquoted_line(name)}"
+      :not_alone => "a base has to stand alone"
+      :faulty(:not_an_archive) => "the base isn't a mailpack archive"
+      :faulty(refusal) => refusal.about("the base")
+    }
+  }
+}
+
+// One reading of the base, from its first frame to its last.
+type Pass { offset: Size = 0, crc: u32 = 0, hash: Sha256, is_done: Bool = false }
+
+fn Pass.new() -> Pass { Pass { hash: Sha256.new() } }
+
+// Returns the next block's text. Its reader isn't kept, since that holds on to the frame's bytes.
+fn Pass.next(edit self, file: io.File, limit: Limit) -> List<u8> {
+  var input = file.reader(@offset)
+  if @offset == 0 and archive.read_start(edit input) is not none { fail BaseRefusal.not_alone }
+  offset = input.position()
+  header = archive.read_header(edit input, limit)
+  text = archive.read_payload(edit input, header, @crc) else fail Refusal.damaged(offset)
+  if header.is_last { archive.read_end(edit input) }
+  @hash.add(text)
+  @offset = input.position()
+  @crc = header.list_crc
+  @is_done = header.is_last
+  text
+}
+
+// Reads the rest, and returns the digest of the whole list.
+fn Pass.finish(edit self, file: io.File, limit: Limit) -> Digest {
+  while not @is_done { _ = @next(file, limit) }
+  @hash.digest()
+}
+
+pub type Base {
+  pub readonly file: io.File,
+  pub readonly name: Text,  // without its folders
+  pub readonly digest: Digest,
+  path: Path,
+  at_start: io.Stat,
+  limit: Limit,
+  pass: Pass,
+  pub readonly start: Size = 0,  // where `text` begins in the list
+  pub readonly text: List<u8> = [],
+}
+
+// Checks the whole of a regular file, which was opened by `path`.
+pub fn Base.new(take file: io.File, take path: Path, limit: Limit) -> Base {
+  at_start = file.stat()
+  var pass = Pass.new()
+  digest = pass.finish(file, limit) catch Refusal(refusal) {
+    fail_if_changed(file, path, at_start)
+    fail BaseRefusal.faulty(refusal)
+  }
+
+  fail_if_changed(file, path, at_start)
+  (whole, last) = path.display().cut_last('/')
+  Base { name: last else whole, file, digest, path, at_start, limit, pass: Pass.new() }
+}
+
+// A base that's replaced has changed too, although the open file hasn't.
+fn fail_if_changed(file: io.File, path: Path, at_start: io.Stat) {
+  if file.stat() != at_start or io.stat(path) != at_start { fail file.error(:changed) }
+}
+
+// Makes `text` begin at `start`, and have at least `size` bytes unless the list ends first.
+pub fn Base.fill(edit self, start: Size, size: Int) {
+  require start >= @start
+
+  loop {
+    passed = min(start - @start, @text.size)
+    @text.remove_range(0, passed)
+    @start += passed
+    if @pass.is_done or (@start == start and @text.size >= size) { return }
+    @text.extend(as_before(@file, () => @pass.next(@file, @limit)))
+  }
+}
+
+// Fails unless the list that was drawn on is the one that was checked, and is still there.
+pub fn Base.finish(edit self) {
+  @text = []
+  digest = as_before(@file, () => @pass.finish(@file, @limit))
+  if digest != @digest { fail @file.error(:changed) }
+  fail_if_changed(@file, @path, @at_start)
+}
+
+// The first pass found no fault, so any that the second finds is a change.
+fn as_before<T: Owned>(file: io.File, step: fn() -> T fails Refusal | BaseRefusal | io.Error) -> T {
+  step() catch e {
+    match e {
+      io.Error(failure) => fail failure
+      else => fail file.error(:changed)
+    }
+  }
+}
