@@ -3,12 +3,13 @@
 import crc { crc32, crc32_of }
 import io
 import system
-import ./base { BaseRefusal }
+import ./base { Base, BaseRefusal }
 import ./block { Shape }
 import ./frame { Header }
 import ./layout { Layout, bytes_to_detect, max_row_bytes }
+import ./matching { Place, Window }
 import ./memory { Limit, mebibyte }
-import ./reference { Reference }
+import ./reference { Reference, Span }
 import ./report { Report }
 import ./sheet { Sheet }
 
@@ -33,6 +34,7 @@ fn Progress.pass_on(edit self, text: [u8], bytes: [u8], add: fn([u8]) fails io.E
 // Passes `add` the archive's bytes. Whether the first row is a header only matters to the report.
 pub fn compress(
   edit input: io.Reader,
+  edit base: Base?,
   limit: Limit,
   has_header: Bool,
   top: report.TopCount,
@@ -41,9 +43,8 @@ pub fn compress(
   proved require input.position() == 0 and input.end == system.no_limit
 
   // No block is encoded that would need more memory than the limit.
-  claim before block.encode(sheet, _) {
-    shape = Shape.of(sheet)
-    memory.needed(shape.size, shape.row_count, shape.field_count) <= limit
+  claim before block.encode(sheet, window) {
+    needed(Shape.of(sheet), window.map(found => span_of(found))) <= limit
   }
 
   // If the list doesn't change while it's read, each block is the next part of it, and a frame is
@@ -59,8 +60,11 @@ pub fn compress(
     }
   }
 
-  // Each frame restores its block, given the blocks before it.
-  claim before Progress.pass_on(done, text, bytes, _) { frame.restores(bytes, done.crc, text) }
+  // Each frame restores its block, given the blocks before it and the rows that it was coded
+  // against.
+  claim before Progress.pass_on(done, text, bytes, _) {
+    last block.encode(_, window) returned _ and frame.restores(bytes, done.crc, text, window?.sheet)
+  }
 
   // The archive ends with a frame that's marked last, and has no other.
   claim before Progress.pass_on(_, _, _, _) { not has_passed_last_frame() }
@@ -79,8 +83,11 @@ pub fn compress(
   _ = input.fill(bytes_to_detect)
   layout = Layout.detect(input.buffered())
   names = layout.field_names(if has_header { input.buffered() } else { [] })
-  var summary = Report.new(names, has_header, top, signature.size), progress = Progress {}
-  add(signature)
+  start = start_for(base, layout)
+  room = if base is none { limit } else { memory.room_beside_base(limit) }
+  var summary = Report.new(names, has_header, top, start.size), progress = Progress {}
+  var place = Place {}
+  add(start)
   loop {
     invariant input.name == old input.name and input.end == system.no_limit
     invariant Report.add.calls.size == Progress.pass_on.calls.size
@@ -92,16 +99,54 @@ pub fn compress(
     }
 
     // With a row's bytes to spare, a block can take all that's buffered only at the list's end.
-    buffered = input.fill(memory.max_block_size(limit) + max_row_bytes)
-    sheet = Sheet.read(input.buffered(), layout, limit)
+    buffered = input.fill(memory.max_block_size(room) + max_row_bytes)
+    if edit base is some(found) { found.move_to(place.start, memory.max_block_size(limit)) }
+    window = if base is some(found) { some(found.window_at(place, layout)) } else { none }
+    sheet = Sheet.read(input.buffered(), layout, room)
     size = sheet.text.size
-    coded = block.encode(sheet)
-    wrapped = frame.wrap(sheet.text, coded.bytes, Shape.of(sheet), progress.crc, size == buffered)
+    coded = block.encode(sheet, window)
+    wrapped = frame.wrap(
+      sheet.text,
+      coded.bytes,
+      Shape.of(sheet),
+      progress.crc,
+      size == buffered,
+      window?.sheet,
+    )
+    var added = wrapped.size
+    if window is some(found) {
+      record = span_of(found).record()
+      add(record)
+      added += record.size
+      place = found.next(coded.matches)
+    }
+
     progress.pass_on(sheet.text, wrapped, add)
-    summary.add(sheet, coded, wrapped.size)
+    summary.add(sheet, coded, added)
     if size == buffered { return summary }
     input.skip(size)
   }
+}
+
+// Returns all that comes before the first block.
+fn start_for(base: Base?, layout: Layout) -> List<u8> {
+  some(found) = base else return copy signature[..]
+  concat([
+    signature_with_base,
+    Reference { digest: found.digest, layout, name: found.name }.record(),
+  ])
+}
+
+fn span_of(window: Window) -> Span {
+  shape = Shape.of(window.sheet)
+  Span { start: window.place.start, size: shape.size, row_count: shape.row_count }
+}
+
+// Returns the memory that it takes to compress a block, which is also enough to restore it.
+fn needed(shape: Shape, span: Span?) -> Int {
+  alone = memory.needed(shape.size, shape.row_count, shape.field_count)
+  some(found) = span else return alone
+  memory.needed_with_base(alone, memory.needed(found.size, found.row_count, shape.field_count))
 }
 
 spec fn has_passed_last_frame() -> Bool {
@@ -127,9 +172,14 @@ pub fn Refusal.about(self, subject: LogLine) -> LogLine {
 }
 
 // Passes `add` the list's bytes, each block only once it has been checked.
-pub fn decompress(edit input: io.Reader, limit: Limit, add: fn([u8]) fails io.Error) {
+pub fn decompress(
+  edit input: io.Reader,
+  edit base: Base?,
+  limit: Limit,
+  add: fn([u8]) fails io.Error,
+) {
   // No block is decoded that would need more memory than the limit.
-  claim before Header.unwrap(header, _, _) {
+  claim before Header.unwrap(header, _, _, _) {
     memory.needed(header.shape.size, header.shape.row_count, header.shape.field_count) <= limit
   }
 
@@ -149,19 +199,41 @@ pub fn decompress(edit input: io.Reader, limit: Limit, add: fn([u8]) fails io.Er
   claim if succeeds { last Header.read returned some(header) and header.is_last }
   claim if succeeds { last io.Reader.fill(_, 1) returned 0 }
 
-  if read_start(edit input) is some(wanted) { fail BaseRefusal.missing(wanted.name) }
+  wanted = read_start(edit input)
+  if wanted is some(Reference { digest, name, .. }) {
+    some(given) = base else fail BaseRefusal.missing(name)
+    if given.digest != digest { fail BaseRefusal.wrong(name) }
+  }
+
   var progress = Progress {}
   loop {
     invariant Progress.pass_on.calls.size == Header.read.calls.size
 
     offset = input.position()
-    header = read_header(edit input, limit)
-    text = read_payload(edit input, header, progress.crc) else fail Refusal.damaged(offset)
+    span = if wanted is none { none } else { some(read_span(edit input)) }
+    header = read_header(edit input, limit, span)
+    if span is some(part) and edit base is some(given) {
+      if part.start < given.start { fail Refusal.damaged(offset) }
+      given.move_to(part.start, part.size)
+    }
+
+    window = rows_in(base, span, wanted)
+    text = read_payload(edit input, header, progress.crc, window) else fail Refusal.damaged(offset)
     progress.pass_on(text, text, add)
     if header.is_last { break }
   }
 
   read_end(edit input)
+}
+
+fn rows_in(base: Base?, span: Span?, wanted: Reference?) -> Sheet? {
+  (try base).rows((try span).size, (try wanted).layout)
+}
+
+// This leaves the input where it was.
+pub fn needs_base(edit input: io.Reader) -> Bool {
+  _ = input.fill(signature.size)
+  input.buffered().starts_with(signature_with_base)
 }
 
 // Reads all that comes before the first block, and returns none if the archive stands alone.
@@ -176,6 +248,11 @@ pub fn read_start(edit input: io.Reader) -> Reference? {
   Reference.read(read_record(edit input)) else fail Refusal.damaged(signature.size)
 }
 
+fn read_span(edit input: io.Reader) -> Span {
+  offset = input.position()
+  Span.read(read_record(edit input)) else fail Refusal.damaged(offset)
+}
+
 fn read_record(edit input: io.Reader) -> List<u8> {
   if input.fill(reference.size_bytes) < reference.size_bytes { fail Refusal.truncated }
   size = reference.record_size(input.buffered())
@@ -186,20 +263,25 @@ fn read_record(edit input: io.Reader) -> List<u8> {
 }
 
 // Fails unless the frame's block fits in the limit.
-pub fn read_header(edit input: io.Reader, limit: Limit) -> Header {
+pub fn read_header(edit input: io.Reader, limit: Limit, span: Span?) -> Header {
   if input.fill(frame.header_size) < frame.header_size { fail Refusal.truncated }
   header = Header.read(input.buffered()) else fail Refusal.damaged(input.position())
   input.skip(frame.header_size)
 
-  needed = memory.needed(header.shape.size, header.shape.row_count, header.shape.field_count)
-  if needed > limit { fail Refusal.needs_memory(needed) }
+  bytes = needed(header.shape, span)
+  if bytes > limit { fail Refusal.needs_memory(bytes) }
   header
 }
 
 // Returns the block's text, or none if it's damaged.
-pub fn read_payload(edit input: io.Reader, header: Header, earlier_crc: u32) -> List<u8>? {
+pub fn read_payload(
+  edit input: io.Reader,
+  header: Header,
+  earlier_crc: u32,
+  window: Sheet?,
+) -> List<u8>? {
   if input.fill(header.payload_size) < header.payload_size { fail Refusal.truncated }
-  text = header.unwrap(input.buffered()[..header.payload_size], earlier_crc)
+  text = header.unwrap(input.buffered()[..header.payload_size], earlier_crc, window)
   input.skip(header.payload_size)
   text
 }

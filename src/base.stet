@@ -5,8 +5,11 @@ import io
 import sha256 { Sha256 }
 import system
 import ./archive { Refusal }
+import ./layout { Layout, max_row_bytes }
+import ./matching { Place, Window }
 import ./memory { Limit }
 import ./reference { Digest }
+import ./sheet { Sheet }
 
 pub type BaseRefusal = missing(Text) | wrong(Text) | not_alone | faulty(Refusal)
 
@@ -32,8 +35,8 @@ fn Pass.next(edit self, file: io.File, limit: Limit) -> List<u8> {
   var input = file.reader(@offset)
   if @offset == 0 and archive.read_start(edit input) is not none { fail BaseRefusal.not_alone }
   offset = input.position()
-  header = archive.read_header(edit input, limit)
-  text = archive.read_payload(edit input, header, @crc) else fail Refusal.damaged(offset)
+  header = archive.read_header(edit input, limit, none)
+  text = archive.read_payload(edit input, header, @crc, none) else fail Refusal.damaged(offset)
   if header.is_last { archive.read_end(edit input) }
   @hash.add(text)
   @offset = input.position()
@@ -57,7 +60,7 @@ pub type Base {
   limit: Limit,
   pass: Pass,
   pub readonly start: Size = 0,  // where `text` begins in the list
-  pub readonly text: List<u8> = [],
+  text: List<u8> = [],
 }
 
 // Checks the whole of a regular file, which was opened by `path`.
@@ -79,15 +82,27 @@ fn fail_if_changed(file: io.File, path: Path, at_start: io.Stat) {
   if file.stat() != at_start or io.stat(path) != at_start { fail file.error(:changed) }
 }
 
-// Makes `text` begin at `start`, and have at least `size` bytes unless the list ends first.
-pub fn Base.fill(edit self, start: Size, size: Int) {
+// Returns as many rows as a window has room for, once it has moved to the place's start.
+pub fn Base.window_at(self, place: Place, layout: Layout) -> Window {
+  sheet = @rows(memory.max_block_size(@limit), layout)
+  Window { is_last: sheet.text.size == @text.size, sheet, place }
+}
+
+// Returns at least the rows in the next `size` bytes, if those fit in the limit.
+pub fn Base.rows(self, size: u32, layout: Layout) -> Sheet {
+  Sheet.read(@text.first_items(Int(size) + max_row_bytes), layout, @limit)
+}
+
+// Reads on, until it has the `size` bytes at `start` and a row's more, or the list ends. How a row
+// is cut can depend on what follows it.
+pub fn Base.move_to(edit self, start: Size, size: u32) {
   require start >= @start
 
   loop {
     passed = min(start - @start, @text.size)
     @text.remove_range(0, passed)
     @start += passed
-    if @pass.is_done or (@start == start and @text.size >= size) { return }
+    if @pass.is_done or (@start == start and @text.size >= Int(size) + max_row_bytes) { return }
     @text.extend(as_before(@file, () => @pass.next(@file, @limit)))
   }
 }

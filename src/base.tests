@@ -25,18 +25,19 @@ fn archive_of(list: [u8], size: Int) -> List<u8> {
 fn base_of(bytes: [u8]) -> Base {
   io.make_folders("jobs")
   io.save("jobs/jan.mpk", bytes)
-  Base.new(io.open("jobs/jan.mpk"), "jobs/jan.mpk", memory.min_limit)
+  Base.new(io.open("jobs/jan.mpk"), "jobs/jan.mpk", 1 << 30)
 }
 
-test "any part of the list can be had, however it was cut" (size: u16, parts: List<(u8, u16)>) {
-  list = sample_list(20, :walk)
-  var base = base_of(archive_of(list, 200 + size % 1500)), start = 0
+test "any part of the list can be had, however it was cut" (size: u16, parts: [(u16, u16); 4]) {
+  list = concat([sample_list(20, :walk), "\n".repeat(Int(size)), "x".repeat(99_000)])
+  var base = base_of(archive_of(list, 20_000 + Int(size))), start = 0
   expect base.name == "jan.mpk" and base.digest == sha256(list)
   for (step, wanted) in parts {
     start += step
-    base.fill(start, wanted % 900)
+    base.move_to(start, wanted)
     rest = list[min(start, list.size)..]
-    expect base.text.first_items(wanted % 900) == rest.first_items(wanted % 900)
+    expect base.text.first_items(Int(wanted) + max_row_bytes)
+      == rest.first_items(Int(wanted) + max_row_bytes)
   }
 
   base.finish()

@@ -14,6 +14,7 @@
 // The payload is the block if that's smaller than its text. Otherwise it's the text.
 import crc { crc32 }
 import ./block { Shape }
+import ./sheet { Sheet }
 
 pub const header_size = 26
 
@@ -31,18 +32,29 @@ pub type Header {
   claim @payload_size <= @shape.size
 
 // `coded` is the block for `text`, and `earlier_crc` is the CRC-32 of the list before it.
-pub fn wrap(text: [u8], coded: [u8], shape: Shape, earlier_crc: u32, is_last: Bool) -> List<u8> {
+// `window` is the rows of the base that it was coded against, if any.
+pub fn wrap(
+  text: [u8],
+  coded: [u8],
+  shape: Shape,
+  earlier_crc: u32,
+  is_last: Bool,
+  window: Sheet? = none,
+) -> List<u8> {
   proved require shape.size == text.size and shape.row_count <= shape.size <= max_size
 
   // Nothing is written that wouldn't restore the text.
-  claim restores(result, earlier_crc, text)
+  claim restores(result, earlier_crc, text, window)
   claim result.size <= header_size + text.size
   claim Header.read(result) is some(header) and header.shape == shape and header.is_last == is_last
 
   frame = assemble(text, coded, shape, earlier_crc, is_last)
 
   // The original may be thrown away, so a bug has to show now and not in some years.
-  if not restores(frame, earlier_crc, text) { panic("a block doesn't decode to its own text") }
+  if not restores(frame, earlier_crc, text, window) {
+    panic("a block doesn't decode to its own text")
+  }
+
   frame
 }
 
@@ -52,8 +64,10 @@ fn assemble(text: [u8], coded: [u8], shape: Shape, earlier_crc: u32, is_last: Bo
   claim Header.read(result) is some(header) and header.shape == shape and header.is_last == is_last
 
   // So only a fault in the block itself can fail the check in `wrap`.
-  claim if coded.size >= text.size or block.decode(coded, shape) == text {
-    restores(result, earlier_crc, text)
+  claim every window: Sheet? {
+    if coded.size >= text.size or block.decode(coded, shape, window) == text {
+      restores(result, earlier_crc, text, window)
+    }
   }
 
   payload = if coded.size < text.size { coded } else { text }
@@ -71,9 +85,9 @@ fn assemble(text: [u8], coded: [u8], shape: Shape, earlier_crc: u32, is_last: Bo
   frame
 }
 
-pub fn restores(frame: [u8], earlier_crc: u32, text: [u8]) -> Bool {
+pub fn restores(frame: [u8], earlier_crc: u32, text: [u8], window: Sheet? = none) -> Bool {
   header = Header.read(frame) else return false
-  restored = header.unwrap(frame[header_size..], earlier_crc) else return false
+  restored = header.unwrap(frame[header_size..], earlier_crc, window) else return false
   restored == text
 }
 
@@ -96,10 +110,15 @@ pub fn Header.read(bytes: [u8]) -> Header? {
 }
 
 // Returns the block's text, or none if the payload is damaged or out of place.
-pub fn Header.unwrap(self, payload: [u8], earlier_crc: u32) -> List<u8>? {
+pub fn Header.unwrap(self, payload: [u8], earlier_crc: u32, window: Sheet? = none) -> List<u8>? {
   claim if result is some(text) { crc32(earlier_crc, text) == @list_crc }
 
   if payload.size != @payload_size or crc32(0, payload) != @payload_crc { return none }
-  text = if payload.size == @shape.size { copy payload } else { try block.decode(payload, @shape) }
+  text = if payload.size == @shape.size {
+    copy payload
+  } else {
+    try block.decode(payload, @shape, window)
+  }
+
   if crc32(earlier_crc, text) == @list_crc { text } else { none }
 }

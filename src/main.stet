@@ -8,7 +8,7 @@ import sockets
 import system
 import tasks
 import ./archive { Refusal }
-import ./base { BaseRefusal }
+import ./base { Base, BaseRefusal }
 import ./lanes
 import ./memory
 import ./output
@@ -41,8 +41,8 @@ claim before io.open(input) {
 }
 
 // No command gets round that by opening its input in another way.
-claim before archive.compress(_, _, _, _, _) { io.open returned _ }
-claim before archive.decompress(_, _, _) { io.open returned _ }
+claim before archive.compress(_, _, _, _, _, _) { io.open returned _ }
+claim before archive.decompress(_, _, _, _) { io.open returned _ }
 
 // A new file is made with no permission for the group or others that the input denies them.
 claim before io.Folder.save_with(_, _, mode, _, _) {
@@ -56,8 +56,8 @@ claim before io.Folder.save_with(_, _, mode, _, _) {
 }
 
 // The runtime is told of the same memory limit as the blocks are sized by.
-claim before archive.compress(_, limit, _, _, _) { apply_memory_limit returned limit }
-claim before archive.decompress(_, limit, _) { apply_memory_limit returned limit }
+claim before archive.compress(_, _, limit, _, _, _) { apply_memory_limit returned limit }
+claim before archive.decompress(_, _, limit, _) { apply_memory_limit returned limit }
 
 // Compresses address lists, by learning which fields predict others.
 type Command =
@@ -68,6 +68,7 @@ type Command =
 
 data CompressOptions {
   out: cli.File,                  // where to write the archive
+  base: cli.File?,                // an earlier list's archive, which this one will always need
   memory: Text = default_memory,  // the most memory to use, from 32M up
   top: report.TopCount = 10,      // how many of the costliest addresses to list
   no_header: Bool,                // the first row is an address, and not the fields' names
@@ -76,10 +77,12 @@ data CompressOptions {
 
 data DecompressOptions {
   out: cli.File?,                 // where to write the list, in place of standard output
+  base: cli.File?,                // an archive of the list that this one was packed against
   memory: Text = default_memory,  // the most memory to use, from 32M up
 }
 
 data AnalyzeOptions {
+  base: cli.File?,                // an earlier list's archive, to predict from as well
   memory: Text = default_memory,  // the most memory to use, from 32M up
   top: report.TopCount = 10,      // how many of the costliest addresses to list
   no_header: Bool,                // the first row is an address, and not the fields' names
@@ -92,9 +95,16 @@ data SampleOptions {
 }
 
 Command is cli.Cli
-CompressOptions is cli.Cli { out as "-o --out", memory as "-m --memory SIZE" }
-DecompressOptions is cli.Cli { out as "-o --out", memory as "-m --memory SIZE" }
-AnalyzeOptions is cli.Cli { memory as "-m --memory SIZE" }
+
+CompressOptions is cli.Cli {
+  out as "-o --out", base as "--base ARCHIVE", memory as "-m --memory SIZE"
+}
+
+DecompressOptions is cli.Cli {
+  out as "-o --out", base as "--base ARCHIVE", memory as "-m --memory SIZE"
+}
+
+AnalyzeOptions is cli.Cli { base as "--base ARCHIVE", memory as "-m --memory SIZE" }
 SampleOptions is cli.Cli { order as "--order" }
 
 const default_memory = "256M"
@@ -117,17 +127,38 @@ fn stdout_path() -> Path { "/dev/stdout" }
 type NowhereToReport {}
 
 // A terminal may well be both the input and the output, so only a regular file is refused.
-fn refuse_to_print_into(input: cli.File) {
-  if io.stat(input.path())?.kind == :file and io.is_same_file(input.path(), stdout_path()) {
-    if io.is_same_file(input.path(), "/dev/stderr") { fail NowhereToReport {} }
-    fail cli.invalid("mailpack", "standard output is the same file as the input")
-  }
+fn goes_into(stream: Path, input: cli.File) -> Bool {
+  io.stat(input.path())?.kind == :file and io.is_same_file(input.path(), stream)
 }
 
-fn refuse_to_overwrite(input: cli.File, out: cli.File) {
+fn refuse_to_print_into(input: cli.File, base: cli.File?) {
+  if goes_into(stdout_path(), input) { refuse_stdout(input, "the input") }
+  if base is some(file) and goes_into(stdout_path(), file) { refuse_stdout(file, "the base") }
+}
+
+fn refuse_stdout(input: cli.File, role: Str) {
+  if io.is_same_file(input.path(), "/dev/stderr") { fail NowhereToReport {} }
+  fail cli.invalid("mailpack", "standard output is the same file as {role}")
+}
+
+fn refuse_to_overwrite(input: cli.File, base: cli.File?, out: cli.File) {
   if io.is_same_file(input.path(), out.path()) {
     fail cli.invalid("mailpack", "--out is the same file as the input")
   }
+
+  if base is some(file) and io.is_same_file(file.path(), out.path()) {
+    fail cli.invalid("mailpack", "--out is the same file as the base")
+  }
+}
+
+// A base is read twice, which a pipe can't be.
+fn open_base(given: cli.File?, limit: memory.Limit) -> Base? {
+  path = (try given).path()
+  if io.stat(path) is some(found) and found.kind != :file {
+    fail cli.invalid("mailpack", "--base has to be a regular file")
+  }
+
+  Base.new(io.open(path), path, limit)
 }
 
 // Whether this very path was compared with the one that's being read, and is another file.
@@ -157,6 +188,7 @@ fn warn_of_utf16(edit input: io.Reader) {
 // Fails if the list changes meanwhile, since the archive could then have parts of two versions.
 fn pack(
   list: io.File,
+  edit base: Base?,
   limit: memory.Limit,
   has_header: Bool,
   top: report.TopCount,
@@ -165,45 +197,69 @@ fn pack(
   at_start = list.stat()
   var input = list.reader()
   warn_of_utf16(edit input)
-  summary = archive.compress(edit input, limit, has_header, top, add)
+  summary = archive.compress(edit input, edit base, limit, has_header, top, add)
+  if edit base is some(found) { found.finish() }
   if at_start.kind == :file and list.stat() != at_start { fail list.error(:changed) }
   summary
 }
 
 fn compress(list: cli.File, options: CompressOptions) {
-  refuse_to_print_into(list)
+  refuse_to_print_into(list, options.base)
   limit = apply_memory_limit(options.memory)
-  refuse_to_overwrite(list, options.out)
+  refuse_to_overwrite(list, options.base, options.out)
   file = io.open(list.path())
+  var base = open_base(options.base, limit)
   var text = ""
   cancel_at_signal(() => output.save(options.out.path(), file, :refuse, add => {
-    text = pack(file, limit, not options.no_header, options.top, add).text()
+    text = pack(file, edit base, limit, not options.no_header, options.top, add).text()
   }))
 
   // This comes last, so that a reader who stops early doesn't cost the archive.
   if not options.quiet { io.write_stdout(text) }
 }
 
+fn restore(
+  edit input: io.Reader,
+  edit base: Base?,
+  limit: memory.Limit,
+  add: fn([u8]) fails io.Error,
+) {
+  archive.decompress(edit input, edit base, limit, add) catch Refusal(refusal) {
+    // A base that has changed can make a good archive look damaged.
+    if edit base is some(found) { found.finish() }
+    fail refusal
+  }
+
+  if edit base is some(found) { found.finish() }
+}
+
 fn decompress(file: cli.File, options: DecompressOptions) {
-  refuse_to_print_into(file)
+  refuse_to_print_into(file, options.base)
   limit = apply_memory_limit(options.memory)
-  if options.out is some(out) { refuse_to_overwrite(file, out) }
+  if options.out is some(out) { refuse_to_overwrite(file, options.base, out) }
   opened = io.open(file.path())
   var input = opened.reader()
+  var base = if options.base is not none and archive.needs_base(edit input) {
+    open_base(options.base, limit)
+  } else {
+    none
+  }
+
   if options.out is some(out) {
     cancel_at_signal(() => {
-      output.save(out.path(), opened, :write, add => archive.decompress(edit input, limit, add))
+      output.save(out.path(), opened, :write, add => restore(edit input, edit base, limit, add))
     })
   } else {
-    io.with_stdout(add => archive.decompress(edit input, limit, add))
+    io.with_stdout(add => restore(edit input, edit base, limit, add))
   }
 }
 
 fn analyze(list: cli.File, options: AnalyzeOptions) {
-  refuse_to_print_into(list)
+  refuse_to_print_into(list, options.base)
   limit = apply_memory_limit(options.memory)
   file = io.open(list.path())
-  summary = pack(file, limit, not options.no_header, options.top, _ => {})
+  var base = open_base(options.base, limit)
+  summary = pack(file, edit base, limit, not options.no_header, options.top, _ => {})
   io.write_stdout(summary.prediction_text() + summary.text())
 }
 

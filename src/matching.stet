@@ -6,10 +6,30 @@
 // consecutive rows that save the most, once each jump from one run to the next has been paid for.
 import crc { crc32 }
 import ./lanes
+import ./memory
 import ./sheet { Sheet }
 
-// The rows of the base that one block may draw on. `expected` is where its first row should be.
-pub data Window { sheet: Sheet, expected: Int = 0 }
+// Where a window begins in the base's list, and which of its rows a block should begin with.
+pub data Place { start: Size = 0, expected: Int = 0 }
+
+// The rows of the base that one block may draw on.
+pub data Window { sheet: Sheet, place: Place = Place {}, is_last: Bool = true }
+
+// Returns the next block's window, which has about as many rows before that block as after it.
+pub fn Window.next(self, matches: Matches) -> Place {
+  last = matches.last_where(found => found is not none) else return @place
+
+  // A window can't go back, so a few namesakes among new rows mustn't move it far.
+  furthest = @place.expected + memory.blocks_per_window * matches.count(found => found is not none)
+  expected = min(Int(last else panic("it's a match")) + 1, furthest)
+  passed = if @is_last {
+    0
+  } else {
+    max(expected - @sheet.row_count / memory.blocks_per_window, 0)
+  }
+
+  Place { start: @place.start + @sheet.start_of(passed), expected: expected - passed }
+}
 
 // For each row of a block, the window's row that it corresponds to.
 pub type Matches = [u32?]
@@ -26,7 +46,7 @@ pub fn find(sheet: Sheet, window: Window, weights: [Int]) -> List<u32?> {
 
   search = Search.new(sheet, window.sheet, weights)
   var matches = List<u32?>.filled(sheet.row_count, none)
-  bests = search.best_runs(window.expected)
+  bests = search.best_runs(window.place.expected)
   var end = sheet.row_count
   while end > 0 {
     run = bests[end - 1]

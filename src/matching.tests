@@ -7,7 +7,11 @@ const job_weights: List<Int> = [1, 85, 450, 980, 90, 60, 10, 17, 35, 75]
 // The running numbers are the same in both lists, and so are the barcodes if `job` is 4501.
 fn found(rows: [Text], base: [Text], job: Int = 4502, expected: Int = 0) -> List<u32?> {
   (list, base_list) = (job_list(job, rows), job_list(4501, base))
-  find(sheet_of(list), Window { sheet: sheet_of(base_list), expected }, job_weights)
+  find(
+    sheet_of(list),
+    Window { sheet: sheet_of(base_list), place: Place { expected } },
+    job_weights,
+  )
 }
 
 fn span(start: Int, end: Int) -> List<u32?> {

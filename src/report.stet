@@ -9,6 +9,9 @@ import ./sheet { Sheet }
 pub type TopCount = Int where 0 <= it <= 1000
 const max_shown_bytes = 120
 
+// What says which rows of the base were matched is shown as one more field.
+const matches_name = "(match)"
+
 // Each block has its own tree, so a field may be coded in several ways.
 type Link { field: Int, parent: Int?, method: Method }
 type LinkTotal { rows: Int = 0, bytes_alone: Int = 0, bytes: Int = 0 }
@@ -185,7 +188,12 @@ fn Report.costliest_table(self) -> Text {
   for address in @costliest.addresses {
     bits = (F64(address.cost) / 100.0).to_fixed(1)
     shown = address.text.replace("\t", "→")  // The table replaces other control characters.
-    rows.push([bits, "{address.line}", @names[address.costliest_field], shown])
+    rows.push([
+      bits,
+      "{address.line}",
+      @names.get(address.costliest_field) else matches_name,
+      shown,
+    ])
   }
 
   format_table(rows, [Align.right, :right])

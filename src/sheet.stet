@@ -18,7 +18,7 @@ pub type Sheet {
   claim @cuts[0] == 0 and @cuts[@cuts.size - 1] == @text.size and @cuts.is_sorted()
 
 // Takes rows from the start of the text, for as long as they fit in the memory limit.
-pub fn Sheet.read(text: [u8], layout: Layout, limit: memory.Limit) -> Sheet {
+pub fn Sheet.read(text: [u8], layout: Layout, limit: memory.Room) -> Sheet {
   claim memory.fits(limit, u32(result.text.size), u32(result.row_count), u8(result.field_count))
 
   // It's the start of the text, and takes at least a row of it, so that a run comes to an end.
@@ -57,6 +57,9 @@ pub fn Sheet.row(self, row: Int) -> [u8] {
 
   @text[@cuts[row * @field_count]..@cuts[(row + 1) * @field_count]]
 }
+
+// Returns the size of the rows before this one.
+pub fn Sheet.start_of(self, row: Int) -> Size { @cuts[row * @field_count] }
 
 pub inline fn Sheet.cell(self, row: Int, field: Int) -> [u8] {
   index = row * @field_count + field
