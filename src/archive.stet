@@ -85,7 +85,7 @@ pub fn compress(
   names = layout.field_names(if has_header { input.buffered() } else { [] })
   start = start_for(base, layout)
   room = if base is none { limit } else { memory.room_beside_base(limit) }
-  var summary = Report.new(names, has_header, top, start.size), progress = Progress {}
+  var summary = Report.new(names, has_header, top, start.size, base?.name), progress = Progress {}
   var place = Place {}
   add(start)
   loop {

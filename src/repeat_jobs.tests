@@ -1,6 +1,7 @@
 // The whole command, on lists that are packed against a base.
 import crc
 import server/scenarios { CommandResult, read_file, read_file_bytes, run_command, write_file }
+import ./helpers { addresses, job_list, with_surname }
 import ./main
 
 const jan = "seq,name,address,town,postcode\r\n"
@@ -139,5 +140,68 @@ test "an archive that's damaged or cut short anywhere is refused, with its base"
       outcome = run_command("decompress bad --base jan.mpk")
       expect outcome.exit_code == 1 and outcome.stdout == "" and not outcome.stderr.contains("base")
     }
+  })
+}
+
+const feb_report = """
+  8 rows in 1 block: 300 bytes to 236 (78.7%)
+  7 rows matched in jan.mpk
+
+  field             parent  base  by      rows  bytes alone  bytes
+  seq               -       yes   steps      8           17     14
+  name              -       yes   values     8           64     29
+  address (number)  -       yes   steps      8           14     11
+  address (street)  -       yes   values     8           35     17
+  town              -       yes   values     8           32     16
+  postcode          -       yes   values     8           38     25
+  (match)           -       -     -          8            -      6
+
+  Costliest addresses
+   bits  line  mostly    address
+  315.4     6  name      005,"Roe, Gus",10 Mill Lane,,LS1 4AB
+  166.2     3  name      002,Cy Dunn ,6 Mill Lane,LEEDS,LS1 4AB
+   95.3     8  postcode  007,Ed Cole,1 Bar Walk,York,YO1 7HH
+
+  """
+
+test "the report counts the matched rows, and shows which fields draw on the base" with scenarios {
+  with_jobs(() => {
+    expect run_command("compress feb.csv -o out --base ./jan.mpk --top 3")
+      == CommandResult { stdout: feb_report }
+    expect feb_report.contains(" to {bytes_of("out").size} ")
+    expect run_command("analyze feb.csv --base jan.mpk --top 3").stdout
+      == run_command("analyze feb.csv").stdout.cut_text("\n\n").0 + "\n\n" + feb_report
+
+    write_file("empty", "")
+    expect run_command("analyze empty --base jan.mpk").stdout.lines()[1..]
+      == ["0 rows matched in jan.mpk"]
+  })
+}
+
+test "addresses are ranked by what they cost against the base" with scenarios {
+  with_jobs(() => {
+    var base = addresses(600)
+    base[50] = with_surname(base[50], "Featherstonehaugh-Cholmondeley")
+    rows = base[..100] + [with_surname(base[100], "Quixote")] + base[101..200] + base[400..]
+    write_file("base.csv", job_list(4501, base))
+    write_file("list.csv", job_list(4502, rows))
+    run_quietly("compress base.csv -o base.mpk --quiet")
+    expect run_command("analyze list.csv --top 1").stdout.contains("Featherstonehaugh")
+
+    report = run_command("analyze list.csv --base base.mpk --no-header --top 400").stdout
+    ranked = report.lines().last_items(400).map(line => line.words().list()[1..].join(" "))
+    expect report.contains("\n400 rows matched in base.mpk\n")
+    expect ranked[0].starts_with("101 column 4 ")
+    expect ranked[..10].any(address => address.starts_with("201 (match) "))
+    expect not ranked[..10].any(address => address.starts_with("51 "))
+  })
+}
+
+test "a base's name can't send control codes to the terminal" with scenarios {
+  with_jobs(() => {
+    write_file("a\u{1b}[2J\nb", bytes_of("jan.mpk"))
+    report = run_command("compress feb.csv -o odd.mpk --base 'a\u{1b}[2J\nb'").stdout
+    expect report.lines()[1].ends_with(" matched in a\u{fffd}[2J\u{fffd}b")
+    expect refusal("decompress odd.mpk").ends_with(`named a\x1b[2J\x0ab`)
   })
 }

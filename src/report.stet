@@ -1,4 +1,5 @@
 // Adds up what a list's blocks cost, and says so in a few tables.
+import printf
 import unicode { Align, format_table }
 import ./block { Block }
 import ./costliest { Address, Costliest }
@@ -13,18 +14,21 @@ const max_shown_bytes = 120
 const matches_name = "(match)"
 
 // Each block has its own tree, so a field may be coded in several ways.
-type Link { field: Int, parent: Int?, method: Method }
+type Link { field: Int, parent: Int?, method: Method, draws_on_base: Bool }
 type LinkTotal { rows: Int = 0, bytes_alone: Int = 0, bytes: Int = 0 }
 
 pub type Report {
   names: List<Text>,
   has_header: Bool,
+  base_name: Text?,
+  matched_rows: Int = 0,
+  matches: LinkTotal = LinkTotal {},  // of the blocks that say which rows were matched
   block_count: Int = 0,
   row_count: Size = 0,
   list_size: Int = 0,
   archive_size: Int,
   next_line: Int = 1,
-  sizes: List<List<Int>>,  // each field's bytes with each parent, laid out as a `tree.Costs` is
+  sizes: List<List<Int>>,  // each field's bytes with each parent and no base, as in `tree.Costs`
   links: Map<Link, LinkTotal> = Map(),
   costliest: Costliest,
   seen: ProofOnly<List<Seen>> = proof_only([]),  // every address so far, in all of the blocks
@@ -45,9 +49,15 @@ spec fn is_listed(address: Seen, costliest: Costliest) -> Bool {
 }
 
 // `start` is how many of the archive's bytes come before its first frame.
-pub fn Report.new(take names: List<Text>, has_header: Bool, top: TopCount, start: Int) -> Report {
+pub fn Report.new(
+  take names: List<Text>,
+  has_header: Bool,
+  top: TopCount,
+  start: Int,
+  take base_name: Text? = none,
+) -> Report {
   sizes = List.filled(names.size, List.filled(names.size, 0))
-  Report { names, sizes, has_header, archive_size: start, costliest: Costliest.new(top) }
+  Report { names, sizes, has_header, base_name, archive_size: start, costliest: Costliest.new(top) }
 }
 
 pub fn Report.add(edit self, sheet: Sheet, block: Block, frame_size: Int) {
@@ -58,11 +68,18 @@ pub fn Report.add(edit self, sheet: Sheet, block: Block, frame_size: Int) {
 
   for field, parent in block.tree.parents {
     trial = block.trials[field][parent else field]
-    edit total = @links.get_or_insert(Link { field, parent, method: trial.method }, LinkTotal {})
+    link = Link { field, parent, method: trial.method, draws_on_base: trial.draws_on_base }
+    edit total = @links.get_or_insert(link, LinkTotal {})
     total.rows += sheet.row_count
-    total.bytes_alone += block.trials[field][field].size
+    total.bytes_alone += block.unaided[field][field].size
     total.bytes += trial.size
-    for other, tried in block.trials[field] { @sizes[field][other] += tried.size }
+    for other, tried in block.unaided[field] { @sizes[field][other] += tried.size }
+  }
+
+  @matched_rows += block.matches.count(found => found is not none)
+  if block.matches_size is some(size) {
+    @matches.rows += sheet.row_count
+    @matches.bytes += size
   }
 
   for row in 0..sheet.row_count {
@@ -136,9 +153,14 @@ pub fn Report.text(self) -> Text {
   blocks = @block_count.with_noun("block", "blocks")
   bytes = @list_size.with_noun("byte", "bytes")
   var text = "{rows} in {blocks}: {bytes} to {@archive_size.with_commas()}"
-  if @list_size == 0 { return "{text}\n" }
+  if @list_size > 0 { text.add(" ({percent(@archive_size, @list_size)})") }
+  text.add("\n")
+  if @base_name is some(name) {
+    matched = @matched_rows.with_noun("row", "rows")
+    text.add("{matched} matched in {printf.replace_control_chars(name)}\n")
+  }
 
-  text.add(" ({percent(@archive_size, @list_size)})\n\n{@tree_table()}")
+  if @list_size > 0 { text.add("\n{@tree_table()}") }
   if not @costliest.addresses.is_empty() { text.add("\nCostliest addresses\n{@costliest_table()}") }
   text
 }
@@ -166,13 +188,16 @@ fn saving(alone: Int, with_parent: Int) -> Text {
 
 fn percent(part: Int, whole: Int) -> Text { "{(100.0 * F64(part) / F64(whole)).to_fixed(1)}%" }
 
+const base_column = 2
+
 fn Report.tree_table(self) -> Text {
-  var rows: List<List<Text>> = [["field", "parent", "by", "rows", "bytes alone", "bytes"]]
+  var rows: List<List<Text>> = [["field", "parent", "base", "by", "rows", "bytes alone", "bytes"]]
   for entry in @links.entry_list().sorted_by(entry => (entry.key.field, -entry.value.rows)) {
     (link, total) = (entry.key, entry.value)
     rows.push([
       @names[link.field],
       link.parent.map(parent => @names[parent]) else "-",
+      if link.draws_on_base { "yes" } else { "-" },
       link.method.name,
       total.rows.with_commas(),
       total.bytes_alone.with_commas(),
@@ -180,7 +205,25 @@ fn Report.tree_table(self) -> Text {
     ])
   }
 
-  format_table(rows, [Align.left, :left, :left, :right, :right, :right])
+  if @matches.rows > 0 {
+    rows.push([
+      matches_name,
+      "-",
+      "-",
+      "-",
+      @matches.rows.with_commas(),
+      "-",
+      @matches.bytes.with_commas(),
+    ])
+  }
+
+  var aligns: List<Align> = [:left, :left, :left, :left, :right, :right, :right]
+  if @base_name is none {
+    _ = aligns.remove(base_column)
+    for edit row in rows { _ = row.remove(base_column) }
+  }
+
+  format_table(rows, aligns)
 }
 
 fn Report.costliest_table(self) -> Text {
