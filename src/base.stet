@@ -1,9 +1,11 @@
 // Reads the list in a base archive. That's done twice, a block at a time: first to check it and to
 // learn which list it is, and then as the other list goes by. Places are offsets in the list, so it
 // makes no difference how the base was cut into blocks.
+import file_details
 import io
 import sha256 { Sha256 }
 import system
+import unix { Metadata }
 import ./archive { Refusal }
 import ./layout { Layout, max_row_bytes }
 import ./matching { Place, Window }
@@ -52,9 +54,10 @@ fn Pass.finish(edit self, file: io.File, limit: Limit) -> Digest {
 }
 
 pub type Base {
-  pub readonly file: io.File,
   pub readonly name: Text,  // without its folders
   pub readonly digest: Digest,
+  pub readonly metadata: Metadata,
+  file: io.File,
   path: Path,
   at_start: io.Stat,
   limit: Limit,
@@ -66,6 +69,7 @@ pub type Base {
 // Checks the whole of a regular file, which was opened by `path`.
 pub fn Base.new(take file: io.File, take path: Path, limit: Limit) -> Base {
   at_start = file.stat()
+  metadata = file_details.metadata_of(file)
   var pass = Pass.new()
   digest = pass.finish(file, limit) catch Refusal(refusal) {
     fail_if_changed(file, path, at_start)
@@ -74,7 +78,7 @@ pub fn Base.new(take file: io.File, take path: Path, limit: Limit) -> Base {
 
   fail_if_changed(file, path, at_start)
   (whole, last) = path.display().cut_last('/')
-  Base { name: last else whole, file, digest, path, at_start, limit, pass: Pass.new() }
+  Base { name: last else whole, digest, metadata, file, path, at_start, limit, pass: Pass.new() }
 }
 
 // A base that's replaced has changed too, although the open file hasn't.

@@ -123,7 +123,9 @@ fn apply_memory_limit(text: Str) -> memory.Limit {
 
 fn stdout_path() -> Path { "/dev/stdout" }
 
-// Standard error is the input too, as after `2>&1`, so even a message would spoil it.
+fn stderr_path() -> Path { "/dev/stderr" }
+
+// Standard error is an input, as after `2>&1`, so even a message would spoil it.
 type NowhereToReport {}
 
 // A terminal may well be both the input and the output, so only a regular file is refused.
@@ -132,13 +134,15 @@ fn goes_into(stream: Path, input: cli.File) -> Bool {
 }
 
 fn refuse_to_print_into(input: cli.File, base: cli.File?) {
-  if goes_into(stdout_path(), input) { refuse_stdout(input, "the input") }
-  if base is some(file) and goes_into(stdout_path(), file) { refuse_stdout(file, "the base") }
-}
+  if base is some(file) and goes_into(stderr_path(), file) { fail NowhereToReport {} }
+  if goes_into(stdout_path(), input) {
+    if io.is_same_file(input.path(), stderr_path()) { fail NowhereToReport {} }
+    fail cli.invalid("mailpack", "standard output is the same file as the input")
+  }
 
-fn refuse_stdout(input: cli.File, role: Str) {
-  if io.is_same_file(input.path(), "/dev/stderr") { fail NowhereToReport {} }
-  fail cli.invalid("mailpack", "standard output is the same file as {role}")
+  if base is some(file) and goes_into(stdout_path(), file) {
+    fail cli.invalid("mailpack", "standard output is the same file as the base")
+  }
 }
 
 fn refuse_to_overwrite(input: cli.File, base: cli.File?, out: cli.File) {
@@ -210,7 +214,7 @@ fn compress(list: cli.File, options: CompressOptions) {
   file = io.open(list.path())
   var base = open_base(options.base, limit)
   var text = ""
-  cancel_at_signal(() => output.save(options.out.path(), file, :refuse, add => {
+  cancel_at_signal(() => output.save(options.out.path(), file, base?.metadata, :refuse, add => {
     text = pack(file, edit base, limit, not options.no_header, options.top, add).text()
   }))
 
@@ -247,7 +251,13 @@ fn decompress(file: cli.File, options: DecompressOptions) {
 
   if options.out is some(out) {
     cancel_at_signal(() => {
-      output.save(out.path(), opened, :write, add => restore(edit input, edit base, limit, add))
+      output.save(
+        out.path(),
+        opened,
+        base?.metadata,
+        :write,
+        add => restore(edit input, edit base, limit, add),
+      )
     })
   } else {
     io.with_stdout(add => restore(edit input, edit base, limit, add))

@@ -246,6 +246,32 @@ test "a new file has the usual mode less what its input denies, and never more" 
   })
 }
 
+test "a new file denies the group and others what either input does" (
+  bits: u8,
+  base_bits: u8,
+  operation: u8,
+) with scenarios {
+  with_tool(() => {
+    _ = archive_of("a,b\n")
+    expect run_command("compress in -o repeat --base packed").exit_code == 0
+    (command, input) = each(("compress", "in"), ("decompress", "repeat"))
+    set_mode(input, 0o400 | Int(bits))
+    set_mode("packed", 0o400 | Int(base_bits))
+    main_host().edit_disk(disk => { disk.default_umask = 0 })
+    names = file_names()
+    (outcome, unfinished) = sim.pause_at_file_operation(
+      1 + Int(operation) % 60,
+      1m,
+      () => run_command("{command} {input} -o out --base packed"),
+      _ => modes_of_files_not_in(names),
+    )
+
+    denied = 0o077 & ~Int(bits & base_bits)
+    expect outcome.exit_code == 0 and mode_of("out") == 0o666 & ~denied
+    expect (unfinished else []).all(seen => seen & denied == 0)
+  })
+}
+
 test "a file that's replaced keeps its mode" with scenarios {
   with_tool(() => {
     _ = archive_of("a,b\n")

@@ -1,4 +1,4 @@
-// Saves an output file, without opening it to anyone whom the input is closed to.
+// Saves an output file, without opening it to anyone whom an input is closed to.
 import file_details
 import io
 import unix { Metadata }
@@ -6,16 +6,18 @@ import unix { Metadata }
 // What to do with an output that isn't a regular file, such as a pipe or a terminal.
 pub type Streams = refuse | write
 
-// Replaces `out` in one step, and keeps its mode. If it's new, its mode follows the input's.
+// Replaces `out` in one step, and keeps its mode. If it's new, its mode follows the inputs'.
 pub fn save<E>(
   out: Path,
   input: io.File,
+  base: Metadata?,
   streams: Streams,
   fill: fn(fn([u8]) fails io.Error) fails E | io.Error,
 ) {
   // The mode is given as the file is made, since a folder's default ACL overrides a umask.
   if place_of_new_file(out) is some(place) {
-    mode = new_file_mode(file_details.metadata_of(input))
+    var mode = new_file_mode(file_details.metadata_of(input))
+    if base is some(metadata) { mode &= new_file_mode(metadata) }
     file_details.with_parent(place, (folder, name) => folder.save_with(name, mode, fill))
   } else if streams == :write {
     io.save_or_print(out, fill)

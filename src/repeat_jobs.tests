@@ -1,5 +1,7 @@
 // The whole command, on lists that are packed against a base.
 import crc
+import sim
+import server/scenarios { check_all_or_nothing, main_host }
 import server/scenarios { CommandResult, read_file, read_file_bytes, run_command, write_file }
 import ./helpers { addresses, job_list, with_surname }
 import ./main
@@ -203,5 +205,72 @@ test "a base's name can't send control codes to the terminal" with scenarios {
     report = run_command("compress feb.csv -o odd.mpk --base 'a\u{1b}[2J\nb'").stdout
     expect report.lines()[1].ends_with(" matched in a\u{fffd}[2J\u{fffd}b")
     expect refusal("decompress odd.mpk").ends_with(`named a\x1b[2J\x0ab`)
+  })
+}
+
+type Change = rewritten | cut_short | removed | replaced
+
+fn change_base(change: Change, other: [u8]) {
+  main_host().edit_disk(disk => {
+    if change is :removed | :replaced { _ = disk.files.swap_remove("jan.mpk") }
+    if change is :cut_short { disk.files["jan.mpk"].truncate(40) }
+    if change is :rewritten { disk.files["jan.mpk"] = other }
+  })
+
+  if change is :replaced { write_file("jan.mpk", other) }
+}
+
+test "from when a base is opened until the output is whole, any change gives 3" with scenarios {
+  set_time_limit(120s)
+  with_jobs(() => {
+    (command, whole) =
+      each(("compress feb.csv", bytes_of("feb.mpk")), ("decompress feb.mpk", copy feb.bytes))
+    change = each(Change.all)
+    write_file("near.csv", jan.replace("Hart", "Hurtle"))
+    run_quietly("compress near.csv -o near.mpk --quiet")
+    (original, other) = (bytes_of("jan.mpk"), bytes_of("near.mpk"))
+    var outcomes = ""
+    for operation in 1..=60 {
+      write_file("jan.mpk", original)
+      write_file("out", "as it was")
+      (outcome, made) = sim.pause_at_file_operation(
+        operation,
+        1m,
+        () => run_command("{command} -o out --base jan.mpk"),
+        _ => change_base(change, other),
+      )
+
+      if outcome.exit_code != 0 { expect read_file("out") == "as it was" }
+      outcomes.add(
+        if made is none {
+          "."
+        } else if bytes_of("out") == whole {
+          "w"
+        } else {
+          "{outcome.exit_code}"
+        }
+      )
+    }
+
+    // Before it's opened, it's just another base. At the end, the output only has to be put in
+    // place.
+    unopened = match change {
+      :removed => ""
+      :cut_short => "1"
+      else => if command.starts_with("compress") { "0" } else { "1" }
+    }
+
+    var stages = copy outcomes.bytes
+    stages.dedup()
+    expect stages == "{unopened}3w.".bytes and outcomes.count("w") < 10
+  })
+}
+
+test "whatever fails, the output is old or new, and the base is as it was" with scenarios {
+  set_time_limit(120s)
+  with_jobs(() => {
+    check_all_or_nothing(
+      "{each("compress feb.csv", "decompress feb.mpk")} -o jan.csv --base jan.mpk"
+    )
   })
 }

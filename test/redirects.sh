@@ -1,5 +1,5 @@
 #!/bin/sh
-# Checks that no redirection makes the built program, $PROGRAM, print into its own input.
+# Checks that no redirection makes the built program, $PROGRAM, print into its own inputs.
 set -eu
 
 "$PROGRAM" sample --rows 50 > list
@@ -28,6 +28,27 @@ for run in "list analyze" "list compress -o out" "archive decompress" "archive d
       # The message itself would spoil the input here.
       is_refused "${run%% *}" "${run#* } $operand $redirection 2>&1"
     done
+  done
+done
+
+# The same goes for a base, even one that isn't read.
+"$PROGRAM" compress list -o repeat --base archive --quiet
+for run in "analyze list" "compress list -o out --quiet" "decompress repeat" "decompress archive"; do
+  for base in input ./soft hard "/dev/stdin < input"; do
+    for redirection in ">> input" ">> soft" "1<> hard"; do
+      is_refused archive "$run --base $base $redirection"
+      grep -q 'standard output is the same file as the base' error
+      is_refused archive "$run --base $base $redirection 2>&1"
+    done
+
+    is_refused archive "$run --base $base -m 1M 2>> input"
+  done
+done
+
+for run in "compress list" "decompress repeat" "decompress archive"; do
+  for name in input soft hard; do
+    is_refused archive "$run --base input -o $name"
+    grep -q 'same file as the base' error
   done
 done
 
