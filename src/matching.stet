@@ -17,11 +17,17 @@ pub data Window { sheet: Sheet, place: Place = Place {}, is_last: Bool = true }
 
 // Returns the next block's window, which has about as many rows before that block as after it.
 pub fn Window.next(self, matches: Matches) -> Place {
-  last = matches.last_where(found => found is not none) else return @place
+  found = matches.filter_map(other => other)
+  if found.is_empty() { return @place }
+
+  // It goes by the middle of the latest matches, since the very last may be of rows that have
+  // moved.
+  latest = found.last_items(found.size.ceil_div(4)).sorted()
+  end = Int(latest[latest.size / 2]) + latest.size.ceil_div(2)
 
   // A window can't go back, so a few namesakes among new rows mustn't move it far.
-  furthest = @place.expected + memory.blocks_per_window * matches.count(found => found is not none)
-  expected = min(Int(last else panic("it's a match")) + 1, furthest)
+  furthest = @place.expected + memory.blocks_per_window * found.size
+  expected = min(min(end, furthest), @sheet.row_count)
   passed = if @is_last {
     0
   } else {

@@ -77,3 +77,21 @@ test "nearly every row of a drawn repeat job is matched with its own address" (s
 
   expect wrong <= 10
 }
+
+// The window has 300 rows of two bytes, and the block was expected at its row 100.
+fn next_place(matches: Matches, is_last: Bool = false) -> Place {
+  text = "a\n".repeat(300)
+  Window { sheet: sheet_of(text), place: Place { start: 1000, expected: 100 }, is_last }.next(
+    matches
+  )
+}
+
+test "the next window follows the block's rows, but not a few that have moved or are namesakes" {
+  expect next_place(span(100, 200)) == Place { start: 1200, expected: 100 }
+  expect next_place(span(100, 120) + span(210, 290)) == Place { start: 1380, expected: 100 }
+  expect next_place(span(100, 150) + unmatched(50)) == Place { start: 1100, expected: 100 }
+  expect next_place(span(100, 195) + span(295, 300)) == Place { start: 1200, expected: 100 }
+  expect next_place(unmatched(99) + span(299, 300)) == Place { start: 1006, expected: 100 }
+  expect next_place(unmatched(100)) == Place { start: 1000, expected: 100 }
+  expect next_place(span(100, 200), is_last: true) == Place { start: 1000, expected: 200 }
+}
