@@ -8,6 +8,8 @@ folder=$(mktemp -d)
 trap 'rm -r "$folder"' EXIT
 cd "$folder"
 
-"$script" 32 200
-"$script" 64 32
-"$script" 256 12
+for way in alone base; do
+  "$script" 32 200 2 $way
+  "$script" 64 32 2 $way
+  "$script" 256 12 2 $way
+done

@@ -1,9 +1,12 @@
 #!/bin/sh
 # Measures the peak memory of the built program, $PROGRAM, on awkward lists, in an empty folder.
-# Usage: memory.sh [LIMIT_IN_MEBIBYTES [BLOCKS_IN_A_LONG_LIST]]. It needs python3 and GNU time.
+# Usage: memory.sh [LIMIT_IN_MEBIBYTES [BLOCKS_IN_A_LONG_LIST [IN_A_SHORT_LIST [alone|base]]]]
+# It needs python3 and GNU time.
 set -eu
 limit=${1:-32}
 long_blocks=${2:-28}
+short_blocks=${3:-2}
+way=${4:-alone}
 awkward_list=$(realpath "$(dirname "$0")/awkward_list.py")
 
 # The peak creeps up as a list goes on, so these short ones have to leave a quarter to spare.
@@ -30,9 +33,18 @@ measure() {
   fi > list
 
   packing=$(peak compress list -o archive --top 1000)
-  unpacking=$(peak decompress archive -o back)
-  cmp list back
-  echo "$1: ${packing}M to compress and ${unpacking}M to decompress, of ${allowed}M allowed"
+  if [ "$way" = alone ]; then
+    unpacking=$(peak decompress archive -o back)
+    cmp list back
+  else
+    # It's hardest if just a few rows are as they were, so that each field is held nearly twice.
+    LC_ALL=C sed '1~20!y/abcdefgh/bcdefgha/' list > repeat
+    packing=$(peak compress repeat -o repeat.mpk --base archive --top 1000)
+    unpacking=$(peak decompress repeat.mpk -o back --base archive)
+    cmp repeat back
+  fi
+
+  echo "$1, $way: ${packing}M to compress and ${unpacking}M to decompress, of ${allowed}M allowed"
   if [ "$packing" -gt $allowed ] || [ "$unpacking" -gt $allowed ]; then status=1; fi
 }
 
@@ -40,7 +52,10 @@ measure() {
 mkdir -p short
 (
   cd short
-  for kind in distinct numbers wide forms many_forms long binary blank; do measure $kind 2; done
+  for kind in distinct numbers wide forms many_forms long binary blank; do
+    measure $kind "$short_blocks"
+  done
+
   exit $status
 ) &
 
