@@ -93,17 +93,33 @@ pub fn compress(
     invariant Report.add.calls.size == Progress.pass_on.calls.size
     invariant Report.add.calls.size == block.encode.calls.size
     invariant not has_passed_last_frame()
+    invariant (base is none) == (old base is none)
     invariant progress.list.size == input.position()
     invariant every list: List<u8> {
       if io.holds(input.name, list) { progress.list.is_prefix_of(list) }
     }
 
+    if edit base is some(found) {
+      found.move_to(place.start, memory.max_block_size(limit), limit)
+    }
+
+    window = if base is some(found) { some(found.window_at(place, layout, limit)) } else { none }
+
     // With a row's bytes to spare, a block can take all that's buffered only at the list's end.
     buffered = input.fill(memory.max_block_size(room) + max_row_bytes)
-    if edit base is some(found) { found.move_to(place.start, memory.max_block_size(limit)) }
-    window = if base is some(found) { some(found.window_at(place, layout)) } else { none }
     sheet = Sheet.read(input.buffered(), layout, room)
     size = sheet.text.size
+    prove every list: List<u8> {
+      if io.holds(input.name, list) { (progress.list + input.buffered()).is_prefix_of(list) }
+    }
+
+    prove every list: List<u8> {
+      if io.holds(input.name, list) {
+        (progress.list + sheet.text).is_prefix_of(list)
+          and (size == buffered) == (progress.list + sheet.text == list)
+      }
+    }
+
     coded = block.encode(sheet, window)
     wrapped = frame.wrap(
       sheet.text,
@@ -189,36 +205,25 @@ pub fn decompress(
   // Text is passed on only if the whole list so far has the checksum that its frame recorded.
   claim before Progress.pass_on(done, text, bytes, _) {
     bytes == text
-      and last Header.read returned some(header)
+      and last restore_block returned (header, _)
       and header.list_crc == crc32_of(0, done.list + text)
   }
 
+  // None is passed on unless the archive stands alone, or has the base that it names.
+  claim before Progress.pass_on(_, _, _, _) { read_start_for returned _ }
+
   // It succeeds only once every frame has been passed on, up to one that's marked last, and only if
   // nothing follows that.
-  claim if succeeds { Progress.pass_on.calls.size == Header.read.calls.size }
-  claim if succeeds { last Header.read returned some(header) and header.is_last }
+  claim if succeeds { Progress.pass_on.calls.size == restore_block.calls.size }
+  claim if succeeds { last restore_block returned (header, _) and header.is_last }
   claim if succeeds { last io.Reader.fill(_, 1) returned 0 }
 
-  wanted = read_start(edit input)
-  if wanted is some(Reference { digest, name, .. }) {
-    some(given) = base else fail BaseRefusal.missing(name)
-    if given.digest != digest { fail BaseRefusal.wrong(name) }
-  }
-
+  wanted = read_start_for(edit input, base)
   var progress = Progress {}
   loop {
-    invariant Progress.pass_on.calls.size == Header.read.calls.size
+    invariant Progress.pass_on.calls.size == restore_block.calls.size
 
-    offset = input.position()
-    span = if wanted is none { none } else { some(read_span(edit input)) }
-    header = read_header(edit input, limit, span)
-    if span is some(part) and edit base is some(given) {
-      if part.start < given.start { fail Refusal.damaged(offset) }
-      given.move_to(part.start, part.size)
-    }
-
-    window = rows_in(base, span, wanted)
-    text = read_payload(edit input, header, progress.crc, window) else fail Refusal.damaged(offset)
+    (header, text) = restore_block(edit input, edit base, wanted, limit, progress.crc)
     progress.pass_on(text, text, add)
     if header.is_last { break }
   }
@@ -226,8 +231,47 @@ pub fn decompress(
   read_end(edit input)
 }
 
-fn rows_in(base: Base?, span: Span?, wanted: Reference?) -> Sheet? {
-  (try base).rows((try span).size, (try wanted).layout)
+// Fails unless the archive stands alone, or this is its base.
+fn read_start_for(edit input: io.Reader, base: Base?) -> Reference? {
+  claim if succeeds {
+    last read_start returned found
+      and (found is not some(wanted) or (base is some(given) and given.digest == wanted.digest))
+  }
+
+  wanted = try read_start(edit input)
+  some(given) = base else fail BaseRefusal.missing(wanted.name)
+  if given.digest != wanted.digest { fail BaseRefusal.wrong(wanted.name) }
+  wanted
+}
+
+// Returns the next frame's header, and its text.
+fn restore_block(
+  edit input: io.Reader,
+  edit base: Base?,
+  wanted: Reference?,
+  limit: Limit,
+  earlier_crc: u32,
+) -> (Header, List<u8>) {
+  claim if succeeds { crc32(earlier_crc, result.1) == result.0.list_crc }
+  claim if succeeds {
+    any Header.read returned found { found == result.0 }
+  }
+
+  offset = input.position()
+  span = if wanted is none { none } else { some(read_span(edit input)) }
+  header = read_header(edit input, limit, span)
+  if span is some(part) and edit base is some(given) {
+    if part.start < given.start { fail Refusal.damaged(offset) }
+    given.move_to(part.start, part.size, limit)
+  }
+
+  window = rows_in(base, span, wanted, limit)
+  text = read_payload(edit input, header, earlier_crc, window) else fail Refusal.damaged(offset)
+  (header, text)
+}
+
+fn rows_in(base: Base?, span: Span?, wanted: Reference?, limit: Limit) -> Sheet? {
+  (try base).rows((try span).size, (try wanted).layout, limit)
 }
 
 // This leaves the input where it was.

@@ -7,6 +7,7 @@ import sha256 { Sha256 }
 import system
 import unix { Metadata }
 import ./archive { Refusal }
+import ./frame { Header }
 import ./layout { Layout, max_row_bytes }
 import ./matching { Place, Window }
 import ./memory { Limit }
@@ -34,6 +35,11 @@ fn Pass.new() -> Pass { Pass { hash: Sha256.new() } }
 
 // Returns the next block's text. Its reader isn't kept, since that holds on to the frame's bytes.
 fn Pass.next(edit self, file: io.File, limit: Limit) -> List<u8> {
+  // A base's blocks are held to the limit as any others are.
+  claim before Header.unwrap(header, _, _, _) {
+    memory.needed(header.shape.size, header.shape.row_count, header.shape.field_count) <= limit
+  }
+
   var input = file.reader(@offset)
   if @offset == 0 and archive.read_start(edit input) is not none { fail BaseRefusal.not_alone }
   offset = input.position()
@@ -60,7 +66,6 @@ pub type Base {
   file: io.File,
   path: Path,
   at_start: io.Stat,
-  limit: Limit,
   pass: Pass,
   pub readonly start: Size = 0,  // where `text` begins in the list
   text: List<u8> = [],
@@ -78,7 +83,7 @@ pub fn Base.new(take file: io.File, take path: Path, limit: Limit) -> Base {
 
   fail_if_changed(file, path, at_start)
   (whole, last) = path.display().cut_last('/')
-  Base { name: last else whole, digest, metadata, file, path, at_start, limit, pass: Pass.new() }
+  Base { name: last else whole, digest, metadata, file, path, at_start, pass: Pass.new() }
 }
 
 // A base that's replaced has changed too, although the open file hasn't.
@@ -87,19 +92,27 @@ fn fail_if_changed(file: io.File, path: Path, at_start: io.Stat) {
 }
 
 // Returns as many rows as a window has room for, once it has moved to the place's start.
-pub fn Base.window_at(self, place: Place, layout: Layout) -> Window {
-  sheet = @rows(memory.max_block_size(@limit), layout)
+pub fn Base.window_at(self, place: Place, layout: Layout, limit: Limit) -> Window {
+  claim memory.fits(
+    limit,
+    u32(result.sheet.text.size),
+    u32(result.sheet.row_count),
+    u8(result.sheet.field_count),
+  )
+  claim result.sheet.field_count == layout.field_count()
+
+  sheet = @rows(memory.max_block_size(limit), layout, limit)
   Window { is_last: sheet.text.size == @text.size, sheet, place }
 }
 
 // Returns at least the rows in the next `size` bytes, if those fit in the limit.
-pub fn Base.rows(self, size: u32, layout: Layout) -> Sheet {
-  Sheet.read(@text.first_items(Int(size) + max_row_bytes), layout, @limit)
+pub fn Base.rows(self, size: u32, layout: Layout, limit: Limit) -> Sheet {
+  Sheet.read(@text.first_items(Int(size) + max_row_bytes), layout, limit)
 }
 
 // Reads on, until it has the `size` bytes at `start` and a row's more, or the list ends. How a row
 // is cut can depend on what follows it.
-pub fn Base.move_to(edit self, start: Size, size: u32) {
+pub fn Base.move_to(edit self, start: Size, size: u32, limit: Limit) {
   require start >= @start
 
   loop {
@@ -107,14 +120,14 @@ pub fn Base.move_to(edit self, start: Size, size: u32) {
     @text.remove_range(0, passed)
     @start += passed
     if @pass.is_done or (@start == start and @text.size >= Int(size) + max_row_bytes) { return }
-    @text.extend(as_before(@file, () => @pass.next(@file, @limit)))
+    @text.extend(as_before(@file, () => @pass.next(@file, limit)))
   }
 }
 
 // Fails unless the list that was drawn on is the one that was checked, and is still there.
-pub fn Base.finish(edit self) {
+pub fn Base.finish(edit self, limit: Limit) {
   @text = []
-  digest = as_before(@file, () => @pass.finish(@file, @limit))
+  digest = as_before(@file, () => @pass.finish(@file, limit))
   if digest != @digest { fail @file.error(:changed) }
   fail_if_changed(@file, @path, @at_start)
 }

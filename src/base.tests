@@ -7,6 +7,8 @@ import ./helpers { sample_list, sheet_of }
 
 with Fs, Disk, FileInfo, FileControl = FakeDisk.new()
 
+const limit = 1 << 30
+
 // Cuts the list into blocks of `size` bytes, even in the middle of a row.
 fn archive_of(list: [u8], size: Int) -> List<u8> {
   var bytes = concat(["MLDC", [1]]), done = 0
@@ -25,7 +27,7 @@ fn archive_of(list: [u8], size: Int) -> List<u8> {
 fn base_of(bytes: [u8]) -> Base {
   io.make_folders("jobs")
   io.save("jobs/jan.mpk", bytes)
-  Base.new(io.open("jobs/jan.mpk"), "jobs/jan.mpk", 1 << 30)
+  Base.new(io.open("jobs/jan.mpk"), "jobs/jan.mpk", limit)
 }
 
 test "any part of the list can be had, however it was cut" (size: u16, parts: [(u16, u16); 4]) {
@@ -34,13 +36,13 @@ test "any part of the list can be had, however it was cut" (size: u16, parts: [(
   expect base.name == "jan.mpk" and base.digest == sha256(list)
   for (step, wanted) in parts {
     start += step
-    base.move_to(start, wanted)
+    base.move_to(start, wanted, limit)
     rest = list[min(start, list.size)..]
     expect base.text.first_items(Int(wanted) + max_row_bytes)
       == rest.first_items(Int(wanted) + max_row_bytes)
   }
 
-  base.finish()
+  base.finish(limit)
 }
 
 test "a base that's damaged or cut short anywhere is refused at once" {
@@ -60,5 +62,5 @@ test "a change is noticed even if it keeps the base's size and time" {
   changed = each(archive_of("Ann,Hull\n", 9), List.filled(40, u8(0)))
   Fs.files["jobs/jan.mpk"] = changed
   expect io.stat("jobs/jan.mpk") == base.at_start
-  expect base.finish() fails io.Error { reason: :changed, .. }
+  expect base.finish(limit) fails io.Error { reason: :changed, .. }
 }

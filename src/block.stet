@@ -55,7 +55,8 @@ pub fn encode(sheet: Sheet, window: Window? = none) -> Block {
   // A field draws on the base only where that lowers its measured cost.
   claim every field, link in result.tree.parents {
     trial = result.trials[field][link else field]
-    if trial.draws_on_base { trial.size < result.unaided[field][link else field].size }
+    plain = result.unaided[field][link else field]
+    trial == plain or trial.size < plain.size
   }
 
   key = HashKey.of(sheet.text)
@@ -147,6 +148,14 @@ fn with_base(
   aided: [List<Trial?>],
   matches_size: Int,
 ) -> List<List<Trial>> {
+  claim result.size == unaided.size
+  claim every field in 0..unaided.size {
+    every parent in 0..unaided.size {
+      result[field][parent] == unaided[field][parent]
+        or result[field][parent].size < unaided[field][parent].size
+    }
+  }
+
   cheaper = List.filled_by(unaided.size, field => {
     List.filled_by(unaided.size, parent => {
       plain = unaided[field][parent]

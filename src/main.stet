@@ -24,7 +24,7 @@ claim never uses files except [
   io.Folder.save_with,
 ]
 
-// No command saves over its own input.
+// No command saves over its own input, which a base is too.
 claim before io.save_with(out, _, _) { is_apart_from_input(out) }
 claim before io.save_or_print(out, _) { out is some(path) and is_apart_from_input(path) }
 
@@ -44,7 +44,7 @@ claim before io.open(input) {
 claim before archive.compress(_, _, _, _, _, _) { io.open returned _ }
 claim before archive.decompress(_, _, _, _) { io.open returned _ }
 
-// A new file is made with no permission for the group or others that the input denies them.
+// A new file is made with no permission for the group or others that an input denies them.
 claim before io.Folder.save_with(_, _, mode, _, _) {
   every io.open returned input {
     any file_details.metadata_of<io.File>(file) returned metadata {
@@ -165,9 +165,10 @@ fn open_base(given: cli.File?, limit: memory.Limit) -> Base? {
   Base.new(io.open(path), path, limit)
 }
 
-// Whether this very path was compared with the one that's being read, and is another file.
+// Whether this very path was compared with each one that's being read, and is another file.
 spec fn is_apart_from_input(out: Path) -> Bool {
-  last io.open(input) returned _ and io.is_same_file(input, out) returned false
+  io.open returned _
+    and every io.open(input) returned _ { io.is_same_file(input, out) returned false }
 }
 
 // A signal is only noticed between blocks, and a second Ctrl-C doesn't wait for that.
@@ -198,11 +199,14 @@ fn pack(
   top: report.TopCount,
   add: fn([u8]) fails io.Error,
 ) -> Report {
+  // The base is checked again at the end, while the archive can still be given up.
+  claim if succeeds and old base is not none { Base.finish returned _ }
+
   at_start = list.stat()
   var input = list.reader()
   warn_of_utf16(edit input)
   summary = archive.compress(edit input, edit base, limit, has_header, top, add)
-  if edit base is some(found) { found.finish() }
+  if edit base is some(found) { found.finish(limit) }
   if at_start.kind == :file and list.stat() != at_start { fail list.error(:changed) }
   summary
 }
@@ -228,13 +232,15 @@ fn restore(
   limit: memory.Limit,
   add: fn([u8]) fails io.Error,
 ) {
+  claim if succeeds and old base is not none { Base.finish returned _ }
+
   archive.decompress(edit input, edit base, limit, add) catch Refusal(refusal) {
     // A base that has changed can make a good archive look damaged.
-    if edit base is some(found) { found.finish() }
+    if edit base is some(found) { found.finish(limit) }
     fail refusal
   }
 
-  if edit base is some(found) { found.finish() }
+  if edit base is some(found) { found.finish(limit) }
 }
 
 fn decompress(file: cli.File, options: DecompressOptions) {

@@ -16,8 +16,7 @@ pub fn save<E>(
 ) {
   // The mode is given as the file is made, since a folder's default ACL overrides a umask.
   if place_of_new_file(out) is some(place) {
-    var mode = new_file_mode(file_details.metadata_of(input))
-    if base is some(metadata) { mode &= new_file_mode(metadata) }
+    mode = new_file_mode(file_details.metadata_of(input), base)
     file_details.with_parent(place, (folder, name) => folder.save_with(name, mode, fill))
   } else if streams == :write {
     io.save_or_print(out, fill)
@@ -35,6 +34,13 @@ fn place_of_new_file(out: Path) -> Path? {
 }
 
 // The system takes the umask off this.
-fn new_file_mode(input: Metadata) -> Int {
-  if input.kind == :file { 0o600 | (input.mode & 0o066) } else { 0o666 }
+fn new_file_mode(input: Metadata, base: Metadata?) -> Int {
+  claim input.kind != :file or result & 0o077 & ~input.mode == 0
+  claim base is not some(other) or other.kind != :file or result & 0o077 & ~other.mode == 0
+
+  0o600 | (allowed_by(input) & (base.map(other => allowed_by(other)) else 0o066))
+}
+
+fn allowed_by(input: Metadata) -> Int {
+  if input.kind == :file { input.mode & 0o066 } else { 0o066 }
 }
