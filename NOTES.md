@@ -41,6 +41,7 @@
 
 ## Other rules for a base
 - A base has changed if its size, its modification time or its list has, or if its name no longer leads to the same file.
+- If the system can't say which file `--base` is, as in a closed folder, the run exits with 3 even if the archive stands alone.
 - A base whose blocks need more memory than the limit is refused with 1, and the message says what the base needs.
 - The name that's recorded is the last part of the path as it was typed, even if that's a link.
 - The base's list is cut into rows and fields as the new list is, so one with another delimiter, or with lone carriage returns for line feeds, gains nothing.

@@ -36,13 +36,78 @@ Addresses are ranked by the bits that they really cost. A mistake can cost much,
 names, new streets and a block's first rows, so this isn't a way to find mistakes. Of 50 wrong towns
 put into 100,000 addresses in street order, the top 100 had 3.
 
+## Repeat jobs
+
+A job that goes to nearly the same list as an earlier one can be packed against that job's archive,
+which is then its *base*. `analyze` takes `--base` too, and `--quiet` leaves out the report.
+
+    mailpack compress jan.csv -o jan.mpk --quiet
+    mailpack compress feb.csv -o feb.mpk --base jan.mpk --top 1
+    mailpack decompress feb.mpk --base jan.mpk | cmp - feb.csv
+
+Here each month lacks 2% of 300,000 addresses, February has 1% of its surnames changed, and the
+running numbers and barcodes differ. By itself, February takes 664 KB.
+
+    293,993 rows in 8 blocks: 28,992,721 bytes to 83,842 (0.3%)
+    288,218 rows matched in jan.mpk
+
+    field     parent    base  by         rows  bytes alone   bytes
+    seq       -         -     steps   293,993          176     176
+    title     forename  yes   values  293,993       67,729   1,117
+    forename  -         yes   values  293,993      166,177   4,546
+    surname   -         yes   values  293,993      369,156  17,760
+    number    seq       yes   steps   293,993       42,618   4,731
+    street    -         yes   values  252,663       21,492   9,544
+    street    postcode  yes   values   41,330        3,424   1,424
+    town      -         yes   values  293,993        4,049   1,159
+    county    town      yes   values  286,807        9,495     553
+    county    -         yes   values    7,186          145      30
+    postcode  street    yes   values  252,663       20,440   3,606
+    postcode  -         yes   values   41,330        3,315     587
+    barcode   -         -     steps   130,038       12,132  12,132
+    barcode   town      -     steps   122,538       11,457  11,374
+    barcode   town      yes   steps    41,417        3,942   3,858
+    (match)   -         -     -       293,993            -  10,638
+
+    Costliest addresses
+     bits    line  mostly  address
+    357.5  246107  street  0246106,Mr,David,Carlringkins,54,Harterton Drive,Blackingcombe,Oakbyshire,BL114 6AB,J45020246106BL1146AB
+
+`base` says which fields draw on the base, and `bytes alone` is with neither a parent nor the base.
+`(match)` is what it takes to say which row of the base each row corresponds to.
+
+**If you lose or replace a base, you lose every list that was packed against it.** Those archives
+have only the differences, and nothing stops a later `-o jan.mpk` from replacing their base. Any
+archive of exactly the same list will do in its place, whatever its name, age or `--memory`, so one
+can be made again from jan.csv. It's known by its list's SHA-256. A base has to be a regular file,
+and has to stand alone, so a restore never takes more than two files.
+
+**How far rows may move.** With a base, blocks are a third of their usual size, and rows are looked
+for up to about a block away, in either direction. For rows like these, of 100 bytes and ten fields,
+that's at least 35,000 rows at the default memory, and 2,500 at 32M. It grows with `--memory`, and
+is less for longer rows.
+- Rows may move that far, and a run of that many may be dropped. If more are dropped at once, or
+  over a third of the rows all along a long list, the rest may go unmatched.
+- A run of any length may be added.
+- Rows that have moved are found by a cell that few rows in between have, such as a postcode. One
+  that moves far by itself may be left unmatched, if it's cheaper to code again than to point to.
+
+A list with other columns, or in another order, may gain nothing, and then its smaller blocks make
+it larger than it would be alone, by 13% in one trial at 32M. Matching only ever affects the size.
+
+A limit that made the base is enough to pack against it, and a limit that packed against a base is
+enough to restore with it. Another archive of the base's list may need the limit that made that one.
+
+## Details
+
 A list is delimited text. It has an address in each row, with commas, tabs, semicolons or bars
 between its fields. Its first row names them, unless you pass `--no-header`. `--memory` covers the
 whole process, when restoring too, and is 256M by default and at least 32M. A long list is cut into
 blocks that fit, so more memory gives a smaller archive.
 
-The exit code is 1 if an archive is refused, 2 for a bad command line, and 3 if reading or writing
-fails. If `-o` or standard output is the same file as the input, it's 2, and nothing is written.
+The exit code is 1 if an archive or its base is refused, 2 for a bad command line, and 3 if reading
+or writing fails, or an input changes. If `-o` or standard output is the same file as the input or
+the base, it's 2, and nothing is written.
 
 Rows end in a line feed, with or without a carriage return. But if a list's first 64 KiB has more
 carriage returns that no line feed follows than it has line feeds, then carriage returns end its
@@ -52,8 +117,8 @@ UTF-16 isn't understood. Such a list comes back exactly, but its report is garbl
 is larger than it would be as UTF-8. `compress` and `analyze` warn of that on standard error, if the
 list begins with the bytes FF FE or FE FF.
 
-A new output file gets the usual permissions, less any that its input denies to the group or to
-others, so a private list gets a private archive. An input that isn't a regular file, such as a
+A new output file gets the usual permissions, less any that its input or its base denies to the
+group or to others, so a private list gets a private archive. An input that isn't a regular file, such as a
 pipe, denies nothing. A file that `-o` replaces keeps its mode. The input's owner and group aren't
 copied, so the group that may read the output can be another than the input's.
 
@@ -71,7 +136,8 @@ restoring them 0.5 and 1.4. The time to compress a row grows with the square of 
 
 **Checked on every run.** Each block is decoded and compared with its text before it's written, each
 field has to take the bytes that it was measured at, and the chosen tree can't have a cycle. The run
-stops if one of these fails. Restoring checks CRC-32s, which catch accidents but not forgery.
+stops if one of these fails. Restoring checks CRC-32s, which catch accidents but not forgery. A base
+is checked whole before it's used, and has to give the same list again as it's used.
 
 **Proved,** and where each proof stops:
 - If the list doesn't change while it's read, its blocks in order are the whole of it, and only the
@@ -82,33 +148,47 @@ stops if one of these fails. Restoring checks CRC-32s, which catch accidents but
   field's cells, and a block's columns join back into its text. A house number and its form make the
   cell again, in every row. A frame's header reads back, and a frame restores its text if it's
   stored as it is, or if its block decodes. What lies between them is only tested, and checked on
-  every run: the range coder, the models for spellings, values and steps, a block's own layout, and
-  that the decoder's limits let a good block through.
+  every run: the range coder, the models for spellings, values, steps and changes from a base, a
+  block's own layout, and that the decoder's limits let a good block through. That restoring finds
+  the same rows of the base again is only tested.
 - A field gets a parent only when its measured size is smaller with that parent than with none.
   The size that's chosen is checked on every run. The others, including the one that it beat, are
   only tested, against writing every field with every parent on drawn lists.
+- A field's chosen coding is the one that was measured without the base, or else measured smaller
+  than that. That a block uses the base only if it's then smaller in all is only tested.
 - The order for decoding a tree has each field once, and after its parent.
 - Restoring gives out a block only if the whole list so far has the CRC-32 that its frame recorded.
   It succeeds only after a frame that's marked last, with nothing behind it. That this refuses a
   damaged or reordered archive, and accepts a good one, is only tested.
+- Restoring gives out nothing from an archive that needs a base, unless it was given a base whose
+  digest is the one that the archive recorded. Packing and restoring succeed only after the base's
+  final check has passed. That the digest is its list's, and that the checks catch a damaged or
+  changed base, are only tested.
 - The list of the costliest is in order, and as long as it can be. Each entry has the line and the
   cost of a row other than the header, and no address in any block is left out for a cheaper one.
   Which byte ends a line, and what each cell costs, are only tested. So are ties, that no address is
   listed twice, and what's printed, against a ranking of every address in drawn lists of several
   blocks.
-- No block is encoded or decoded whose estimated memory is over the limit. Real memory is only
-  measured, on ten kinds of list: by test/memory.sh at 32M, and by slow/memory.sh on longer lists
-  and at up to 256M. Both allow 75% of the limit, and the worst took under 60%.
-- A block takes at most 26 bytes more than its text.
-- An output file is saved only after the system has said that it isn't the input. An input is opened
-  only after the system has said that it isn't a regular file, or isn't standard output.
-- Where a new output file is given a mode, that has no permission for the group or others that the
+- No block is encoded or decoded whose estimated memory is over the limit, and that goes for a
+  base's blocks too. With a base, the estimate for packing counts the rows that are searched, and
+  restoring is refused by the same estimate. Real memory is only measured, on ten kinds of list,
+  alone and with a base: by the scripts in test/ at 32M, and by slow/memory.sh on longer lists and at up
+  to 256M. Both allow 75% of the limit, and the worst took under 60%.
+- A block takes at most 26 bytes more than its text, apart from 22 that say which part of a base
+  it uses.
+- An output file is saved only after the system has said that it isn't any input that has been
+  opened, whether list, archive or base. An input is opened only after the system has said that it
+  isn't a regular file, or isn't standard output. Sparing a base that isn't read is only tested.
+- Where a new output file is given a mode, that has no permission for the group or others that either
   input's mode denies them. That every new file is given one or else is private, and the mode that
   it really has, finished or not, are only tested.
 
 **Only tested.** The tree is the cheapest there is (against trying them all, for up to five fields).
 A crash or a failing disk leaves the old output file or the new one, and Ctrl-C leaves no other file.
 Archives of version 1 can still be read: src/version_1.tests restores three, and pins each model's
-bytes on up to 1.5 million rows and a megabyte of spellings.
+bytes on up to 1.5 million rows and a megabyte of spellings. An archive that needs a base is version
+2, which src/version_2.tests pins. Which rows are matched, how far they may move and how small a
+repeat job gets are tested by test/repeat.sh and slow/repeat.sh.
 
-The format is described at the tops of archive.stet, frame.stet, block.stet and field.stet in src/.
+The format is described at the tops of archive.stet, reference.stet, frame.stet, block.stet,
+field.stet and changes.stet in src/.
