@@ -86,9 +86,10 @@ and has to stand alone, so a restore never takes more than two files.
 for up to about a block away, in either direction. For rows like these, of 100 bytes and ten fields,
 that's at least 35,000 rows at the default memory, and 2,500 at 32M. It grows with `--memory`, and
 is less for longer rows.
-- Rows may move that far, and a run of that many may be dropped. If more are dropped at once, or
-  over a third of the rows all along a long list, the rest may go unmatched.
-- A run of any length may be added.
+- A run of rows may move that far, less its own length.
+- A run of that many may be dropped. If more are dropped at once, or over a third of the rows all
+  along a long list, the rest may go unmatched.
+- A run that's added may be many times as long.
 - Rows that have moved are found by a cell that few rows in between have, such as a postcode. One
   that moves far by itself may be left unmatched, if it's cheaper to code again than to point to.
 
