@@ -171,10 +171,10 @@ is checked whole before it's used, and has to give the same list again as it's u
   listed twice, and what's printed, against a ranking of every address in drawn lists of several
   blocks.
 - No block is encoded or decoded whose estimated memory is over the limit, and that goes for a
-  base's blocks too. With a base, the estimate for packing counts the rows that are searched, and
-  restoring is refused by the same estimate. Real memory is only measured, on ten kinds of list,
-  alone and with a base: by the scripts in test/ at 32M, and by slow/memory.sh on longer lists and at up
-  to 256M. Both allow 75% of the limit, and the worst took under 60%.
+  base's blocks too. When packing, the estimate counts the base's rows that are searched. That it
+  does when restoring is only tested. Real memory is only measured, on ten kinds of list, alone and
+  with a base: by the scripts in test/ at 32M, and by slow/memory.sh on longer lists and at up to
+  256M. Both allow 75% of the limit, and the worst took under 60%.
 - A block takes at most 26 bytes more than its text, apart from 22 that say which part of a base
   it uses.
 - An output file is saved only after the system has said that it isn't any input that has been
