@@ -1,8 +1,7 @@
 # Notes
 
 ## Open questions
-- Should a run be refused if standard error by itself is the base, as in `2>> jan.mpk`? The list has no such rule, but any message would change the base. So the run exits with 2 and says nothing.
-- Should a base that isn't read, because the archive stands alone, still narrow a new output's mode? It's taken not to. It still can't be `-o` or standard output.
+None.
 
 ## Rules that must always hold
 1. I get my list back byte for byte: spelling, blanks, order, duplicates and unusual towns.
@@ -15,8 +14,9 @@
 8. An archive that I made years ago can still be read.
 9. A new output file's mode never gives the group or others a permission that either input's mode denies them, even while it's being written.
 10. With the right base, I get my list back byte for byte. With a missing, wrong or damaged one, I get a refusal, and never other addresses.
-11. A run never changes its base.
+11. A run never changes its base, whether that's named or found in a folder.
 12. A field draws on the base only where that lowers its measured cost.
+13. With a folder that has the right base under its recorded name, I get my list back byte for byte. With any other folder, I never get other addresses.
 
 ## Other rules
 - A list is delimited text, but any other file is accepted too, and comes back exactly.
@@ -42,9 +42,17 @@
 ## Other rules for a base
 - A base has changed if its size, its modification time or its list has, or if its name no longer leads to the same file.
 - If the system can't say which file `--base` is, as in a closed folder, the run exits with 3 even if the archive stands alone.
+- If standard error by itself is the base, as in `2>> jan.mpk`, the run exits with 2 and says nothing.
+- A base that isn't read, because the archive stands alone, doesn't narrow a new output's mode. It still can't be `-o` or standard output.
 - A base whose blocks need more memory than the limit is refused with 1, and the message says what the base needs.
 - The name that's recorded is the last part of the path as it was typed, even if that's a link.
 - The base's list is cut into rows and fields as the new list is, so one with another delimiter, or with lone carriage returns for line feeds, gains nothing.
 - A block draws on the base only if that saves more than it takes to say which rows match. Its matched rows are counted either way, and the header counts as a row.
 - An address also costs the bits that say which row it matches.
 - "Bytes alone", and the first table of `analyze`, leave the base out.
+
+## Other rules for a folder
+- The file that's found is the base for every rule: it can't be `-o`, standard output or standard error, and its mode narrows a new output's. The folder's own mode doesn't count.
+- Any other file in the folder may be written. If the archive stands alone, no file there is its base.
+- A link is followed if it stays in the folder all the way. One that leads out, or to nothing, can't be read, and gives 3.
+- A recorded name that no file can have, such as `../jan.mpk` in a forged archive, is one that the folder has nothing of.
