@@ -280,6 +280,12 @@ pub fn needs_base(edit input: io.Reader) -> Bool {
   input.buffered().starts_with(signature_with_base)
 }
 
+// For an archive that needs a base, returns the name that it recorded, and leaves the input there.
+pub fn base_name(edit input: io.Reader) -> Text {
+  record = record_ahead(edit input, signature.size)
+  Reference.read(record)?.name else fail Refusal.damaged(signature.size)
+}
+
 // Reads all that comes before the first block, and returns none if the archive stands alone.
 pub fn read_start(edit input: io.Reader) -> Reference? {
   size = input.fill(signature.size)
@@ -298,12 +304,18 @@ fn read_span(edit input: io.Reader) -> Span {
 }
 
 fn read_record(edit input: io.Reader) -> List<u8> {
-  if input.fill(reference.size_bytes) < reference.size_bytes { fail Refusal.truncated }
-  size = reference.record_size(input.buffered())
-  if input.fill(size) < size { fail Refusal.truncated }
-  record = copy input.buffered()[..size]
-  input.skip(size)
+  record = record_ahead(edit input, 0)
+  input.skip(record.size)
   record
+}
+
+// Returns the record that begins `start` bytes on, and leaves the input where it was.
+fn record_ahead(edit input: io.Reader, start: Size) -> List<u8> {
+  body = start + reference.size_bytes
+  if input.fill(body) < body { fail Refusal.truncated }
+  end = start + reference.record_size(input.buffered()[start..])
+  if input.fill(end) < end { fail Refusal.truncated }
+  copy input.buffered()[start..end]
 }
 
 // Fails unless the frame's block fits in the limit.

@@ -77,7 +77,7 @@ data CompressOptions {
 
 data DecompressOptions {
   out: cli.File?,                 // where to write the list, in place of standard output
-  base: cli.File?,                // an archive of the list that this one was packed against
+  base: cli.File?,                // the archive that this one was packed against, or its folder
   memory: Text = default_memory,  // the most memory to use, from 32M up
 }
 
@@ -101,7 +101,7 @@ CompressOptions is cli.Cli {
 }
 
 DecompressOptions is cli.Cli {
-  out as "-o --out", base as "--base ARCHIVE", memory as "-m --memory SIZE"
+  out as "-o --out", base as "--base ARCHIVE|FOLDER", memory as "-m --memory SIZE"
 }
 
 AnalyzeOptions is cli.Cli { base as "--base ARCHIVE", memory as "-m --memory SIZE" }
@@ -129,13 +129,13 @@ fn stderr_path() -> Path { "/dev/stderr" }
 type NowhereToReport {}
 
 // A terminal may well be both the input and the output, so only a regular file is refused.
-fn goes_into(stream: Path, input: cli.File) -> Bool {
-  io.stat(input.path())?.kind == :file and io.is_same_file(input.path(), stream)
+fn goes_into(stream: Path, input: Path) -> Bool {
+  io.stat(input)?.kind == :file and io.is_same_file(input, stream)
 }
 
-fn refuse_to_print_into(input: cli.File, base: cli.File?) {
+fn refuse_to_print_into(input: cli.File, base: Path?) {
   if base is some(file) and goes_into(stderr_path(), file) { fail NowhereToReport {} }
-  if goes_into(stdout_path(), input) {
+  if goes_into(stdout_path(), input.path()) {
     if io.is_same_file(input.path(), stderr_path()) { fail NowhereToReport {} }
     fail cli.invalid("mailpack", "standard output is the same file as the input")
   }
@@ -145,19 +145,36 @@ fn refuse_to_print_into(input: cli.File, base: cli.File?) {
   }
 }
 
-fn refuse_to_overwrite(input: cli.File, base: cli.File?, out: cli.File) {
+fn refuse_to_overwrite(input: cli.File, base: Path?, out: cli.File) {
   if io.is_same_file(input.path(), out.path()) {
     fail cli.invalid("mailpack", "--out is the same file as the input")
   }
 
-  if base is some(file) and io.is_same_file(file.path(), out.path()) {
+  if base is some(file) and io.is_same_file(file, out.path()) {
     fail cli.invalid("mailpack", "--out is the same file as the base")
   }
 }
 
+// Returns where the archive's base is, or none if it stands alone.
+fn find_base(given: Path?, edit input: io.Reader) -> Path? {
+  path = try given
+  if not archive.needs_base(edit input) { return none }
+  if io.stat(path)?.kind != :folder { return path }
+  name = archive.base_name(edit input)
+  entry_named(name, path) else fail BaseRefusal.missing(name)
+}
+
+// The name comes from an archive, so it may be one that no file can have.
+fn entry_named(name: Str, folder: Path) -> Path? {
+  if name.has('/') { return none }
+  path = try folder.inside(name)
+  exists = io.exists(path) catch io.Error { reason: :invalid, .. } { false }
+  if exists { path } else { none }
+}
+
 // A base is read twice, which a pipe can't be.
-fn open_base(given: cli.File?, limit: memory.Limit) -> Base? {
-  path = (try given).path()
+fn open_base(given: Path?, limit: memory.Limit) -> Base? {
+  path = try given
   if io.stat(path) is some(found) and found.kind != :file {
     fail cli.invalid("mailpack", "--base has to be a regular file")
   }
@@ -212,11 +229,12 @@ fn pack(
 }
 
 fn compress(list: cli.File, options: CompressOptions) {
-  refuse_to_print_into(list, options.base)
+  base_path = options.base?.path()
+  refuse_to_print_into(list, base_path)
   limit = apply_memory_limit(options.memory)
-  refuse_to_overwrite(list, options.base, options.out)
+  refuse_to_overwrite(list, base_path, options.out)
   file = io.open(list.path())
-  var base = open_base(options.base, limit)
+  var base = open_base(base_path, limit)
   var text = ""
   cancel_at_signal(() => output.save(options.out.path(), file, base?.metadata, :refuse, add => {
     text = pack(file, edit base, limit, not options.no_header, options.top, add).text()
@@ -244,17 +262,18 @@ fn restore(
 }
 
 fn decompress(file: cli.File, options: DecompressOptions) {
-  refuse_to_print_into(file, options.base)
+  given = options.base?.path()
+  refuse_to_print_into(file, given)
   limit = apply_memory_limit(options.memory)
-  if options.out is some(out) { refuse_to_overwrite(file, options.base, out) }
+  if options.out is some(out) { refuse_to_overwrite(file, given, out) }
   opened = io.open(file.path())
   var input = opened.reader()
-  var base = if options.base is not none and archive.needs_base(edit input) {
-    open_base(options.base, limit)
-  } else {
-    none
-  }
+  base_path = find_base(given, edit input)
 
+  // If a folder was given, it's only now known which file has to be spared.
+  refuse_to_print_into(file, base_path)
+  if options.out is some(out) { refuse_to_overwrite(file, base_path, out) }
+  var base = open_base(base_path, limit)
   if options.out is some(out) {
     cancel_at_signal(() => {
       output.save(
@@ -271,10 +290,11 @@ fn decompress(file: cli.File, options: DecompressOptions) {
 }
 
 fn analyze(list: cli.File, options: AnalyzeOptions) {
-  refuse_to_print_into(list, options.base)
+  base_path = options.base?.path()
+  refuse_to_print_into(list, base_path)
   limit = apply_memory_limit(options.memory)
   file = io.open(list.path())
-  var base = open_base(options.base, limit)
+  var base = open_base(base_path, limit)
   summary = pack(file, edit base, limit, not options.no_header, options.top, _ => {})
   io.write_stdout(summary.prediction_text() + summary.text())
 }

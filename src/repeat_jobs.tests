@@ -102,7 +102,7 @@ test "a base has to be a whole archive that stands alone, in a regular file" wit
     write_file("cut", good[..good.size - 1])
     write_file("long", good + [0])
     write_file("later", concat(["MLDC9", good[5..]]))
-    write_file("folder/file", "")
+    write_file("folder/jan.mpk/file", "")  // So decompress finds a folder in it too.
     expect refusal("{command} --base feb.mpk") == "a base has to stand alone"
     expect refusal("{command} --base jan.csv") == "the base isn't a mailpack archive"
     expect refusal("{command} --base cut") == "the base is incomplete"

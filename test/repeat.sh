@@ -42,6 +42,7 @@ cat runs-feb.csv |
 cmp first.mpk second.mpk
 mv large/jan.mpk renamed
 cat runs.mpk | "$PROGRAM" decompress /dev/stdin --base renamed | cmp - runs-feb.csv
+cat runs.mpk | "$PROGRAM" decompress /dev/stdin --base small | cmp - runs-feb.csv
 
 # Usage: is_refused CODE MESSAGE ARGUMENTS...
 is_refused() {
@@ -64,7 +65,9 @@ head -c -1 small/jan.mpk > cut.mpk
 is_refused 1 'the base is incomplete' decompress runs.mpk --base cut.mpk
 
 mkfifo pipe
-for base in pipe /dev/null small; do
+mkdir -p piped nested/jan.mpk
+mkfifo piped/jan.mpk
+for base in pipe /dev/null piped nested; do
   is_refused 2 'regular file' decompress runs.mpk --base $base
 done
 

@@ -1,0 +1,184 @@
+// The whole command, on archives whose base is looked for in a folder.
+import server/scenarios { CommandResult, main_host, read_file, read_file_bytes }
+import server/scenarios { run_command, write_file }
+import ./main
+import ./reference { Reference }
+
+const jan = """
+  seq,name,address,town,postcode
+  01,Gil Ames,1 Kiln Row,Bath,BA1 2QP
+  02,Hal Boyd,3 Kiln Row,Bath,BA1 2QP
+  03,Ivy Carr,5 Kiln Row,Bath,BA1 2QP
+  04,Jo Dale,2 Quay Side,Hull,HU1 1UU
+
+  """
+
+const feb = """
+  seq,name,address,town,postcode
+  01,Gil Ames,1 Kiln Row,Bath,BA1 2QP
+  02,Ivy Carr-Fox,5 Kiln Row,BATH,BA1 2QP
+  03,Jo Dale,2 Quay Side,Hull,HU1 1UU
+  04,Kit Eyre,4 Quay Side,,HU1 1UU
+  """
+
+const needs_jan = "the archive needs its base, which was named jan.mpk"
+
+fn run_quietly(command: Str) { expect run_command(command) == CommandResult {} }
+
+fn bytes_of(name: Str) -> List<u8> { read_file_bytes(name) else panic("there's no {name}") }
+
+// February has been packed against store/jan.mpk. other/jan.mpk has a list that's nearly the same.
+fn with_store(scene: fn()) {
+  scenarios.run(main.main, autostart: false, () => {
+    write_file("store/jan.csv", jan)
+    write_file("other/jan.csv", jan.replace("Boyd", "Bond"))
+    write_file("feb.csv", feb)
+    run_quietly("compress store/jan.csv -o store/jan.mpk --quiet")
+    run_quietly("compress other/jan.csv -o other/jan.mpk --quiet")
+    run_quietly("compress feb.csv -o feb.mpk --base store/jan.mpk --quiet")
+    scene()
+  })
+}
+
+// Returns decompress's message, once it has checked that nothing was printed or saved.
+fn refusal(arguments: Str, exit_code: Int = 1) -> Text {
+  outcome = run_command("decompress {arguments}")
+  expect outcome == CommandResult { exit_code, stderr: outcome.stderr }
+  expect run_command("decompress {arguments} -o out") == outcome and read_file("out") is none
+  outcome.stderr.trim().trim_prefix("mailpack: ")
+}
+
+test "a base is found in a folder, however that's written" with scenarios {
+  with_store(() => {
+    write_file("store/feb.mpk", bytes_of("feb.mpk"))
+    arguments = "{each("feb.mpk", "store/feb.mpk")} --base {each("store", "store/", "./store/.")}"
+    expect run_command("decompress {arguments}") == CommandResult { stdout: feb }
+    run_quietly("decompress {arguments} -o store/feb.csv")
+    expect read_file("store/feb.csv") == feb
+  })
+}
+
+test "a base is found in . by whatever name it had" with scenarios {
+  with_store(() => {
+    name = each("jan.mpk", " last job ", "..jan", "-", "Zürich*", `a\b`, "a\nb", "x".repeat(255))
+    write_file(name, bytes_of("store/jan.mpk"))
+    run_quietly("compress feb.csv -o odd.mpk --base './{name}' --quiet")
+    expect run_command("decompress odd.mpk --base .") == CommandResult { stdout: feb }
+  })
+}
+
+test "no other name or subfolder is tried, and nothing at all without --base" with scenarios {
+  with_store(() => {
+    for name in ["old/renamed.mpk", "old/jan.mpk.bak", "old/deeper/jan.mpk"] {
+      write_file(name, bytes_of("store/jan.mpk"))
+    }
+
+    expect refusal("feb.mpk --base .") == needs_jan
+    write_file("jan.mpk", bytes_of("store/jan.mpk"))
+    expect refusal("feb.mpk --base old") == needs_jan
+    expect refusal("feb.mpk") == needs_jan
+
+    // The output isn't even begun.
+    expect run_command("decompress feb.mpk --base old -o {each("gone/out", "old/jan.mpk")}")
+      == CommandResult { exit_code: 1, stderr: "mailpack: {needs_jan}\n" }
+    expect read_file("old/jan.mpk") is none
+  })
+}
+
+// Returns feb.mpk as it would be if it had recorded `name`.
+fn forged(name: Str) -> List<u8> {
+  good = bytes_of("feb.mpk")
+  end = 5 + reference.record_size(good[5..])
+  recorded = Reference.read(good[5..end]) else panic("feb.mpk has no reference")
+  concat([good[..5], Reference { ..recorded, name }.record(), good[end..]])
+}
+
+test "a forged name can't lead anywhere but to a file that's directly in the folder"
+    with scenarios {
+  with_store(() => {
+    write_file("other/deeper/jan.mpk", bytes_of("store/jan.mpk"))
+    name = each(
+      "../store/jan.mpk",
+      "deeper/jan.mpk",
+      "/jan.mpk",
+      "./jan.mpk",
+      "",
+      ".",
+      "..",
+      "jan.mpk\0",
+      "x".repeat(60_000),
+    )
+    write_file("forged", forged(name))
+    expect refusal("forged --base other") == refusal("forged")
+    expect run_command("decompress forged --base store/jan.mpk") == CommandResult { stdout: feb }
+  })
+}
+
+test "a file that isn't the base is refused as it is when it's named" with scenarios {
+  with_store(() => {
+    expect refusal("feb.mpk --base other/")
+      == "this isn't the archive's base, which was named jan.mpk"
+
+    good = bytes_of("store/jan.mpk")
+    (bytes, message) = each(
+      (good + [0], "the base is damaged, at or after byte {good.size}"),
+      (copy good[..40], "the base is incomplete"),
+      (copy jan.bytes, "the base isn't a mailpack archive"),
+      (bytes_of("feb.mpk"), "a base has to stand alone"),
+    )
+    write_file("store/jan.mpk", bytes)
+    expect refusal("feb.mpk --base {each("store", "store/jan.mpk")}") == message
+  })
+}
+
+test "a file that can't be read gives 3, and one that isn't regular gives 2" with scenarios {
+  with_store(() => {
+    write_file("nested/jan.mpk/jan.mpk", bytes_of("store/jan.mpk"))
+    expect refusal("feb.mpk --base nested", 2).starts_with("--base has to be a regular file")
+    main_host().edit_disk(disk => { disk.denied = ["store/jan.mpk"] })
+    expect refusal("feb.mpk --base store/", 3) == `"store/jan.mpk": access is denied`
+  })
+}
+
+test "an archive that's damaged or cut short is refused as it is with its base named"
+    with scenarios {
+  set_time_limit(120s)
+  with_store(() => {
+    good = bytes_of("feb.mpk")
+    is_cut = each(true, false)
+    for at in 0..5 + reference.record_size(good[5..]) + 1 {
+      var damaged = copy good
+      damaged[at] ^= u8(1) << (at % 8)
+      write_file("bad", if is_cut { good[..at] } else { damaged[..] })
+      expect refusal("bad --base store") == refusal("bad --base store/jan.mpk")
+    }
+  })
+}
+
+test "an archive that stands alone is restored whatever the folder holds" with scenarios {
+  with_store(() => {
+    expect run_command("decompress store/jan.mpk --base {each("other", "store", ".")}")
+      == CommandResult { stdout: jan }
+    run_quietly("decompress store/jan.mpk --base other -o other/jan.mpk")
+    expect read_file("other/jan.mpk") == jan
+  })
+}
+
+test "-o can't be the base that's found" with scenarios {
+  with_store(() => {
+    good = bytes_of("store/jan.mpk")
+    outcome = run_command("decompress feb.mpk --base store -o ./store/jan.mpk")
+    expect outcome.exit_code == 2 and outcome.stderr.contains("--out is the same file as the base")
+    expect bytes_of("store/jan.mpk") == good
+  })
+}
+
+test "only decompress takes a folder, and its help says so" with scenarios {
+  with_store(() => {
+    outcome = run_command("{each("compress feb.csv -o mar.mpk", "analyze feb.csv")} --base store")
+    expect outcome.exit_code == 2 and outcome.stdout == "" and read_file("mar.mpk") is none
+    expect outcome.stderr.contains("--base has to be a regular file")
+    expect run_command("decompress --help").stdout.contains("--base ARCHIVE|FOLDER")
+    expect not run_command("compress --help").stdout.contains("FOLDER")
+  })
+}
