@@ -53,6 +53,6 @@ None.
 
 ## Other rules for a folder
 - The file that's found is the base for every rule: it can't be `-o`, standard output or standard error, and its mode narrows a new output's. The folder's own mode doesn't count.
-- Any other file in the folder may be written. If the archive stands alone, no file there is its base.
+- Any other file in the folder may be written. If the archive stands alone, or its recorded name can't be read, no file there is its base.
 - A link is followed if it stays in the folder all the way. One that leads out, or to nothing, can't be read, and gives 3.
 - A recorded name that no file can have, such as `../jan.mpk` in a forged archive, is one that the folder has nothing of.

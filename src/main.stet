@@ -261,11 +261,31 @@ fn restore(
   if edit base is some(found) { found.finish(limit) }
 }
 
-fn decompress(file: cli.File, options: DecompressOptions) {
-  given = options.base?.path()
+// For a run that's refused before it has opened its archive, and so doesn't know its base yet.
+fn would_report_into_base(file: cli.File, given: Path?) -> Bool {
+  folder = given else return false
+  if io.stat(folder)?.kind != :folder or io.stat(stderr_path())?.kind != :file { return false }
+  var input = io.open(file.path()).into_reader()
+  find_base(folder, edit input) is some(path) and goes_into(stderr_path(), path)
+}
+
+fn check_command_line(file: cli.File, given: Path?, options: DecompressOptions) -> memory.Limit {
   refuse_to_print_into(file, given)
   limit = apply_memory_limit(options.memory)
   if options.out is some(out) { refuse_to_overwrite(file, given, out) }
+  limit
+}
+
+fn decompress(file: cli.File, options: DecompressOptions) {
+  given = options.base?.path()
+  limit = check_command_line(file, given, options) catch e {
+    if e is NowhereToReport(_) { fail e }
+
+    // If no base can be found, there's none to spoil, and the first mistake is the one to report.
+    if would_report_into_base(file, given) catch _ { false } { fail NowhereToReport {} }
+    fail e
+  }
+
   opened = io.open(file.path())
   var input = opened.reader()
   base_path = find_base(given, edit input)

@@ -52,6 +52,38 @@ for run in "compress list" "decompress repeat" "decompress archive"; do
   done
 done
 
+# And for one that's found in a folder, here by a second name.
+mkdir store
+ln input store/archive
+for redirection in ">> input" ">> store/archive" "1<> soft"; do
+  is_refused archive "decompress repeat --base store $redirection"
+  grep -q 'standard output is the same file as the base' error
+  is_refused archive "decompress repeat --base store $redirection 2>&1"
+done
+
+for name in input soft store/archive; do
+  is_refused archive "decompress repeat --base store -o $name"
+  grep -q 'same file as the base' error
+done
+
+# No message goes into it, even about a mistake that's noticed before the base is looked for.
+for rest in "" "-o out" "-m 1M" "-o repeat" "-o store" ">> repeat"; do
+  is_refused archive "decompress repeat --base store $rest 2>> input"
+done
+
+cat repeat | is_refused archive "decompress /dev/stdin --base store -m 1M 2>> input"
+
+# The folder's other files are written as usual, and so are all of them if no base is needed.
+"$PROGRAM" decompress repeat --base store > store/list 2> store/log
+cmp list store/list
+for run in "repeat 2>> store/log" "gone 2>> store/log" "archive 2>> input"; do
+  code=0
+  eval "\"\$PROGRAM\" decompress --base store -m 1M $run" || code=$?
+  test $code -eq 2
+  tail -n 1 "${run##* }" | grep -aq 'has to be at least 32M'
+  : > store/log
+done
+
 # A copy of the input is written as usual, and so is a device that is the input.
 cp list twin
 "$PROGRAM" analyze list >> twin
