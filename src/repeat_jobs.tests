@@ -223,8 +223,11 @@ fn change_base(change: Change, other: [u8]) {
 test "from when a base is opened until the output is whole, any change gives 3" with scenarios {
   set_time_limit(120s)
   with_jobs(() => {
-    (command, whole) =
-      each(("compress feb.csv", bytes_of("feb.mpk")), ("decompress feb.mpk", copy feb.bytes))
+    (command, whole) = each(
+      ("compress feb.csv --base jan.mpk", bytes_of("feb.mpk")),
+      ("decompress feb.mpk --base jan.mpk", copy feb.bytes),
+      ("decompress feb.mpk --base .", copy feb.bytes),
+    )
     change = each(Change.all)
     write_file("near.csv", jan.replace("Hart", "Hurtle"))
     run_quietly("compress near.csv -o near.mpk --quiet")
@@ -236,7 +239,7 @@ test "from when a base is opened until the output is whole, any change gives 3" 
       (outcome, made) = sim.pause_at_file_operation(
         operation,
         1m,
-        () => run_command("{command} -o out --base jan.mpk"),
+        () => run_command("{command} -o out"),
         _ => change_base(change, other),
       )
 
@@ -255,7 +258,7 @@ test "from when a base is opened until the output is whole, any change gives 3" 
     // Before it's opened, it's just another base. At the end, the output only has to be put in
     // place.
     unopened = match change {
-      :removed => ""
+      :removed => if command.ends_with("--base .") { "1" } else { "" }
       :cut_short => "1"
       else => if command.starts_with("compress") { "0" } else { "1" }
     }
@@ -269,8 +272,11 @@ test "from when a base is opened until the output is whole, any change gives 3" 
 test "whatever fails, the output is old or new, and the base is as it was" with scenarios {
   set_time_limit(120s)
   with_jobs(() => {
-    check_all_or_nothing(
-      "{each("compress feb.csv", "decompress feb.mpk")} -o jan.csv --base jan.mpk"
+    command = each(
+      "compress feb.csv --base jan.mpk",
+      "decompress feb.mpk --base jan.mpk",
+      "decompress feb.mpk --base .",
     )
+    check_all_or_nothing("{command} -o jan.csv")
   })
 }
