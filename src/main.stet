@@ -34,13 +34,17 @@ claim before file_details.with_parent(place, _) {
     and is_apart_from_input(out)
 }
 
-// Nor does one print into it: no input is opened if it may be the regular file that output goes to.
-claim before io.open(input) {
-  io.is_same_file(input, stdout_path()) returned false
-    or any io.stat(path) returned found { identical(path, input) and found?.kind != :file }
-}
+// Nor does one print into it: nothing is packed, restored or printed if an input that has been
+// opened may be the regular file that output goes to.
+claim before archive.compress(_, _, _, _, _, _) { is_stdout_apart_from_input() }
+claim before archive.decompress(_, _, _, _) { is_stdout_apart_from_input() }
+claim before io.write_stdout(_) { is_stdout_apart_from_input() }
+claim before io.with_stdout(_) { is_stdout_apart_from_input() }
 
-// No command gets round that by opening its input in another way.
+// A base, whether it's named or found, is only read once it's known that no message can go into it.
+claim before Base.new(_, path, _) { is_apart_from_stream(path, stderr_path()) }
+
+// No command gets round those by opening its input in another way.
 claim before archive.compress(_, _, _, _, _, _) { io.open returned _ }
 claim before archive.decompress(_, _, _, _) { io.open returned _ }
 
@@ -157,6 +161,14 @@ fn refuse_to_overwrite(input: cli.File, base: Path?, out: cli.File) {
 
 // Returns where the archive's base is, or none if it stands alone.
 fn find_base(given: Path?, edit input: io.Reader) -> Path? {
+  // Whatever the archive says, it can only choose a name that's directly in the given folder.
+  claim if succeeds and result is some(found) {
+    given is some(named)
+      and (identical(found, named) or any archive.base_name returned name {
+        not name.has('/') and name != ".." and identical(named.inside(name), some(found))
+      })
+  }
+
   path = try given
   if not archive.needs_base(edit input) { return none }
   if io.stat(path)?.kind != :folder { return path }
@@ -186,6 +198,15 @@ fn open_base(given: Path?, limit: memory.Limit) -> Base? {
 spec fn is_apart_from_input(out: Path) -> Bool {
   io.open returned _
     and every io.open(input) returned _ { io.is_same_file(input, out) returned false }
+}
+
+spec fn is_apart_from_stream(input: Path, stream: Path) -> Bool {
+  io.is_same_file(input, stream) returned false
+    or any io.stat(path) returned found { identical(path, input) and found?.kind != :file }
+}
+
+spec fn is_stdout_apart_from_input() -> Bool {
+  every io.open(input) returned _ { is_apart_from_stream(input, stdout_path()) }
 }
 
 // A signal is only noticed between blocks, and a second Ctrl-C doesn't wait for that.
