@@ -82,6 +82,17 @@ archive of exactly the same list will do in its place, whatever its name, age or
 can be made again from jan.csv. It's known by its list's SHA-256. A base has to be a regular file,
 and has to stand alone, so a restore never takes more than two files.
 
+**A folder of bases.** The `--base` of `decompress` may name a folder, so that one command line
+serves for every job:
+
+    mailpack decompress feb.mpk --base store -o feb.csv   # uses store/jan.mpk
+
+The base is then the file directly in that folder that has the name which the archive recorded.
+No other name or subfolder is tried, and a link that leads out of the folder isn't followed. If the
+folder has nothing of that name, the run exits with 1 and says what the base was named. Otherwise
+that file is checked like any base. An archive that stands alone is restored whatever the folder
+holds. `compress` and `analyze` don't take a folder.
+
 **How far rows may move.** With a base, blocks are a third of their usual size, and rows are looked
 for up to about a block away, in either direction. For rows like these, of 100 bytes and ten fields,
 that's at least 35,000 rows at the default memory, and 2,500 at 32M. It grows with `--memory`, and
@@ -178,8 +189,13 @@ is checked whole before it's used, and has to give the same list again as it's u
 - A block takes at most 26 bytes more than its text, apart from 22 that say which part of a base
   it uses.
 - An output file is saved only after the system has said that it isn't any input that has been
-  opened, whether list, archive or base. An input is opened only after the system has said that it
-  isn't a regular file, or isn't standard output. Sparing a base that isn't read is only tested.
+  opened, whether list, archive or base. Nothing is packed, restored or printed until the system has
+  said that each of those isn't a regular file, or isn't standard output. A base is read only after
+  it has said the same of standard error. Sparing a base that isn't read, or whose run is refused
+  first, is only tested.
+- The path that's chosen for a base is `--base` itself, or the archive's recorded name directly
+  inside it, even if the archive is forged. That a base which is there is found, and where links may
+  lead, are only tested.
 - Where a new output file is given a mode, that has no permission for the group or others that either
   input's mode denies them. That every new file is given one or else is private, and the mode that
   it really has, finished or not, are only tested.
