@@ -151,54 +151,56 @@ field has to take the bytes that it was measured at, and the chosen tree can't h
 stops if one of these fails. Restoring checks CRC-32s, which catch accidents but not forgery. A base
 is checked whole before it's used, and has to give the same list again as it's used.
 
-**Proved,** and where each proof stops:
-- If the list doesn't change while it's read, its blocks in order are the whole of it, and only the
-  final one is marked last. That the frames then reach the file, after the signature and with
-  nothing else, is only tested. So is refusing a list that does change.
-- Cutting off a block never panics, and takes at least a row if any text is left.
-- These parts of the round trip lose nothing. A row is its cells joined. A column has exactly its
-  field's cells, and a block's columns join back into its text. A house number and its form make the
-  cell again, in every row. A frame's header reads back, and a frame restores its text if it's
-  stored as it is, or if its block decodes. What lies between them is only tested, and checked on
-  every run: the range coder, the models for spellings, values, steps and changes from a base, a
-  block's own layout, and that the decoder's limits let a good block through. That restoring finds
-  the same rows of the base again is only tested.
-- A field gets a parent only when its measured size is smaller with that parent than with none.
-  The size that's chosen is checked on every run. The others, including the one that it beat, are
-  only tested, against writing every field with every parent on drawn lists.
-- A field's chosen coding is the one that was measured without the base, or else measured smaller
-  than that. That a block uses the base only if it's then smaller in all is only tested.
-- The order for decoding a tree has each field once, and after its parent.
-- Restoring gives out a block only if the whole list so far has the CRC-32 that its frame recorded.
-  It succeeds only after a frame that's marked last, with nothing behind it. That this refuses a
+**Proved,** and where each proof stops.
+
+*Getting your list back.* The whole round trip isn't proved. It's tested, and checked on every run.
+- Every byte of the list goes into a block, in order, and only the final block is marked last, if
+  the list doesn't change while it's read. Writing those blocks to the file, and refusing a list
+  that does change, are only tested.
+- Any text can be cut into blocks, without a crash or an endless loop.
+- Nothing is lost by cutting rows into fields, by taking a house number out of its cell, or by
+  storing a block as it is. The coding that makes a block smaller isn't proved.
+- Restoring gives out a block only if the list so far has the CRC-32 that the archive recorded. It
+  succeeds only after the block that's marked last, with nothing behind it. That this refuses a
   damaged or reordered archive, and accepts a good one, is only tested.
-- Restoring gives out nothing from an archive that needs a base, unless it was given a base whose
-  digest is the one that the archive recorded. Packing and restoring succeed only after the base's
-  final check has passed. That the digest is its list's, and that the checks catch a damaged or
-  changed base, are only tested.
-- The list of the costliest is in order, and as long as it can be. Each entry has the line and the
-  cost of a row other than the header, and no address in any block is left out for a cheaper one.
-  Which byte ends a line, and what each cell costs, are only tested. So are ties, that no address is
-  listed twice, and what's printed, against a ranking of every address in drawn lists of several
-  blocks.
-- No block is encoded or decoded whose estimated memory is over the limit, and that goes for a
-  base's blocks too. When packing, the estimate counts the base's rows that are searched. That it
-  does when restoring is only tested. Real memory is only measured, on ten kinds of list, alone and
-  with a base: by the scripts in test/ at 32M, and by slow/memory.sh on longer lists and at up to
-  256M. Both allow 75% of the limit, and the worst took under 60%.
-- A block takes at most 26 bytes more than its text, apart from 22 that say which part of a base
-  it uses.
-- An output file is saved only after the system has said that it isn't any input that has been
-  opened, whether list, archive or base. Nothing is packed, restored or printed until the system has
-  said that each of those isn't a regular file, or isn't standard output. A base is read only after
-  it has said the same of standard error. Sparing a base that isn't read, or whose run is refused
-  first, is only tested.
-- The path that's chosen for a base is `--base` itself, or the archive's recorded name directly
-  inside it, even if the archive is forged. That a base which is there is found, and where links may
-  lead, are only tested.
-- Where a new output file is given a mode, that has no permission for the group or others that either
-  input's mode denies them. That every new file is given one or else is private, and the mode that
-  it really has, finished or not, are only tested.
+
+*Bases.*
+- An archive that needs a base gives out nothing unless the base has the SHA-256 that it recorded.
+  Packing and restoring succeed only after the base has been checked again at the end. Working out
+  that SHA-256, catching a damaged or changed base, and finding the same rows of it again when
+  restoring, are only tested.
+- Even a forged archive can only choose a name that's directly in the `--base` folder. Finding a
+  base that's there, and where links may lead, are only tested.
+
+*The tree and the report.* These go by the fields that were found. Finding the delimiter, the line
+end and the columns is only tested, and so is measuring costs, apart from the check above.
+- A field gets a parent only when it measures smaller with that parent than with none.
+- A field draws on the base only when it measures smaller that way, with the same parent. That the
+  whole block is then smaller is only tested.
+- Each field is restored once, and after its parent.
+- The costliest addresses are in order, each with its own line and cost. The header isn't among
+  them, and no address is left out while there's room, or for a cheaper one. Ties, that none is
+  listed twice, and what's printed, are only tested.
+
+*Memory and size.*
+- No block is packed or restored, even a base's, if its estimated memory is over the limit. That the
+  estimate counts the base's rows too is proved for packing, and only tested for restoring.
+- A block takes at most 26 bytes more than its text. A base adds 22 more, which isn't proved.
+
+Real memory is only measured, on ten kinds of list, alone and with a base: by the scripts in test/
+at 32M, and by slow/memory.sh on longer lists and at up to 256M. Both allow 75% of the limit, and
+the worst took under 60%.
+
+*Your files.* Which file is which is asked of the system at the start of a run.
+- `-o` is never the list, archive or base that's being read. Nothing is packed, restored or reported
+  if one of those is a regular file that standard output goes to.
+- A base isn't read if standard error goes to it. Sparing a base that isn't read is only tested.
+- The mode that's chosen for a new output gives the group and others nothing that the input or the
+  base denies them. That the file really has that mode, finished or not, is only tested.
+
+An error message can still spoil a file. `2>>` onto the list or the archive isn't noticed. Nor is
+`2>>` onto a base in a folder, if the archive's record of its name is damaged, or if that name is a
+link that leads out of the folder.
 
 **Only tested.** The tree is the cheapest there is (against trying them all, for up to five fields).
 A crash or a failing disk leaves the old output file or the new one, and Ctrl-C leaves no other file.
