@@ -305,6 +305,21 @@ test "an output that's removed during the run doesn't come back open to others" 
   })
 }
 
+fn not_replaced(name: Str) -> CommandResult {
+  CommandResult { exit_code: 2, stderr: "mailpack: the list is empty, so {name} wasn't replaced\n" }
+}
+
+test "an empty list doesn't replace an archive, but may be saved under a new name" with scenarios {
+  with_tool(() => {
+    _ = archive_of(awkward_list)
+    write_file("empty.csv", "")
+    expect run_command("compress empty.csv -o packed") == not_replaced("packed")
+    expect run_command("decompress packed") == CommandResult { stdout: awkward_list }
+    expect run_command("compress empty.csv -o new.mpk")
+      == CommandResult { stdout: "0 rows in 1 block: 0 bytes to 31\n" }
+  })
+}
+
 test "a missing device isn't made as a file" with scenarios {
   with_tool(() => {
     _ = archive_of("a,b\n")
