@@ -320,6 +320,37 @@ test "an empty list doesn't replace an archive, but may be saved under a new nam
   })
 }
 
+fn make_link(name: Str, target: Path) {
+  main_host().edit_disk(disk => {
+    with Fs, Disk, FileInfo, FileControl = edit disk {
+      file_details.make_symlink(target, "./{name}") catch e { panic("{e}") }
+    }
+  })
+}
+
+test "any list is saved over any file, unless that trades some bytes for none" with scenarios {
+  set_time_limit(120s)
+  with_tool(() => {
+    list = each("", "\n")
+    write_file("base", archive_of("a,b\n"))
+    main_host().edit_disk(disk => { _ = disk.files.swap_remove("packed") })
+    base = each("", "--base base")
+    packed = archive_of(list, base)
+    (command, whole) = each(("compress in", packed[..]), ("decompress packed", list.bytes))
+    had = each(none, some(""), some("\n"))
+    if had is some(text) { write_file("out", text) }
+    make_link("link", "out")
+    names = file_names()
+    out = each("out", "link")
+    outcome = run_command("{command} -o {out} {base}")
+    if list == "" and had == "\n" {
+      expect outcome == not_replaced(out) and read_file("out") == had and file_names() == names
+    } else {
+      expect outcome.exit_code == 0 and read_file_bytes("out") == whole
+    }
+  })
+}
+
 test "a missing device isn't made as a file" with scenarios {
   with_tool(() => {
     _ = archive_of("a,b\n")

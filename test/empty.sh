@@ -20,3 +20,21 @@ spares() {
 
 # The first run is refused, for want of its base.
 "$PROGRAM" decompress feb.mpk 2> /dev/null | spares feb.mpk
+
+# An archive that another run saves meanwhile is spared too. The hidden file shows that this run has
+# begun to save.
+mkdir later
+{
+  for _ in $(seq 1200); do test -z "$(ls -A later)" || break; sleep 0.05; done
+  "$PROGRAM" compress feb -o later/feb.mpk --base jan.mpk --quiet
+} | spares later/feb.mpk
+test "$(ls -A later)" = feb.mpk
+
+# A stream isn't replaced, so it may be given an empty list, whatever file it goes to.
+"$PROGRAM" compress /dev/null -o empty.mpk --quiet
+ln -s /dev/stdout stream
+cp jan log
+for out in "" "-o /dev/null" "-o /dev/stdout" "-o /dev/stderr" "-o stream"; do
+  "$PROGRAM" decompress empty.mpk $out >> log 2>&1
+  cmp log jan
+done
