@@ -1,7 +1,7 @@
 # Notes
 
 ## Open questions
-None.
+- Should `decompress -o` be refused too, when its list is empty and the file isn't? The ticket showed only `compress`, but its rule speaks of any empty list, so both are refused.
 
 ## Rules that must always hold
 1. I get my list back byte for byte: spelling, blanks, order, duplicates and unusual towns.
@@ -17,10 +17,11 @@ None.
 11. A run never changes its base, whether that's named or found in a folder.
 12. A field draws on the base only where that lowers its measured cost.
 13. With a folder that has the right base under its recorded name, I get my list back byte for byte. With any other folder, I never get other addresses.
+14. An empty list never replaces a file that has anything in it.
 
 ## Other rules
 - A list is delimited text, but any other file is accepted too, and comes back exactly.
-- `-o` replaces a file that's already there. The report is printed after the archive is saved, so an exit code of 3 for a lost report leaves a good archive.
+- Unless the list is empty, `-o` replaces a file that's already there. The report is printed after the archive is saved, so an exit code of 3 for a lost report leaves a good archive.
 - The input's mode is read once, before anything is written. If an old output is removed just as it's about to be replaced, the new one gets mode 0600.
 - If a list's size or modification time changes while it's read, the run exits with 3 and saves nothing. A pipe is taken as it comes.
 - At Ctrl-C, SIGTERM or SIGHUP, a run with `-o` finishes its block, removes its unfinished file and ends by that signal. After a minute, a second Ctrl-C, SIGKILL or a power cut, a hidden `.NAME.*.saving~` may stay until the next save of NAME.

@@ -121,6 +121,11 @@ The exit code is 1 if an archive or its base is refused, 2 for a bad command lin
 or writing fails, or an input changes. If `-o` or standard output is the same file as the input or
 the base, it's 2, and nothing is written.
 
+A list of no bytes never replaces a file that has any, whether it's packed or restored. The run saves
+nothing, prints no report and exits with 2. It may be saved under a new name, or over an empty file.
+**A pipe that ends early can't be told from a shorter list,** so that list is saved, with exit code
+0. To repack an archive, restore it to a file first, or save the new one under another name.
+
 Rows end in a line feed, with or without a carriage return. But if a list's first 64 KiB has more
 carriage returns that no line feed follows than it has line feeds, then carriage returns end its
 rows and count its lines throughout, and a line feed is an ordinary byte.
@@ -204,6 +209,8 @@ link that leads out of the folder.
 
 **Only tested.** The tree is the cheapest there is (against trying them all, for up to five fields).
 A crash or a failing disk leaves the old output file or the new one, and Ctrl-C leaves no other file.
+An empty list spares a file that has bytes. That's looked at just before the output is synced and
+renamed, so a file that another program saves in that last moment is still replaced.
 Archives of version 1 can still be read: src/version_1.tests restores three, and pins each model's
 bytes on up to 1.5 million rows and a megabyte of spellings. An archive that needs a base is version
 2, which src/version_2.tests pins. Which rows are matched, how far they may move and how small a

@@ -11,7 +11,7 @@ import ./archive { Refusal }
 import ./base { Base, BaseRefusal }
 import ./lanes
 import ./memory
-import ./output
+import ./output { WouldWipe }
 import ./report { Report }
 import ./sample
 
@@ -258,7 +258,9 @@ fn compress(list: cli.File, options: CompressOptions) {
   var base = open_base(base_path, limit)
   var text = ""
   cancel_at_signal(() => output.save(options.out.path(), file, base?.metadata, :refuse, add => {
-    text = pack(file, edit base, limit, not options.no_header, options.top, add).text()
+    summary = pack(file, edit base, limit, not options.no_header, options.top, add)
+    text = summary.text()
+    summary.list_size
   }))
 
   // This comes last, so that a reader who stops early doesn't cost the archive.
@@ -316,15 +318,15 @@ fn decompress(file: cli.File, options: DecompressOptions) {
   if options.out is some(out) { refuse_to_overwrite(file, base_path, out) }
   var base = open_base(base_path, limit)
   if options.out is some(out) {
-    cancel_at_signal(() => {
-      output.save(
-        out.path(),
-        opened,
-        base?.metadata,
-        :write,
-        add => restore(edit input, edit base, limit, add),
-      )
-    })
+    cancel_at_signal(() => output.save(out.path(), opened, base?.metadata, :write, add => {
+      var size = 0
+      restore(edit input, edit base, limit, text => {
+        size += text.size
+        add(text)
+      })
+
+      size
+    }))
   } else {
     io.with_stdout(add => restore(edit input, edit base, limit, add))
   }
@@ -361,6 +363,10 @@ fn main() -> u8 {
       Refusal(refusal) => io.report(1, "mailpack: {refusal}")
       BaseRefusal(refusal) => io.report(1, "mailpack: {refusal}")
       cli.Error(misuse) => cli.report(misuse)
+      WouldWipe(file) => io.report(
+        2,
+        "mailpack: the list is empty, so {system.unquoted_line(file.name)} wasn't replaced",
+      )
       NowhereToReport(_) => 2
       io.Error(failure) => io.report(3, "mailpack: {failure}")
     }

@@ -74,7 +74,7 @@ test "compress reports the tree and the costliest addresses" with scenarios {
     expect run_command("compress list.csv -o a --top 2") == CommandResult { stdout: awkward_report }
     expect run_command("compress list.csv -o a --top 0 --no-header").stdout.contains("column 5")
     write_file("empty", "")
-    expect run_command("compress empty -o a").stdout == "0 rows in 1 block: 0 bytes to 31\n"
+    expect run_command("compress empty -o b").stdout == "0 rows in 1 block: 0 bytes to 31\n"
     expect run_command("analyze empty").stdout == "0 rows in 1 block: 0 bytes to 31\n"
     write_file("one", "\n")
     expect run_command("compress one -o a").stdout.starts_with("1 row in 1 block: 1 byte to 32 ")

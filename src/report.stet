@@ -25,7 +25,7 @@ pub type Report {
   matches: LinkTotal = LinkTotal {},  // of the blocks that say which rows were matched
   block_count: Int = 0,
   row_count: Size = 0,
-  list_size: Int = 0,
+  pub readonly list_size: Int = 0,
   archive_size: Int,
   next_line: Int = 1,
   sizes: List<List<Int>>,  // each field's bytes with each parent and no base, as in `tree.Costs`
