@@ -46,3 +46,30 @@ END
   "$PROGRAM" $run -o "$1/shared/out" > /dev/null
   has_mode "$1/shared/out" 640
 done
+
+# Usage: share FILE, which does as `chmod 600 FILE; setfacl -m u:1001:r FILE`
+share() {
+  python3 - "$1" <<'END'
+import errno, os, struct, sys
+entries = [(1, 6, -1), (2, 4, 1001), (4, 0, -1), (16, 4, -1), (32, 0, -1)]
+acl = struct.pack("<I", 2) + b"".join(struct.pack("<HHi", *entry) for entry in entries)
+try:
+    os.setxattr(sys.argv[1], "system.posix_acl_access", acl)
+except OSError as failure:
+    if failure.errno != errno.ENOTSUP: raise
+    with open(os.environ["SKIP_FILE"], "w") as note: note.write("this disk has no access lists")
+    sys.exit(1)
+END
+}
+
+# A file that's shared with one colleague has mode 640, although its group can't read it.
+cp list ours
+cp archive ours.mpk
+share ours || { test -s "$SKIP_FILE"; exit 0; }
+share ours.mpk
+chmod 644 list
+for run in "compress ours" "decompress ours.mpk" "compress list --base ours.mpk"; do
+  "$PROGRAM" $run -o private > /dev/null
+  has_mode private 600
+  rm private
+done
