@@ -59,6 +59,14 @@ claim before io.Folder.save_with(_, _, mode, _, _) {
   }
 }
 
+// A mode doesn't tell whom an access list shuts out. So the group and others get nothing at all,
+// unless each input is known to have no such list.
+claim before io.Folder.save_with(_, _, mode, _, _) {
+  every io.open returned input {
+    mode is some(bits) and (bits & 0o077 == 0 or has_no_access_list(input))
+  }
+}
+
 // The runtime is told of the same memory limit as the blocks are sized by.
 claim before archive.compress(_, _, limit, _, _, _) { apply_memory_limit returned limit }
 claim before archive.decompress(_, _, limit, _) { apply_memory_limit returned limit }
@@ -207,6 +215,16 @@ spec fn is_apart_from_stream(input: Path, stream: Path) -> Bool {
 
 spec fn is_stdout_apart_from_input() -> Bool {
   every io.open(input) returned _ { is_apart_from_stream(input, stdout_path()) }
+}
+
+// Whether the system listed this very file's attributes, or said that it can have none.
+spec fn has_no_access_list(input: io.File) -> Bool {
+  any file_details.attributes<io.File>(file) returned names {
+    identical(file, input) and every name in names { name != "system.posix_acl_access".bytes }
+  }
+    or any file_details.attributes<io.File>(file) failed failure {
+      identical(file, input) and failure.reason == :unsupported
+    }
 }
 
 // A signal is only noticed between blocks, and a second Ctrl-C doesn't wait for that.

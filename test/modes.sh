@@ -73,3 +73,46 @@ for run in "compress ours" "decompress ours.mpk" "compress list --base ours.mpk"
   has_mode private 600
   rm private
 done
+
+# Each file that's read counts, and no other does. Nor does an attribute of another kind.
+mkdir store
+cp archive store/base
+"$PROGRAM" compress list -o repeat --base store/base --quiet
+for guarded in list archive repeat store/base; do
+  for file in list archive repeat store/base; do
+    cat $file > plain
+    mv plain $file
+    python3 -c 'import os, sys; os.setxattr(sys.argv[1], "user.job", b"4502")' $file
+  done
+
+  share $guarded
+  chmod 644 $guarded
+  for run in "compress list:list" "compress list --base store/base:list store/base" \
+    "decompress archive --base store/base:archive" \
+    "decompress repeat --base store:repeat store/base"; do
+    case " ${run#*:} " in *" $guarded "*) wanted=600 ;; *) wanted=644 ;; esac
+    "$PROGRAM" ${run%:*} -o new > /dev/null
+    has_mode new $wanted
+    test "$(ls -l new | cut -c 11)" != +
+    rm new
+  done
+done
+
+# A file that's replaced keeps its mode.
+"$PROGRAM" compress ours -o compress/piped --quiet
+has_mode compress/piped 644
+
+# The unfinished file is private too, here while a named pipe with an access list is waited for.
+mkfifo pipe
+share pipe
+{
+  for _ in $(seq 1200); do
+    stat -c %a compress/shared/.slow.* > unfinished 2> /dev/null && break
+    sleep 0.05
+  done
+
+  cat list
+} > pipe &
+"$PROGRAM" compress pipe -o compress/shared/slow --quiet
+test "$(cat unfinished)" = 600
+has_mode compress/shared/slow 600
