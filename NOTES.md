@@ -12,7 +12,7 @@
 6. A run never leaves a half-written output file, and never changes its input through `-o` or standard output.
 7. The addresses that are listed as costliest are the ones that cost the most.
 8. An archive that I made years ago can still be read.
-9. A new output file's mode never gives the group or others a permission that either input's mode denies them, even while it's being written.
+9. A new output file's mode never gives the group or others a permission that either input's mode denies them, even while it's being written. If either input has an access list, it gives them nothing.
 10. With the right base, I get my list back byte for byte. With a missing, wrong or damaged one, I get a refusal, and never other addresses.
 11. A run never changes its base, whether that's named or found in a folder.
 12. A field draws on the base only where that lowers its measured cost.
@@ -22,7 +22,7 @@
 ## Other rules
 - A list is delimited text, but any other file is accepted too, and comes back exactly.
 - Unless the list is empty, `-o` replaces a file that's already there. The report is printed after the archive is saved, so an exit code of 3 for a lost report leaves a good archive.
-- The input's mode is read once, before anything is written. If an old output is removed just as it's about to be replaced, the new one gets mode 0600.
+- The input's mode and access list are read once, before anything is written. A named pipe's access list counts, although its mode doesn't. If an old output is removed just as it's about to be replaced, the new one gets mode 0600.
 - If a list's size or modification time changes while it's read, the run exits with 3 and saves nothing. A pipe is taken as it comes.
 - At Ctrl-C, SIGTERM or SIGHUP, a run with `-o` finishes its block, removes its unfinished file and ends by that signal. After a minute, a second Ctrl-C, SIGKILL or a power cut, a hidden `.NAME.*.saving~` may stay until the next save of NAME.
 - A run whose standard output is its input is refused even if it would print nothing. Standard error by itself isn't compared with the input, and a shell's `>` empties the input before the run starts.

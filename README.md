@@ -135,9 +135,14 @@ is larger than it would be as UTF-8. `compress` and `analyze` warn of that on st
 list begins with the bytes FF FE or FE FF.
 
 A new output file gets the usual permissions, less any that its input or its base denies to the
-group or to others, so a private list gets a private archive. An input that isn't a regular file, such as a
-pipe, denies nothing. A file that `-o` replaces keeps its mode. The input's owner and group aren't
-copied, so the group that may read the output can be another than the input's.
+group or to others, so a private list gets a private archive. The mode of an input that isn't a
+regular file, such as a pipe, denies nothing. The input's owner and group aren't copied, so the group
+that may read the output can be another than the input's.
+
+If the input, or a base that's read, has an access list, a new output gives the group and others
+nothing, even while it's unfinished. The access list isn't copied, so share the output yourself.
+That's about the lists that `setfacl` makes on Linux: those of NFS 4 or macOS aren't noticed. A file
+that `-o` replaces keeps its permissions, whatever the inputs' are.
 
 These are the sizes of a million made-up addresses, which take 70.9 MB as text:
 
@@ -201,7 +206,8 @@ the worst took under 60%.
   if one of those is a regular file that standard output goes to.
 - A base isn't read if standard error goes to it. Sparing a base that isn't read is only tested.
 - The mode that's chosen for a new output gives the group and others nothing that the input or the
-  base denies them. That the file really has that mode, finished or not, is only tested.
+  base denies them by its mode, and nothing at all if the system names an access list for either.
+  That the file really has that mode, finished or not, is only tested.
 
 An error message can still spoil a file. `2>>` onto the list or the archive isn't noticed. Nor is
 `2>>` onto a base in a folder, if the archive's record of its name is damaged, or if that name is a

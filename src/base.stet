@@ -1,11 +1,10 @@
 // Reads the list in a base archive. That's done twice, a block at a time: first to check it and to
 // learn which list it is, and then as the other list goes by. Places are offsets in the list, so it
 // makes no difference how the base was cut into blocks.
-import file_details
 import io
 import sha256 { Sha256 }
 import system
-import unix { Metadata }
+import ./access { Access }
 import ./archive { Refusal }
 import ./frame { Header }
 import ./layout { Layout, max_row_bytes }
@@ -62,7 +61,7 @@ fn Pass.finish(edit self, file: io.File, limit: Limit) -> Digest {
 pub type Base {
   pub readonly name: Text,  // without its folders
   pub readonly digest: Digest,
-  pub readonly metadata: Metadata,
+  pub readonly access: Access,
   file: io.File,
   path: Path,
   at_start: io.Stat,
@@ -74,7 +73,7 @@ pub type Base {
 // Checks the whole of a regular file, which was opened by `path`.
 pub fn Base.new(take file: io.File, take path: Path, limit: Limit) -> Base {
   at_start = file.stat()
-  metadata = file_details.metadata_of(file)
+  access = Access.of(file)
   var pass = Pass.new()
   digest = pass.finish(file, limit) catch Refusal(refusal) {
     fail_if_changed(file, path, at_start)
@@ -83,7 +82,7 @@ pub fn Base.new(take file: io.File, take path: Path, limit: Limit) -> Base {
 
   fail_if_changed(file, path, at_start)
   (whole, last) = path.display().cut_last('/')
-  Base { name: last else whole, digest, metadata, file, path, at_start, pass: Pass.new() }
+  Base { name: last else whole, digest, access, file, path, at_start, pass: Pass.new() }
 }
 
 // A base that's replaced has changed too, although the open file hasn't.

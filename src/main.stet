@@ -275,7 +275,7 @@ fn compress(list: cli.File, options: CompressOptions) {
   file = io.open(list.path())
   var base = open_base(base_path, limit)
   var text = ""
-  cancel_at_signal(() => output.save(options.out.path(), file, base?.metadata, :refuse, add => {
+  cancel_at_signal(() => output.save(options.out.path(), file, base?.access, :refuse, add => {
     summary = pack(file, edit base, limit, not options.no_header, options.top, add)
     text = summary.text()
     summary.list_size
@@ -336,7 +336,7 @@ fn decompress(file: cli.File, options: DecompressOptions) {
   if options.out is some(out) { refuse_to_overwrite(file, base_path, out) }
   var base = open_base(base_path, limit)
   if options.out is some(out) {
-    cancel_at_signal(() => output.save(out.path(), opened, base?.metadata, :write, add => {
+    cancel_at_signal(() => output.save(out.path(), opened, base?.access, :write, add => {
       var size = 0
       restore(edit input, edit base, limit, text => {
         size += text.size

@@ -2,7 +2,7 @@
 // one for an empty list.
 import file_details
 import io
-import unix { Metadata }
+import ./access { Access }
 
 // What to do with an output that isn't a regular file, such as a pipe or a terminal.
 pub type Streams = refuse | write
@@ -15,13 +15,13 @@ pub data WouldWipe { name: Text }
 pub fn save<E>(
   out: Path,
   input: io.File,
-  base: Metadata?,
+  base: Access?,
   streams: Streams,
   fill: fn(fn([u8]) fails io.Error) -> Int fails E | io.Error,
 ) {
   // The mode is given as the file is made, since a folder's default ACL overrides a umask.
   if place_of_new_file(out) is some(place) {
-    mode = new_file_mode(file_details.metadata_of(input), base)
+    mode = access.new_file_mode(Access.of(input), base)
     file_details.with_parent(place, (folder, name) => {
       folder.save_with(name, mode, add => refuse_to_wipe(out, fill(add)))
     })
@@ -49,16 +49,4 @@ fn place_of_new_file(out: Path) -> Path? {
   place = file_details.resolve_link(out)
   name = place.display()
   if name.starts_with("/dev/") and not name.starts_with("/dev/shm/") { none } else { place }
-}
-
-// The system takes the umask off this.
-fn new_file_mode(input: Metadata, base: Metadata?) -> Int {
-  claim input.kind != :file or result & 0o077 & ~input.mode == 0
-  claim base is not some(other) or other.kind != :file or result & 0o077 & ~other.mode == 0
-
-  0o600 | (allowed_by(input) & (base.map(other => allowed_by(other)) else 0o066))
-}
-
-fn allowed_by(input: Metadata) -> Int {
-  if input.kind == :file { input.mode & 0o066 } else { 0o066 }
 }
