@@ -73,6 +73,17 @@ done
 
 cat repeat | is_refused archive "decompress /dev/stdin --base store -m 1M 2>> input"
 
+# Nor does one go into the input, or into a base that the run never gets as far as.
+head -c 12 repeat > cut
+mkdir links
+ln -s ../input links/archive
+is_refused repeat "decompress input 2>> input"
+is_refused list "compress input -o out --base missing 2>> input"
+is_refused archive "compress list -o out --base input --bogus 2>> input"
+for rest in "repeat --base store --bogus" "cut --base store" "repeat --base links"; do
+  is_refused archive "decompress $rest 2>> input"
+done
+
 # The folder's other files are written as usual, and so are all of them if no base is needed.
 "$PROGRAM" decompress repeat --base store > store/list 2> store/log
 cmp list store/list
