@@ -44,6 +44,10 @@ claim before io.with_stdout(_) { is_stdout_apart_from_input() }
 // A base, whether it's named or found, is only read once it's known that no message can go into it.
 claim before Base.new(_, path, _) { is_apart_from_stream(path, stderr_path()) }
 
+// Nor is a list packed or an archive restored if a message could go into it.
+claim before archive.compress(_, _, _, _, _, _) { is_stderr_apart_from_input() }
+claim before archive.decompress(_, _, _, _) { is_stderr_apart_from_input() }
+
 // No command gets round those by opening its input in another way.
 claim before archive.compress(_, _, _, _, _, _) { io.open returned _ }
 claim before archive.decompress(_, _, _, _) { io.open returned _ }
@@ -215,6 +219,10 @@ spec fn is_apart_from_stream(input: Path, stream: Path) -> Bool {
 
 spec fn is_stdout_apart_from_input() -> Bool {
   every io.open(input) returned _ { is_apart_from_stream(input, stdout_path()) }
+}
+
+spec fn is_stderr_apart_from_input() -> Bool {
+  every io.open(input) returned _ { is_apart_from_stream(input, stderr_path()) }
 }
 
 // Whether the system listed this very file's attributes, or said that it can have none.
