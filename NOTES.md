@@ -9,7 +9,7 @@
 3. No field depends on itself, directly or through others, so every archive can be read.
 4. A run stays within the memory that I allow it, however long the list or its base is.
 5. A damaged or incomplete archive is refused, and never passed off as my list.
-6. A run never leaves a half-written output file, and never changes its input through `-o` or standard output.
+6. A run never leaves a half-written output file, and never changes its input through `-o`, standard output or standard error.
 7. The addresses that are listed as costliest are the ones that cost the most.
 8. An archive that I made years ago can still be read.
 9. A new output file's mode never gives the group or others a permission that either input's mode denies them, even while it's being written. If either input has an access list, it gives them nothing.
@@ -18,6 +18,7 @@
 12. A field draws on the base only where that lowers its measured cost.
 13. With a folder that has the right base under its recorded name, I get my list back byte for byte. With any other folder, I never get other addresses.
 14. An empty list never replaces a file that has anything in it.
+15. No message on standard error is added to an archive.
 
 ## Other rules
 - A list is delimited text, but any other file is accepted too, and comes back exactly.
@@ -25,8 +26,8 @@
 - The input's mode and access list are read once, before anything is written. A named pipe's access list counts, although its mode doesn't. If an old output is removed just as it's about to be replaced, the new one gets mode 0600.
 - If a list's size or modification time changes while it's read, the run exits with 3 and saves nothing. A pipe is taken as it comes.
 - At Ctrl-C, SIGTERM or SIGHUP, a run with `-o` finishes its block, removes its unfinished file and ends by that signal. After a minute, a second Ctrl-C, SIGKILL or a power cut, a hidden `.NAME.*.saving~` may stay until the next save of NAME.
-- A run whose standard output is its input is refused even if it would print nothing. Standard error by itself isn't compared with the input, and a shell's `>` empties the input before the run starts.
-- If standard error is the input as well as standard output, as in `>> a.mpk 2>&1`, the run exits with 2 and says nothing.
+- A run whose standard output is its input is refused even if it would print nothing.
+- A run whose standard error is its input, its base or an archive is refused even if it would say nothing, and so are `sample` and `--help` if it's an archive.
 - Without `-o`, `decompress` prints each block once it's checked, so a damaged archive may print the start of its list before it's refused.
 - An archive can be restored with the limit that it was made with. If the limit is too low for a block, the message says what that block needs.
 - The same list and limit always give the same archive, on any number of cores. With a base, that takes the same base list and file name too.
@@ -43,8 +44,7 @@
 ## Other rules for a base
 - A base has changed if its size, its modification time or its list has, or if its name no longer leads to the same file.
 - If the system can't say which file `--base` is, as in a closed folder, the run exits with 3 even if the archive stands alone.
-- If standard error by itself is the base, as in `2>> jan.mpk`, the run exits with 2 and says nothing.
-- A base that isn't read, because the archive stands alone, doesn't narrow a new output's mode. It still can't be `-o` or standard output.
+- A base that isn't read, because the archive stands alone, doesn't narrow a new output's mode. It still can't be `-o`, standard output or standard error.
 - A base whose blocks need more memory than the limit is refused with 1, and the message says what the base needs.
 - The name that's recorded is the last part of the path as it was typed, even if that's a link.
 - The base's list is cut into rows and fields as the new list is, so one with another delimiter, or with lone carriage returns for line feeds, gains nothing.
@@ -54,6 +54,6 @@
 
 ## Other rules for a folder
 - The file that's found is the base for every rule: it can't be `-o`, standard output or standard error, and its mode narrows a new output's. The folder's own mode doesn't count.
-- Any other file in the folder may be written. If the archive stands alone, or its recorded name can't be read, no file there is its base.
+- Any other file in the folder is treated as it would be anywhere else. If the archive stands alone, or its recorded name can't be read, no file there is its base.
 - A link is followed if it stays in the folder all the way. One that leads out, or to nothing, can't be read, and gives 3.
 - A recorded name that no file can have, such as `../jan.mpk` in a forged archive, is one that the folder has nothing of.

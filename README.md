@@ -121,6 +121,16 @@ The exit code is 1 if an archive or its base is refused, 2 for a bad command lin
 or writing fails, or an input changes. If `-o` or standard output is the same file as the input or
 the base, it's 2, and nothing is written.
 
+If standard error is a regular file that's the input or the base, or that begins with `MLDC` as every
+archive does, the run writes nothing at all, not even a message, and exits with 2. Any other file
+serves as a log. A redirection can still spoil a file in these ways:
+- Only archives are spared if the command line can't be understood, so `--bogus 2>> feb.csv` adds to
+  the list. The same goes for a file that the run can't identify: a list that's piped in, or a base
+  in a folder whose recorded name is damaged or is a link that leads out.
+- An archive that the run may not read is spared only if it's known as the input or the base.
+- Standard output is only compared with the input and the base, so `>>` adds to any other archive.
+- A shell's `>` or `2>` empties the file before the run starts.
+
 A list of no bytes never replaces a file that has any, whether it's packed or restored. The run saves
 nothing, prints no report and exits with 2. It may be saved under a new name, or over an empty file.
 **A pipe that ends early can't be told from a shorter list,** so that list is saved, with exit code
@@ -204,14 +214,11 @@ the worst took under 60%.
 *Your files.* Which file is which is asked of the system at the start of a run.
 - `-o` is never the list, archive or base that's being read. Nothing is packed, restored or reported
   if one of those is a regular file that standard output goes to.
-- A base isn't read if standard error goes to it. Sparing a base that isn't read is only tested.
+- Nothing is packed or restored if standard error goes to one of those, and a base isn't read then.
+  That no message is written either, and that other archives are spared, are only tested.
 - The mode that's chosen for a new output gives the group and others nothing that the input or the
   base denies them by its mode, and nothing at all if the system names an access list for either.
   That the file really has that mode, finished or not, is only tested.
-
-An error message can still spoil a file. `2>>` onto the list or the archive isn't noticed. Nor is
-`2>>` onto a base in a folder, if the archive's record of its name is damaged, or if that name is a
-link that leads out of the folder.
 
 **Only tested.** The tree is the cheapest there is (against trying them all, for up to five fields).
 A crash or a failing disk leaves the old output file or the new one, and Ctrl-C leaves no other file.

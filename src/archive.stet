@@ -274,6 +274,11 @@ fn rows_in(base: Base?, span: Span?, wanted: Reference?, limit: Limit) -> Sheet?
   (try base).rows((try span).size, (try wanted).layout, limit)
 }
 
+// Whether the file begins as an archive of any version does.
+pub fn is_archive(file: io.File) -> Bool {
+  file.read_exact(0, 4) is some(start) and start == signature[..4]
+}
+
 // This leaves the input where it was.
 pub fn needs_base(edit input: io.Reader) -> Bool {
   _ = input.fill(signature.size)

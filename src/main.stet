@@ -141,7 +141,7 @@ fn stdout_path() -> Path { "/dev/stdout" }
 
 fn stderr_path() -> Path { "/dev/stderr" }
 
-// Standard error is an input, as after `2>&1`, so even a message would spoil it.
+// Standard error is an input or an archive, so even a message would spoil it.
 type NowhereToReport {}
 
 // A terminal may well be both the input and the output, so only a regular file is refused.
@@ -149,10 +149,24 @@ fn goes_into(stream: Path, input: Path) -> Bool {
   io.stat(input)?.kind == :file and io.is_same_file(input, stream)
 }
 
+// Anything that can't be read as a regular file is taken for a log.
+fn is_stderr_an_archive() -> Bool {
+  archive.is_archive(file_details.open_regular_file(stderr_path())) catch io.Error(_) { false }
+}
+
+fn refuse_to_report_into(input: Path) {
+  if goes_into(stderr_path(), input) { fail NowhereToReport {} }
+}
+
 fn refuse_to_print_into(input: cli.File, base: Path?) {
-  if base is some(file) and goes_into(stderr_path(), file) { fail NowhereToReport {} }
+  refuse_to_report_into(input.path()) catch io.Error(failure) {
+    // That the input can't be looked up mustn't be reported into the base either.
+    if base is some(file) { refuse_to_report_into(file) }
+    fail failure
+  }
+
+  if base is some(file) { refuse_to_report_into(file) }
   if goes_into(stdout_path(), input.path()) {
-    if io.is_same_file(input.path(), stderr_path()) { fail NowhereToReport {} }
     fail cli.invalid("mailpack", "standard output is the same file as the input")
   }
 
@@ -369,6 +383,8 @@ fn analyze(list: cli.File, options: AnalyzeOptions) {
 }
 
 fn run() {
+  // This comes first, since even reading the command line can end in a message.
+  if is_stderr_an_archive() { fail NowhereToReport {} }
   match cli.read<Command>("mailpack") {
     :compress(list, options) => compress(list, options)
     :decompress(file, options) => decompress(file, options)

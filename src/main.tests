@@ -174,7 +174,7 @@ test "whenever a signal comes, the output is old or new, and no other file is le
     write_file("out", "as it was")
     names = file_names()
     signal = each(SignalKind.int, :term, :hup)
-    operation = each(1..=30)
+    operation = each(1..=35)
     process = start_command("{command} -o out")
     (code, sent) = sim.pause_at_file_operation(
       operation,
@@ -183,7 +183,7 @@ test "whenever a signal comes, the output is old or new, and no other file is le
       _ => process.signal(signal),
     )
 
-    if operation == 30 { expect sent is none }  // So no operation was left out.
+    if operation == 35 { expect sent is none }  // So no operation was left out.
     expect file_names() == names
     expect code == if sent is none { 0 } else { signal.exit_code() }
     expect read_file_bytes("out") == whole or (code != 0 and read_file("out") == "as it was")
@@ -233,7 +233,7 @@ test "a new file has the usual mode less what its input denies, and never more" 
     main_host().edit_disk(disk => { disk.default_umask = umask })
     names = file_names()
     (outcome, unfinished) = sim.pause_at_file_operation(
-      1 + Int(operation) % 30,
+      1 + Int(operation) % 35,
       1m,
       () => run_command("{command} {input} -o out"),
       _ => modes_of_files_not_in(names),
@@ -260,7 +260,7 @@ test "a new file denies the group and others what either input does" (
     main_host().edit_disk(disk => { disk.default_umask = 0 })
     names = file_names()
     (outcome, unfinished) = sim.pause_at_file_operation(
-      1 + Int(operation) % 60,
+      1 + Int(operation) % 75,
       1m,
       () => run_command("{command} {input} -o out --base packed"),
       _ => modes_of_files_not_in(names),
@@ -292,7 +292,7 @@ test "an output that's removed during the run doesn't come back open to others" 
     set_mode(input, 0o600)
     write_file("out", "as it was")
     set_mode("out", 0o600)
-    operation = each(1..=30)
+    operation = each(1..=35)
     (outcome, removal) = sim.pause_at_file_operation(
       operation,
       1m,
@@ -300,7 +300,7 @@ test "an output that's removed during the run doesn't come back open to others" 
       _ => main_host().edit_disk(disk => disk.files.swap_remove("out")),
     )
 
-    if operation == 30 { expect removal is none }  // So no operation was left out.
+    if operation == 35 { expect removal is none }  // So no operation was left out.
     expect outcome.exit_code == 0 and mode_of("out") is none | some(0o600)
   })
 }
@@ -373,7 +373,7 @@ test "two runs that share an archive act as if one ran after the other" with sce
 test "a list that gains a row while it's compressed isn't archived without it" with scenarios {
   with_tool(() => {
     (outcome, change) = sim.pause_at_file_operation(
-      19,  // The list has been read by then, and the archive not yet saved.
+      24,  // The list has been read by then, and the archive not yet saved.
       1m,
       () => run_command("compress list.csv -o packed"),
       _ => write_file("list.csv", "{awkward_list}\nIda Poe,15,Mill Lane,York,YO1 7AB"),
@@ -392,7 +392,7 @@ test "whenever a list is changed, an archive has all of one version or the run f
     before = "1,York\n".repeat(2000)  // This takes several reads.
     after = "2,Hull\n".repeat(each(1000, 2000, 3000))
     write_file("in", before)
-    operation = each(1..=30)
+    operation = each(1..=35)
     (outcome, change) = sim.pause_at_file_operation(
       operation,
       1m,
@@ -400,7 +400,7 @@ test "whenever a list is changed, an archive has all of one version or the run f
       _ => write_file("in", after),
     )
 
-    if operation == 30 { expect change is none }  // So no operation was left out.
+    if operation == 35 { expect change is none }  // So no operation was left out.
     if outcome.exit_code == 0 {
       expect [before, after].has(run_command("decompress packed").stdout)
     } else {

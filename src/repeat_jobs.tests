@@ -233,7 +233,7 @@ test "from when a base is opened until the output is whole, any change gives 3" 
     run_quietly("compress near.csv -o near.mpk --quiet")
     (original, other) = (bytes_of("jan.mpk"), bytes_of("near.mpk"))
     var outcomes = ""
-    for operation in 1..=60 {
+    for operation in 1..=75 {
       write_file("jan.mpk", original)
       write_file("out", "as it was")
       (outcome, made) = sim.pause_at_file_operation(

@@ -84,9 +84,12 @@ for rest in "repeat --base store --bogus" "cut --base store" "repeat --base link
   is_refused archive "decompress $rest 2>> input"
 done
 
-# The folder's other files are written as usual, and so are all of them if no base is needed.
+# The folder's other files are written as usual, and so is one with the base's name if no base is
+# needed. Only an archive would be spared there.
 "$PROGRAM" decompress repeat --base store > store/list 2> store/log
 cmp list store/list
+is_refused archive "decompress --base store -m 1M archive 2>> input"
+: > input
 for run in "repeat 2>> store/log" "gone 2>> store/log" "archive 2>> input"; do
   code=0
   eval "\"\$PROGRAM\" decompress --base store -m 1M $run" || code=$?
