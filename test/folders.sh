@@ -43,6 +43,7 @@ for target in real.mpk "$PWD/store/real.mpk"; do
   restores feb.mpk store
 done
 
+leads_out="store/jan.mpk leads out of the folder; name it with --base to use it"
 for target in ../outside.mpk "$PWD/outside.mpk" gone jan.mpk; do
   rm store/jan.mpk
   ln -s "$target" store/jan.mpk
@@ -50,5 +51,8 @@ for target in ../outside.mpk "$PWD/outside.mpk" gone jan.mpk; do
   "$PROGRAM" decompress feb.mpk --base store > printed 2> error || code=$?
   test $code -eq 3
   test ! -s printed
-  grep -q '^mailpack: "store/jan.mpk"' error
+  case $target in
+    *outside.mpk) test "$(cat error)" = "mailpack: $leads_out" ;;
+    *) grep -q '^mailpack: "store/jan.mpk"' error ;;
+  esac || { cat error; exit 1; }
 done
