@@ -1,0 +1,71 @@
+#!/bin/sh
+# Checks what the built program, $PROGRAM, says of each kind of link that a folder may have for a
+# base, however that link is reached and however the folder is named.
+set -eu
+cd -P .
+
+latin=$(printf 'j\344n')
+mkdir -p store/old other/store store2
+"$PROGRAM" sample --rows 5 > list
+"$PROGRAM" compress list -o jan --quiet
+"$PROGRAM" compress list -o feb --base jan --quiet
+for name in store/real store/old/real "store/$latin" other/store/jan other/store/far store2/real; do
+  cp jan "$name"
+done
+
+ln -s store linked
+ln -s ../other store/away
+ln -s old store/near
+ln -s .. store/old/up
+ln -s loop store/loop
+
+# Usage: gives used|out|unreadable FOLDER TARGET
+gives() {
+  for first in "$3" hop near/up/hop "$PWD/store/hop"; do
+    rm -f store/jan store/hop
+    ln -s "$first" store/jan
+    ln -s "$3" store/hop
+    code=0
+    "$PROGRAM" decompress feb --base "$2" > printed 2> error || code=$?
+    case $1 in
+      used) test $code -eq 0 && cmp printed list && test ! -s error ;;
+      out) is_refused && test "$(cat error)" = "mailpack: ${2%/}/jan $advice" ;;
+      unreadable) is_refused && grep -q "^mailpack: \"${2%/}/jan\": " error ;;
+    esac || { echo "$2, by $first to $3, gave $code"; cat error; exit 1; }
+  done
+}
+
+advice="leads out of the folder; name it with --base to use it"
+is_refused() { test $code -eq 3 && test ! -s printed && test "$(wc -l < error)" -eq 1; }
+
+for folder in store store/ linked "$PWD/store" "$PWD/linked" other/../store; do
+  for target in real ./old//real near/../real old/up/real "$latin" "$PWD/store/near/real"; do
+    gives used "$folder" "$target"
+  done
+
+  for target in ../jan .. ../gone ../store/real old/../../jan old/up/../jan away/store/jan / \
+    /dev/null "$PWD/jan" "$PWD/store2/real" "$PWD/store/../jan" "$PWD/other/store/jan" \
+    "$PWD/other/store/far"; do
+    gives out "$folder" "$target"
+  done
+
+  for target in gone old/gone gone/../../jan real/../../jan loop "$PWD/store/gone"; do
+    gives unreadable "$folder" "$target"
+  done
+done
+
+# A link may also name the folder as the command line does.
+gives used linked "$PWD/linked/real"
+gives used "$PWD/linked" "$PWD/linked/real"
+gives used other/../store "$PWD/other/../store/real"
+
+# With the folder's full path, a link to its namesake is known even if both have that file.
+cp jan other/store/real
+gives out "$PWD/store" "$PWD/other/store/real"
+
+# An earlier mistake is reported by itself, and the advice works.
+code=0
+"$PROGRAM" decompress feb --base store -m 1M 2> error || code=$?
+test $code -eq 2
+test "$(wc -l < error)" -eq 1
+"$PROGRAM" decompress feb --base store/jan | cmp - list
