@@ -55,5 +55,5 @@
 ## Other rules for a folder
 - The file that's found is the base for every rule: it can't be `-o`, standard output or standard error, and its mode narrows a new output's. The folder's own mode doesn't count.
 - Any other file in the folder is treated as it would be anywhere else. If the archive stands alone, or its recorded name can't be read, no file there is its base.
-- A link is followed if it stays in the folder all the way. One that leads out, or to nothing, can't be read, and gives 3.
+- A link is followed if it stays in the folder all the way. One that leaves and comes back leads out, and so does a full path that names the folder by neither its real path nor the one that was typed. One that leads to nothing can't be read, and gives 3. If it comes to no file by way of a relative name for the folder that's itself a link, it may be said to lead out.
 - A recorded name that no file can have, such as `../jan.mpk` in a forged archive, is one that the folder has nothing of.

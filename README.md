@@ -88,10 +88,14 @@ serves for every job:
     mailpack decompress feb.mpk --base store -o feb.csv   # uses store/jan.mpk
 
 The base is then the file directly in that folder that has the name which the archive recorded.
-No other name or subfolder is tried, and a link that leads out of the folder isn't followed. If the
-folder has nothing of that name, the run exits with 1 and says what the base was named. Otherwise
-that file is checked like any base. An archive that stands alone is restored whatever the folder
-holds. `compress` and `analyze` don't take a folder.
+No other name or subfolder is tried. If the folder has nothing of that name, the run exits with 1 and
+says what the base was named. Otherwise that file is checked like any base. An archive that stands
+alone is restored whatever the folder holds. `compress` and `analyze` don't take a folder.
+
+A link that leads out of the folder isn't followed. The run says so and exits with 3, and you can
+name the link itself with `--base`. It may still give advice for programmers and "access is denied"
+if you may not list the folder, or if the link is to a namesake, as from `--base jobs/store` to
+/backup/jobs/store/x.mpk, and both folders have that file.
 
 **How far rows may move.** With a base, blocks are a third of their usual size, and rows are looked
 for up to about a block away, in either direction. For rows like these, of 100 bytes and ten fields,

@@ -10,6 +10,7 @@ import tasks
 import ./archive { Refusal }
 import ./base { Base, BaseRefusal }
 import ./lanes
+import ./links
 import ./memory
 import ./output { WouldWipe }
 import ./report { Report }
@@ -202,12 +203,22 @@ fn find_base(given: Path?, edit input: io.Reader) -> Path? {
   entry_named(name, path) else fail BaseRefusal.missing(name)
 }
 
+// The file with the base's name is a link that isn't followed.
+type LeadsOut { name: Text }
+
 // The name comes from an archive, so it may be one that no file can have.
 fn entry_named(name: Str, folder: Path) -> Path? {
   if name.has('/') { return none }
   path = try folder.inside(name)
   exists = io.exists(path) catch io.Error { reason: :invalid, .. } { false }
-  if exists { path } else { none }
+  if not exists { return none }
+
+  // Any other fault in a link is reported when it's followed.
+  if links.leads_out(name, folder) catch io.Error(_) { false } {
+    fail LeadsOut { name: path.display() }
+  }
+
+  path
 }
 
 // A base is read twice, which a pipe can't be.
@@ -410,6 +421,10 @@ fn main() -> u8 {
         "mailpack: the list is empty, so {system.unquoted_line(file.name)} wasn't replaced",
       )
       NowhereToReport(_) => 2
+      LeadsOut(link) => {
+        name = system.unquoted_line(link.name)
+        io.report(3, "mailpack: {name} leads out of the folder; name it with --base to use it")
+      }
       io.Error(failure) => io.report(3, "mailpack: {failure}")
     }
   }

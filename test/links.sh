@@ -59,8 +59,9 @@ gives used linked "$PWD/linked/real"
 gives used "$PWD/linked" "$PWD/linked/real"
 gives used other/../store "$PWD/other/../store/real"
 
-# With the folder's full path, a link to its namesake is known even if both have that file.
+# By the folder's full path or its own name, a link to a namesake is known if both have that file.
 cp jan other/store/real
+gives out store "$PWD/other/store/real"
 gives out "$PWD/store" "$PWD/other/store/real"
 
 # An earlier mistake is reported by itself, and the advice works.
@@ -69,3 +70,7 @@ code=0
 test $code -eq 2
 test "$(wc -l < error)" -eq 1
 "$PROGRAM" decompress feb --base store/jan | cmp - list
+
+# The folder may be the working one.
+cd store
+test "$("$PROGRAM" decompress ../feb --base . 2>&1)" = "mailpack: ./jan $advice"
