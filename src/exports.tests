@@ -183,6 +183,93 @@ test "a list may have both tabs and carriage returns" with scenarios {
   })
 }
 
+const semicolons_report = """
+  What each field costs alone, and how much of that each parent saves
+     field  bits a row  1  2
+  1  Name        53.33  .  .
+  2  Ort         88.00  .  .
+
+  3 rows in 1 block: 39 bytes to 70 (179.5%)
+
+  field  parent  by      rows  bytes alone  bytes
+  Name   -       values     3           20     20
+  Ort    -       values     3           33     33
+
+  Costliest addresses
+   bits  line  mostly  address
+  134.8     2  Ort     Ann;Bonn, Beuel
+  115.3     3  Ort     Bob;Kiel, Wik
+
+  """
+
+test "a comma in each address doesn't outvote the first row's semicolon" with scenarios {
+  with_tool(() => {
+    list = "Name;Ort\nAnn;Bonn, Beuel\nBob;Kiel, Wik\n"
+    write_file("de.csv", list)
+    expect run_command("analyze de.csv") == CommandResult { stdout: semicolons_report }
+  })
+}
+
+const bars_report = """
+  3 rows in 1 block: 47 bytes to 78 (166.0%)
+
+  field     parent  by      rows  bytes alone  bytes
+  column 1  -       values     3           35     35
+  column 2  -       values     3           24     24
+
+  """
+
+test "nor do commas outvote bars, with no header" with scenarios {
+  with_tool(() => {
+    list = "Ann|Leeds\nHart, Bob, Dr|York\nDunn, Cy, Mr|Hull\n"
+    write_file("bars.txt", list)
+    expect run_command("compress bars.txt -o bars.mpk --no-header --top 0")
+      == CommandResult { stdout: bars_report }
+  })
+}
+
+const quoted_title_report = """
+  4 rows in 1 block: 184 bytes to 215 (116.8%)
+
+  field        parent  by      rows  bytes alone  bytes
+  name, title  -       values     4           46     46
+  address      -       values     4           98     98
+  postcode     -       values     4           42     42
+
+  """
+
+test "nor tabs, although the first row has a comma in quotes" with scenarios {
+  with_tool(() => {
+    list = "\"name, title\"\taddress\tpostcode\r\n"
+      + "Ann Lee\tThe Barn, High Farm, Otley, Leeds\tLS21 3AB\r\n"
+      + "Hart, Bob\tRose Cottage, Back Lane, York\tYO1 7HH\r\n"
+      + "Cy Dunn\tThe Mill, Quay Side, Old Town, Hull\tHU1 1UU"
+    write_file("tabs.txt", list)
+    expect run_command("compress tabs.txt -o job.mpk --top 0")
+      == CommandResult { stdout: quoted_title_report }
+    expect run_command("decompress job.mpk") == CommandResult { stdout: list }
+  })
+}
+
+const title_line_report = """
+  4 rows in 1 block: 61 bytes to 92 (150.8%)
+
+  field             parent  by      rows  bytes alone  bytes
+  Job 4502, spring  -       values     4           40     40
+  column 2          -       values     4           24     24
+  column 3          -       values     4           18     18
+
+  """
+
+test "a first row that only half of the rows agree with doesn't decide" with scenarios {
+  with_tool(() => {
+    list = "Job 4502, spring\nLee, Ann\tLeeds\tLS1\nBob\tYork\tYO1\nCy\tHull\tHU1\n"
+    write_file("half.txt", list)
+    expect run_command("compress half.txt -o half.mpk --top 0")
+      == CommandResult { stdout: title_line_report }
+  })
+}
+
 const utf16_warning = "mailpack: this list looks like UTF-16; as UTF-8 it would give a readable "
   + "report and a smaller archive\n"
 

@@ -22,6 +22,14 @@ test "$(size shuffled.mpk)" -lt 5700000
 grep -q '^20,001 rows' report
 test "$(size mac.mpk)" -lt 46000
 
+# So do tabs between addresses that have commas in them.
+"$PROGRAM" sample --rows 20000 | awk -F, '
+  NR == 1 { print "name\taddress\tpostcode"; next }
+  { print $1" "$2" "$3"\t"$4" "$5", "$6", "$7"\t"$8 }' > tabs.txt
+"$PROGRAM" compress tabs.txt -o tabs.mpk --quiet
+"$PROGRAM" decompress tabs.mpk | cmp - tabs.txt
+test "$(size tabs.mpk)" -lt 52000
+
 # The archive doesn't depend on the cores, or on how the list arrives.
 head -n 100000 list.csv > part.csv
 "$PROGRAM" compress part.csv -o file.mpk -m 32M > /dev/null
