@@ -61,6 +61,45 @@ test "a properly quoted list is cut into the cells that it was written from" (se
   expect rows_of(rows.join("").replace("/", "")) == rows
 }
 
+test "a list is cut at its first row's delimiter, whatever other ones its addresses have" (
+  seed: Int,
+) {
+  var rng = random.new(seed)
+  delimiters = [",", ";", "\t", "|"]
+  delimiter = each(delimiters)
+  others = delimiters.filter(other => other != delimiter)
+  line_break = each("\n", "\r\n")
+  column_count = rng.between(2, 5)
+  var rows = List.filled_by(rng.between(1, 9), row => {
+    cells = List.filled_by(column_count, _ => {
+      if row == 0 or rng.chance(0.2) {
+        written_cell(edit rng)
+      } else {
+        "a{others[rng.below(others.size)]}".repeat(rng.below(6))
+      }
+    })
+
+    cells.join("{delimiter}/") + line_break
+  })
+
+  // Fewer than half of the rows may be notes, which have one cell.
+  note = "a{others[0]}".repeat(5)
+  for _ in 0..rng.below(rows.size) {
+    rows.insert(1 + rng.below(rows.size), note + line_break + "/".repeat(column_count - 1))
+  }
+
+  rows[0].insert(0, each("", "\u{feff}"))
+  expect rows_of(rows.join("").replace("/", "")) == rows
+}
+
+test "the first row decides only with one delimiter, and most of the first 200 rows behind it" {
+  (agrees, differs) = ("a;b,c,d,e\n", "a;b;c,d,e,f\n")
+  expect rows_of("a;b\n" + agrees.repeat(100) + differs.repeat(999))[1] == "a;/b,c,d,e\n/"
+  expect rows_of("a;b\n" + agrees.repeat(99) + differs.repeat(100) + agrees.repeat(999))[1]
+    == "a;b,/c,/d,/e\n"
+  expect rows_of("{each("a;b|c", "a")}\n" + agrees.repeat(9))[1] == "a;b,/c,/d,/e\n"
+}
+
 fn has_more_lone_returns(text: Str) -> Bool {
   text.replace("\r\n", "").count("\r") > text.count("\n")
 }
