@@ -26,7 +26,8 @@ pub type Layout { pub readonly line_end: u8, delimiter: u8, styles: List<Style?>
 // Rows may leave off blanks at their ends, so there are as many columns as the longer rows have.
 pub fn Layout.detect(text: [u8]) -> Layout {
   line_end = commonest_line_end(text)
-  delimiter = commonest_delimiter(text, line_end)
+  cut_at_any = first_rows(text, line_end, byte => delimiters.has(byte))
+  delimiter = delimiter_of_first_row(cut_at_any) else commonest_delimiter(cut_at_any)
   rows = first_rows(text, line_end, byte => byte == delimiter)
   column_count = percentile(rows.map(cells => cells.size), 90) else 1
   styles = List.filled_by(min(column_count, max_columns), column => {
@@ -47,15 +48,25 @@ fn commonest_line_end(text: [u8]) -> u8 {
   if lone_returns > line_feeds { '\r' } else { '\n' }
 }
 
-// Returns the one that a typical row has most of, outside of its quoted cells.
-fn commonest_delimiter(text: [u8], line_end: u8) -> u8 {
-  rows = first_rows(text, line_end, byte => delimiters.has(byte))
+// Returns the only one that the first row has, if most rows have just as many of it.
+fn delimiter_of_first_row(rows: [List<[u8]>]) -> u8? {
+  first = try rows.first()
+  [only] = delimiters.filter(delimiter => count_in(first, delimiter) > 0) else return none
+  agreeing = rows.count(cells => count_in(cells, only) == count_in(first, only))
+  if 2 * agreeing > rows.size { only } else { none }
+}
+
+// Returns the one that a typical row has most of.
+fn commonest_delimiter(rows: [List<[u8]>]) -> u8 {
   commonest = delimiters.max_by(delimiter => {
-    percentile(rows.map(cells => cells.count(cell => cell.last() == delimiter)), 50) else 0
+    percentile(rows.map(cells => count_in(cells, delimiter)), 50) else 0
   })
 
   commonest else panic("there are no delimiters")
 }
+
+// Counts a delimiter outside of quotes, in a row that has been cut at all four.
+fn count_in(cells: [[u8]], delimiter: u8) -> Int { cells.count(cell => cell.last() == delimiter) }
 
 // Returns the cells of each row at the start of the text.
 fn first_rows(text: [u8], line_end: u8, is_delimiter: fn(u8) -> Bool) -> List<List<[u8]>> {
