@@ -270,6 +270,33 @@ test "a first row that only half of the rows agree with doesn't decide" with sce
   })
 }
 
+const firms_report = """
+  21 rows in 1 block: 232 bytes to 196 (84.5%)
+
+  field    parent  by      rows  bytes alone  bytes
+  name     -       values    21           75     75
+  town     -       values    21           29     29
+  company  town    values    21           29     28
+  phone    town    values    21           26     25
+
+  Costliest addresses
+   bits  line  mostly   address
+  230.2    12  company  Una,Leeds,Acme Print,0113 496000
+
+  """
+
+test "last columns that one row fills are reported" with scenarios {
+  with_tool(() => {
+    list = "name,town,company,phone\nAnn,Leeds\nBob,Leeds\nCy,Leeds\nDi,Leeds\nEd,Leeds\n"
+      + "Flo,Leeds\nGil,Leeds\nHal,Leeds\nIvy,Leeds\nJo,Leeds\n"
+      + "Una,Leeds,Acme Print,0113 496000\nKit,York\nLee,York\nMo,York\nNed,York\nOz,York\n"
+      + "Pam,York\nRaj,York\nSue,York\nTom,York\n"
+    write_file("firms.csv", list)
+    expect run_command("compress firms.csv -o firms.mpk --top 1")
+      == CommandResult { stdout: firms_report }
+  })
+}
+
 const utf16_warning = "mailpack: this list looks like UTF-16; as UTF-8 it would give a readable "
   + "report and a smaller archive\n"
 
