@@ -100,6 +100,23 @@ test "the first row decides only with one delimiter, and most of the first 200 r
   expect rows_of("{each("a;b|c", "a")}\n" + agrees.repeat(9))[1] == "a;b,/c,/d,/e\n"
 }
 
+test "each of the first row's cells is a column, up to 48, however few rows fill it" (seed: Int) {
+  var rng = random.new(seed)
+  delimiter = each(",", ";", "\t", "|")
+  first = rng.between(2, 60)
+  usual = rng.between(2, 60)
+
+  // Fewer than one row in ten has another number of cells than the usual.
+  widths = List.filled_by(rng.between(30, 300), row => {
+    if row == 0 { first } else if row % 20 == 19 { rng.between(1, 60) } else { usual }
+  })
+
+  rows = widths.map(width => List.filled(width, "a").join(delimiter) + "\n")
+  sheet = sheet_of(rows.join(""))
+  expect sheet.field_count == min(max(first, usual), 48)
+  for column in 0..min(first, 48) - 1 { expect sheet.cell(0, column) == "a{delimiter}".bytes }
+}
+
 fn has_more_lone_returns(text: Str) -> Bool {
   text.replace("\r\n", "").count("\r") > text.count("\n")
 }
