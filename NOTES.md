@@ -37,6 +37,7 @@
 - The report counts the header as a row, but never lists it as an address. It shows an address's first 120 bytes, with each tab as `→` and any other control character as U+FFFD. A tab in a field's name is U+FFFD too.
 - A block that wouldn't shrink is stored as it is. The report still shows what coding it would have cost.
 - While the delimiter is being chosen, a quoted cell may begin or end at any of the four.
+- A list that's just one row, and ends in a delimiter with no line end, has no column after that delimiter.
 - Lone carriage returns and line feeds are counted inside quotes too. A carriage return that's the last byte of the first 64 KiB isn't lone if the next byte is a line feed.
 - The rule for carriage returns goes by bytes, so it covers a UTF-16 list too.
 - Columns after the 48th stay in the 48th, and a row goes on as another after 64 KiB. Both only affect the size and the report.

@@ -124,7 +124,8 @@ blocks that fit, so more memory gives a smaller archive.
 The layout is found from the first 200 rows, within the first 64 KiB, and `--no-header` makes no
 difference to it. If the first row has just one of the four delimiters outside quoted cells, and more
 than half of those rows, counting the first, have exactly as many of it, then that's the delimiter.
-Otherwise it's the one that a typical row has most of.
+Otherwise it's the one that a typical row has most of. There are at least as many columns as the
+first row has cells, up to 48, so other rows may leave off blanks at their ends.
 
 The exit code is 1 if an archive or its base is refused, 2 for a bad command line, and 3 if reading
 or writing fails, or an input changes. If `-o` or standard output is the same file as the input or

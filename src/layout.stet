@@ -23,13 +23,15 @@ const max_name_bytes = 32
 pub type Layout { pub readonly line_end: u8, delimiter: u8, styles: List<Style?> }
   where 1 <= styles.size <= max_columns
 
-// Rows may leave off blanks at their ends, so there are as many columns as the longer rows have.
+// Rows may leave off blanks at their ends, so there are as many columns as the longer rows have,
+// and at least as many as the first has.
 pub fn Layout.detect(text: [u8]) -> Layout {
   line_end = commonest_line_end(text)
   cut_at_any = first_rows(text, line_end, byte => delimiters.has(byte))
   delimiter = delimiter_of_first_row(cut_at_any) else commonest_delimiter(cut_at_any)
   rows = first_rows(text, line_end, byte => byte == delimiter)
-  column_count = percentile(rows.map(cells => cells.size), 90) else 1
+  widths = rows.map(cells => cells.size)
+  column_count = max(percentile(widths, 90) else 1, widths.first() else 1)
   styles = List.filled_by(min(column_count, max_columns), column => {
     street_line.detect(rows.filter_map(cells => cells.get(column)))
   })
