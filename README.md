@@ -74,7 +74,8 @@ running numbers and barcodes differ. By itself, February takes 664 KB.
     357.5  246107  street  0246106,Mr,David,Carlringkins,54,Harterton Drive,Blackingcombe,Oakbyshire,BL114 6AB,J45020246106BL1146AB
 
 `base` says which fields draw on the base, and `bytes alone` is with neither a parent nor the base.
-`(match)` is what it takes to say which row of the base each row corresponds to.
+`(match)` is what it takes to say which row of the base each row corresponds to. A matched row may be
+another person's, so that count isn't the overlap of the two jobs.
 
 **If you lose or replace a base, you lose every list that was packed against it.** Those archives
 have only the differences, and nothing stops a later `-o jan.mpk` from replacing their base. Any
@@ -104,7 +105,9 @@ is less for longer rows.
 - A run of rows may move that far, less its own length.
 - A run of that many may be dropped. If more are dropped at once, or over a third of the rows all
   along a long list, the rest may go unmatched.
-- A run that's added may be many times as long.
+- In street order, a run that's added may be many times as long. In another order, one that's three
+  or four times as long can leave many later rows unmatched, and the archive larger than it would be
+  alone.
 - Rows that have moved are found by a cell that few rows in between have, such as a postcode. One
   that moves far by itself may be left unmatched, if it's cheaper to code again than to point to.
 
@@ -127,9 +130,15 @@ than half of those rows, counting the first, have exactly as many of it, then th
 Otherwise it's the one that a typical row has most of. There are at least as many columns as the
 first row has cells, up to 48, so other rows may leave off blanks at their ends.
 
+The report shows only the first 32 bytes of a field's name, so names that begin alike may look the
+same. Columns after the 48th are charged to the 48th. A blank line counts as an address, or as the
+header if it's first, and ditto marks are read as quotes, which can join several addresses into one.
+None of that changes the list that you get back.
+
 The exit code is 1 if an archive or its base is refused, 2 for a bad command line, and 3 if reading
-or writing fails, or an input changes. If `-o` or standard output is the same file as the input or
-the base, it's 2, and nothing is written.
+or writing fails. It's also 3 if the base changes during the run, or the list's size or modification
+time does. A list that's replaced meanwhile, as by `sed -i`, is archived in its old version. If `-o`
+or standard output is the same file as the input or the base, it's 2, and nothing is written.
 
 If standard error is a regular file that's the input or the base, or that begins with `MLDC` as every
 archive does, the run writes nothing at all, not even a message, and exits with 2. Any other file
