@@ -50,12 +50,13 @@ claim before archive.compress(_, _, _, _, _, _) { is_stderr_apart_from_input() }
 claim before archive.decompress(_, _, _, _) { is_stderr_apart_from_input() }
 
 // No command gets round those by opening its input in another way.
-claim before archive.compress(_, _, _, _, _, _) { io.open returned _ }
-claim before archive.decompress(_, _, _, _) { io.open returned _ }
+claim never uses io.open except [open_input, is_stderr_an_archive]
+claim before archive.compress(_, _, _, _, _, _) { open_input returned _ }
+claim before archive.decompress(_, _, _, _) { open_input returned _ }
 
 // A new file is made with no permission for the group or others that an input denies them.
 claim before io.Folder.save_with(_, _, mode, _, _) {
-  every io.open returned input {
+  every open_input returned input {
     any file_details.metadata_of<io.File>(file) returned metadata {
       identical(file, input)
         and mode is some(bits)
@@ -67,7 +68,7 @@ claim before io.Folder.save_with(_, _, mode, _, _) {
 // A mode doesn't tell whom an access list shuts out. So the group and others get nothing at all,
 // unless each input is known to have no such list.
 claim before io.Folder.save_with(_, _, mode, _, _) {
-  every io.open returned input {
+  every open_input returned input {
     mode is some(bits) and (bits & 0o077 == 0 or has_no_access_list(input))
   }
 }
@@ -137,6 +138,9 @@ fn apply_memory_limit(text: Str) -> memory.Limit {
   tasks.set_process_memory_limit(limit)
   limit
 }
+
+// The claims above know an input by this call, since standard error is opened too.
+fn open_input(path: Path) -> io.File { io.open(path) }
 
 fn stdout_path() -> Path { "/dev/stdout" }
 
@@ -228,13 +232,13 @@ fn open_base(given: Path?, limit: memory.Limit) -> Base? {
     fail cli.invalid("mailpack", "--base has to be a regular file")
   }
 
-  Base.new(io.open(path), path, limit)
+  Base.new(open_input(path), path, limit)
 }
 
 // Whether this very path was compared with each one that's being read, and is another file.
 spec fn is_apart_from_input(out: Path) -> Bool {
-  io.open returned _
-    and every io.open(input) returned _ { io.is_same_file(input, out) returned false }
+  open_input returned _
+    and every open_input(input) returned _ { io.is_same_file(input, out) returned false }
 }
 
 spec fn is_apart_from_stream(input: Path, stream: Path) -> Bool {
@@ -243,11 +247,11 @@ spec fn is_apart_from_stream(input: Path, stream: Path) -> Bool {
 }
 
 spec fn is_stdout_apart_from_input() -> Bool {
-  every io.open(input) returned _ { is_apart_from_stream(input, stdout_path()) }
+  every open_input(input) returned _ { is_apart_from_stream(input, stdout_path()) }
 }
 
 spec fn is_stderr_apart_from_input() -> Bool {
-  every io.open(input) returned _ { is_apart_from_stream(input, stderr_path()) }
+  every open_input(input) returned _ { is_apart_from_stream(input, stderr_path()) }
 }
 
 // Whether the system listed this very file's attributes, or said that it can have none.
@@ -305,7 +309,7 @@ fn compress(list: cli.File, options: CompressOptions) {
   refuse_to_print_into(list, base_path)
   limit = apply_memory_limit(options.memory)
   refuse_to_overwrite(list, base_path, options.out)
-  file = io.open(list.path())
+  file = open_input(list.path())
   var base = open_base(base_path, limit)
   var text = ""
   cancel_at_signal(() => output.save(options.out.path(), file, base?.access, :refuse, add => {
@@ -339,7 +343,7 @@ fn restore(
 fn would_report_into_base(file: cli.File, given: Path?) -> Bool {
   folder = given else return false
   if io.stat(folder)?.kind != :folder or io.stat(stderr_path())?.kind != :file { return false }
-  var input = io.open(file.path()).into_reader()
+  var input = open_input(file.path()).into_reader()
   find_base(folder, edit input) is some(path) and goes_into(stderr_path(), path)
 }
 
@@ -360,7 +364,7 @@ fn decompress(file: cli.File, options: DecompressOptions) {
     fail e
   }
 
-  opened = io.open(file.path())
+  opened = open_input(file.path())
   var input = opened.reader()
   base_path = find_base(given, edit input)
 
@@ -384,10 +388,13 @@ fn decompress(file: cli.File, options: DecompressOptions) {
 }
 
 fn analyze(list: cli.File, options: AnalyzeOptions) {
+  // This repeats a rule of the whole program, whose proof is too long without it.
+  claim before io.write_stdout(_) { is_stdout_apart_from_input() }
+
   base_path = options.base?.path()
   refuse_to_print_into(list, base_path)
   limit = apply_memory_limit(options.memory)
-  file = io.open(list.path())
+  file = open_input(list.path())
   var base = open_base(base_path, limit)
   summary = pack(file, edit base, limit, not options.no_header, options.top, _ => {})
   io.write_stdout(summary.prediction_text() + summary.text())
