@@ -1,30 +1,22 @@
 # Notes
 
-## Open questions
-- Should `decompress -o` be refused too, when its list is empty and the file isn't? The ticket showed only `compress`, but its rule speaks of any empty list, so both are refused.
-
 ## Rules that must always hold
-1. I get my list back byte for byte: spelling, blanks, order, duplicates and unusual towns.
-2. A field gets a parent only when that lowers its measured cost.
-3. No field depends on itself, directly or through others, so every archive can be read.
-4. A run stays within the memory that I allow it, however long the list or its base is.
-5. A damaged or incomplete archive is refused, and never passed off as my list.
-6. A run never leaves a half-written output file, and never changes its input through `-o`, standard output or standard error.
-7. The addresses that are listed as costliest are the ones that cost the most.
-8. An archive that I made years ago can still be read.
-9. A new output file's mode never gives the group or others a permission that either input's mode denies them, even while it's being written. If either input has an access list, it gives them nothing.
-10. With the right base, I get my list back byte for byte. With a missing, wrong or damaged one, I get a refusal, and never other addresses.
-11. A run never changes its base, whether that's named or found in a folder.
-12. A field draws on the base only where that lowers its measured cost.
-13. With a folder that has the right base under its recorded name, I get my list back byte for byte. With any other folder, I never get other addresses.
-14. An empty list never replaces a file that has anything in it.
-15. No message on standard error is added to an archive.
+1. I get my list back byte for byte: spelling, blanks, order, duplicates and unusual towns. If its archive needs a base, that holds with the right base, whether I name it or a folder has it under its recorded name.
+2. I never get other addresses. A damaged or incomplete archive is refused, and so is a missing, wrong or damaged base.
+3. An archive that I made years ago can still be read.
+4. A field gets a parent, or draws on the base, only when that lowers its measured cost.
+5. No field depends on itself, directly or through others, so every archive can be read.
+6. The addresses that are listed as costliest are the ones that cost the most.
+7. A run stays within the memory that I allow it, however long the list or its base is.
+8. A run never changes its input or its base, named or found in a folder, through `-o`, standard output or standard error. Nor does it add a message on standard error to any archive.
+9. A run never leaves a half-written output file, and an empty list, whether it's packed or restored, never replaces a file that has anything in it.
+10. A new output file's mode never gives the group or others a permission that either input's mode denies them, even while it's being written. If either input has an access list, it gives them nothing.
 
 ## Other rules
 - A list is delimited text, but any other file is accepted too, and comes back exactly.
-- Unless the list is empty, `-o` replaces a file that's already there. The report is printed after the archive is saved, so an exit code of 3 for a lost report leaves a good archive.
+- The report is printed after the archive is saved, so an exit code of 3 for a lost report leaves a good archive.
 - The input's mode and access list are read once, before anything is written. A named pipe's access list counts, although its mode doesn't. If an old output is removed just as it's about to be replaced, the new one gets mode 0600.
-- If a list's size or modification time changes while it's read, the run exits with 3 and saves nothing. A pipe is taken as it comes.
+- A run whose list changes while it's read saves nothing.
 - At Ctrl-C, SIGTERM or SIGHUP, a run with `-o` finishes its block, removes its unfinished file and ends by that signal. After a minute, a second Ctrl-C, SIGKILL or a power cut, a hidden `.NAME.*.saving~` may stay until the next save of NAME.
 - A run whose standard output is its input is refused even if it would print nothing.
 - A run whose standard error is its input, its base or an archive is refused even if it would say nothing, and so are `sample` and `--help` if it's an archive.
@@ -55,6 +47,6 @@
 
 ## Other rules for a folder
 - The file that's found is the base for every rule: it can't be `-o`, standard output or standard error, and its mode narrows a new output's. The folder's own mode doesn't count.
-- Any other file in the folder is treated as it would be anywhere else. If the archive stands alone, or its recorded name can't be read, no file there is its base.
+- If the archive stands alone, or its recorded name can't be read, no file in the folder is its base.
 - A link is followed if it stays in the folder all the way. One that leaves and comes back leads out, and so does a full path that names the folder by neither its real path nor the one that was typed. One that leads to nothing can't be read, and gives 3. If it comes to no file by way of a relative name for the folder that's itself a link, it may be said to lead out.
 - A recorded name that no file can have, such as `../jan.mpk` in a forged archive, is one that the folder has nothing of.
