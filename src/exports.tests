@@ -1,10 +1,8 @@
 // The whole command, on lists as other programs export them.
 import random
 import server/scenarios { CommandResult, read_file_bytes, run_command, write_file }
+import ./commands { with_tool }
 import ./helpers { drawn_rows }
-import ./main
-
-fn with_tool(scene: fn()) { scenarios.run(main.main, autostart: false, scene) }
 
 const mac_report = """
   3 rows in 1 block: 29 bytes to 60 (206.9%)

@@ -1,7 +1,7 @@
 // The whole command, on archives whose base is looked for in a folder.
 import server/scenarios { CommandResult, main_host, read_file, read_file_bytes }
 import server/scenarios { run_command, write_file }
-import ./main
+import ./commands { bytes_of, refusal, run_quietly, with_tool }
 import ./reference { Reference }
 
 const jan = """
@@ -23,13 +23,9 @@ const feb = """
 
 const needs_jan = "the archive needs its base, which was named jan.mpk"
 
-fn run_quietly(command: Str) { expect run_command(command) == CommandResult {} }
-
-fn bytes_of(name: Str) -> List<u8> { read_file_bytes(name) else panic("there's no {name}") }
-
 // February has been packed against store/jan.mpk. other/jan.mpk has a list that's nearly the same.
 fn with_store(scene: fn()) {
-  scenarios.run(main.main, autostart: false, () => {
+  with_tool(() => {
     write_file("store/jan.csv", jan)
     write_file("other/jan.csv", jan.replace("Boyd", "Bond"))
     write_file("feb.csv", feb)
@@ -38,14 +34,6 @@ fn with_store(scene: fn()) {
     run_quietly("compress feb.csv -o feb.mpk --base store/jan.mpk --quiet")
     scene()
   })
-}
-
-// Returns decompress's message, once it has checked that nothing was printed or saved.
-fn refusal(arguments: Str, exit_code: Int = 1) -> Text {
-  outcome = run_command("decompress {arguments}")
-  expect outcome == CommandResult { exit_code, stderr: outcome.stderr }
-  expect run_command("decompress {arguments} -o out") == outcome and read_file("out") is none
-  outcome.stderr.trim().trim_prefix("mailpack: ")
 }
 
 test "a base is found in a folder, however that's written" with scenarios {
@@ -73,10 +61,10 @@ test "no other name or subfolder is tried, and nothing at all without --base" wi
       write_file(name, bytes_of("store/jan.mpk"))
     }
 
-    expect refusal("feb.mpk --base .") == needs_jan
+    expect refusal("decompress feb.mpk --base .") == needs_jan
     write_file("jan.mpk", bytes_of("store/jan.mpk"))
-    expect refusal("feb.mpk --base old") == needs_jan
-    expect refusal("feb.mpk") == needs_jan
+    expect refusal("decompress feb.mpk --base old") == needs_jan
+    expect refusal("decompress feb.mpk") == needs_jan
 
     // The output isn't even begun.
     expect run_command("decompress feb.mpk --base old -o {each("gone/out", "old/jan.mpk")}")
@@ -109,14 +97,14 @@ test "a forged name can't lead anywhere but to a file that's directly in the fol
       "x".repeat(60_000),
     )
     write_file("forged", forged(name))
-    expect refusal("forged --base other") == refusal("forged")
+    expect refusal("decompress forged --base other") == refusal("decompress forged")
     expect run_command("decompress forged --base store/jan.mpk") == CommandResult { stdout: feb }
   })
 }
 
 test "a file that isn't the base is refused as it is when it's named" with scenarios {
   with_store(() => {
-    expect refusal("feb.mpk --base other/")
+    expect refusal("decompress feb.mpk --base other/")
       == "this isn't the archive's base, which was named jan.mpk"
 
     good = bytes_of("store/jan.mpk")
@@ -127,16 +115,17 @@ test "a file that isn't the base is refused as it is when it's named" with scena
       (bytes_of("feb.mpk"), "a base has to stand alone"),
     )
     write_file("store/jan.mpk", bytes)
-    expect refusal("feb.mpk --base {each("store", "store/jan.mpk")}") == message
+    expect refusal("decompress feb.mpk --base {each("store", "store/jan.mpk")}") == message
   })
 }
 
 test "a file that can't be read gives 3, and one that isn't regular gives 2" with scenarios {
   with_store(() => {
     write_file("nested/jan.mpk/jan.mpk", bytes_of("store/jan.mpk"))
-    expect refusal("feb.mpk --base nested", 2).starts_with("--base has to be a regular file")
+    expect refusal("decompress feb.mpk --base nested", 2)
+      .starts_with("--base has to be a regular file")
     main_host().edit_disk(disk => { disk.denied = ["store/jan.mpk"] })
-    expect refusal("feb.mpk --base store/", 3) == `"store/jan.mpk": access is denied`
+    expect refusal("decompress feb.mpk --base store/", 3) == `"store/jan.mpk": access is denied`
   })
 }
 
@@ -150,7 +139,8 @@ test "an archive that's damaged or cut short is refused as it is with its base n
       var damaged = copy good
       damaged[at] ^= u8(1) << (at % 8)
       write_file("bad", if is_cut { good[..at] } else { damaged[..] })
-      expect refusal("bad --base store") == refusal("bad --base store/jan.mpk")
+      expect refusal("decompress bad --base store")
+        == refusal("decompress bad --base store/jan.mpk")
     }
   })
 }

@@ -6,12 +6,11 @@ import server/scenarios { CommandResult, check_all_or_nothing, check_concurrent 
 import server/scenarios {
   main_host, read_file, read_file_bytes, run_command, start_command, write_file,
 }
+import ./commands { bytes_of, refusal, with_tool }
 import ./frame
 import ./helpers { sample_list }
 
-fn with_tool(scene: fn()) {
-  scenarios.run(main, autostart: false, files: [("list.csv", awkward_list)], scene)
-}
+fn with_list(scene: fn()) { with_tool([("list.csv", awkward_list)], scene) }
 
 // It has blanks, a duplicate, an unusual town, odd spellings, and no line break at its end.
 const awkward_list = """
@@ -31,19 +30,17 @@ const awkward_list = """
 fn archive_of(text: [u8], options: Str = "") -> List<u8> {
   write_file("in", text)
   expect run_command("compress in -o packed {options}").exit_code == 0
-  read_file_bytes("packed") else panic("no archive was written")
+  bytes_of("packed")
 }
 
-fn refusal(bytes: [u8], options: Str = "") -> Text {
+// Returns a command that restores these bytes.
+fn restoring(bytes: [u8]) -> Text {
   write_file("bad", bytes)
-  write_file("kept", "as it was")
-  outcome = run_command("decompress bad -o kept {options}")
-  expect outcome.exit_code == 1 and read_file("kept") == "as it was"
-  outcome.stderr.trim().trim_prefix("mailpack: ")
+  "decompress bad"
 }
 
 test "a list comes back exactly, to a file or to standard output" with scenarios {
-  with_tool(() => {
+  with_list(() => {
     list = each("", "\n", awkward_list)
     _ = archive_of(list)
     expect run_command("decompress packed") == CommandResult { stdout: list }
@@ -70,7 +67,7 @@ const awkward_report = """
   """
 
 test "compress reports the tree and the costliest addresses" with scenarios {
-  with_tool(() => {
+  with_list(() => {
     expect run_command("compress list.csv -o a --top 2") == CommandResult { stdout: awkward_report }
     expect run_command("compress list.csv -o a --top 0 --no-header").stdout.contains("column 5")
     write_file("empty", "")
@@ -82,7 +79,7 @@ test "compress reports the tree and the costliest addresses" with scenarios {
 }
 
 test "--quiet leaves out the report, but no warning or error" with scenarios {
-  with_tool(() => {
+  with_list(() => {
     expect run_command("compress list.csv -o a --quiet") == CommandResult {}
     expect read_file_bytes("a") == archive_of(awkward_list)
     write_file("utf16", [0xff, 0xfe, 'a', 0])
@@ -94,7 +91,7 @@ test "--quiet leaves out the report, but no warning or error" with scenarios {
 }
 
 test "analyze shows which fields predict which, and then what compress would say" with scenarios {
-  with_tool(() => {
+  with_list(() => {
     write_file("made-up.csv", sample_list(400, :shuffled))
     text = run_command("analyze made-up.csv").stdout
     expect text.ends_with(run_command("compress made-up.csv -o a").stdout)
@@ -111,43 +108,50 @@ fn long_list() -> Text { "{",".repeat(47)}\n".repeat(6500) }
 
 test "a small limit makes several blocks, and none may be lost or repeated" with scenarios {
   set_time_limit(120s)
-  with_tool(() => {
+  with_list(() => {
     bytes = archive_of(long_list(), "--memory 32M")
     expect run_command("decompress packed --memory 32M").stdout == long_list()
 
     first = frame.Header.read(bytes[5..]) else panic("no first frame")
     second = 5 + frame.header_size + first.payload_size
     expect not first.is_last
-    expect refusal(bytes[..second]) == "the archive is incomplete"
-    expect refusal(concat([bytes[..5], bytes[second..]])).starts_with("the archive is damaged")
-    expect refusal(concat([bytes[..second], bytes[5..]])).starts_with("the archive is damaged")
+    printed = long_list().first_bytes(first.shape.size)
+    (lost, repeated) =
+      (concat([bytes[..5], bytes[second..]]), concat([bytes[..second], bytes[5..]]))
+    expect refusal(restoring(bytes[..second]), 1, printed) == "the archive is incomplete"
+    expect refusal(restoring(lost)).starts_with("the archive is damaged")
+    expect refusal(restoring(repeated), 1, printed).starts_with("the archive is damaged")
   })
 }
 
 test "an archive that needs more memory says how much" with scenarios {
   set_time_limit(120s)
-  with_tool(() => {
-    expect refusal(archive_of(long_list()), "-m 32M") == "the archive needs --memory 37M or more"
+  with_list(() => {
+    _ = archive_of(long_list())
+    expect refusal("decompress packed -m 32M") == "the archive needs --memory 37M or more"
     expect run_command("decompress packed -m 37M").stdout == long_list()
   })
 }
 
 test "a damaged archive is refused" with scenarios {
-  with_tool(() => {
+  with_list(() => {
     bytes = archive_of(awkward_list)
-    expect refusal(awkward_list) == "this isn't a mailpack archive"
-    expect refusal(concat(["MLDC9", bytes[5..]])) == "the archive is in another version's format"
-    expect refusal(bytes[..each(4, 5, 20, bytes.size - 1)]) == "the archive is incomplete"
-    expect refusal(bytes + [0]) == "the archive is damaged, at or after byte {bytes.size}"
+    expect refusal("decompress list.csv") == "this isn't a mailpack archive"
+    expect refusal(restoring(concat(["MLDC9", bytes[5..]])))
+      == "the archive is in another version's format"
+    expect refusal(restoring(bytes[..each(4, 5, 20, bytes.size - 1)]))
+      == "the archive is incomplete"
+    expect refusal(restoring(bytes + [0]), printed: awkward_list)
+      == "the archive is damaged, at or after byte {bytes.size}"
 
     at = each(10, 40)  // in the header, or in the payload
-    expect refusal(concat([bytes[..at], "?", bytes[at + 1..]]))
+    expect refusal(restoring(concat([bytes[..at], "?", bytes[at + 1..]])))
       == "the archive is damaged, at or after byte 5"
   })
 }
 
 test "a bad command line exits with 2, and a missing file with 3" with scenarios {
-  with_tool(() => {
+  with_list(() => {
     expect run_command("compress list.csv").exit_code == 2
     expect run_command("compress list.csv -o a -m {each("31M", "lots")}").exit_code == 2
     expect run_command("{each("compress", "decompress")} list.csv -o ./list.csv").exit_code == 2
@@ -158,7 +162,7 @@ test "a bad command line exits with 2, and a missing file with 3" with scenarios
 }
 
 test "whatever fails, the output is the old file or the new one" with scenarios {
-  with_tool(() => {
+  with_list(() => {
     _ = archive_of("a,b\n")
     check_all_or_nothing(each("compress list.csv -o packed", "decompress packed -o list.csv"))
   })
@@ -168,7 +172,7 @@ fn file_names() -> Set<Text> { Set.of(main_host().edit_disk(disk => disk.files.k
 
 test "whenever a signal comes, the output is old or new, and no other file is left" with scenarios {
   set_time_limit(120s)
-  with_tool(() => {
+  with_list(() => {
     packed = archive_of(awkward_list)
     (command, whole) = each(("compress in", packed[..]), ("decompress packed", awkward_list.bytes))
     write_file("out", "as it was")
@@ -207,7 +211,7 @@ fn set_mode(name: Str, mode: Int) {
 }
 
 test "a private list gets a private archive, which restores to a private list" with scenarios {
-  with_tool(() => {
+  with_list(() => {
     set_mode("list.csv", 0o600)
     expect run_command("compress list.csv -o packed").exit_code == 0
     expect run_command("decompress packed -o back").exit_code == 0
@@ -224,7 +228,7 @@ test "a new file has the usual mode less what its input denies, and never more" 
   mask: u8,
   operation: u8,
 ) with scenarios {
-  with_tool(() => {
+  with_list(() => {
     _ = archive_of("a,b\n")
     (command, input) = each(("compress", "in"), ("decompress", "packed"))
     mode = 0o400 | (Int(bits) & 0o7777)
@@ -251,7 +255,7 @@ test "a new file denies the group and others what either input does" (
   base_bits: u8,
   operation: u8,
 ) with scenarios {
-  with_tool(() => {
+  with_list(() => {
     _ = archive_of("a,b\n")
     expect run_command("compress in -o repeat --base packed").exit_code == 0
     (command, input) = each(("compress", "in"), ("decompress", "repeat"))
@@ -273,7 +277,7 @@ test "a new file denies the group and others what either input does" (
 }
 
 test "a file that's replaced keeps its mode" with scenarios {
-  with_tool(() => {
+  with_list(() => {
     _ = archive_of("a,b\n")
     (command, input) = each(("compress", "in"), ("decompress", "packed"))
     mode = each(0o600, 0o664)
@@ -286,7 +290,7 @@ test "a file that's replaced keeps its mode" with scenarios {
 
 test "an output that's removed during the run doesn't come back open to others" with scenarios {
   set_time_limit(120s)
-  with_tool(() => {
+  with_list(() => {
     _ = archive_of("a,b\n")
     (command, input) = each(("compress", "in"), ("decompress", "packed"))
     set_mode(input, 0o600)
@@ -310,7 +314,7 @@ fn not_replaced(name: Str) -> CommandResult {
 }
 
 test "an empty list doesn't replace an archive, but may be saved under a new name" with scenarios {
-  with_tool(() => {
+  with_list(() => {
     _ = archive_of(awkward_list)
     write_file("empty.csv", "")
     expect run_command("compress empty.csv -o packed") == not_replaced("packed")
@@ -330,7 +334,7 @@ fn make_link(name: Str, target: Path) {
 
 test "any list is saved over any file, unless that trades some bytes for none" with scenarios {
   set_time_limit(120s)
-  with_tool(() => {
+  with_list(() => {
     list = each("", "\n")
     write_file("base", archive_of("a,b\n"))
     main_host().edit_disk(disk => { _ = disk.files.swap_remove("packed") })
@@ -352,7 +356,7 @@ test "any list is saved over any file, unless that trades some bytes for none" w
 }
 
 test "a missing device isn't made as a file" with scenarios {
-  with_tool(() => {
+  with_list(() => {
     _ = archive_of("a,b\n")
     names = file_names()
     expect run_command("{each("compress in", "decompress packed")} -o /dev/tape").exit_code == 3
@@ -361,7 +365,7 @@ test "a missing device isn't made as a file" with scenarios {
 }
 
 test "two runs that share an archive act as if one ran after the other" with scenarios {
-  with_tool(() => {
+  with_list(() => {
     _ = archive_of("a,b\n")
     check_concurrent(
       "compress list.csv -o packed",
@@ -371,7 +375,7 @@ test "two runs that share an archive act as if one ran after the other" with sce
 }
 
 test "a list that gains a row while it's compressed isn't archived without it" with scenarios {
-  with_tool(() => {
+  with_list(() => {
     (outcome, change) = sim.pause_at_file_operation(
       24,  // The list has been read by then, and the archive not yet saved.
       1m,
@@ -387,7 +391,7 @@ test "a list that gains a row while it's compressed isn't archived without it" w
 test "whenever a list is changed, an archive has all of one version or the run fails"
     with scenarios {
   set_time_limit(120s)
-  with_tool(() => {
+  with_list(() => {
     kept = archive_of("a,b\n")
     before = "1,York\n".repeat(2000)  // This takes several reads.
     after = "2,Hull\n".repeat(each(1000, 2000, 3000))
@@ -410,7 +414,7 @@ test "whenever a list is changed, an archive has all of one version or the run f
 }
 
 test "sample prints a made-up list" with scenarios {
-  with_tool(() => {
+  with_list(() => {
     expect run_command("sample --rows 0") == CommandResult { stdout: sample.header }
     expect run_command("sample --rows 9 --order shuffled").stdout.bytes == sample_list(9, :shuffled)
     expect run_command("sample --rows -1").exit_code == 2

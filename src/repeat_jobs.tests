@@ -3,8 +3,8 @@ import crc
 import sim
 import server/scenarios { check_all_or_nothing, main_host }
 import server/scenarios { CommandResult, read_file, read_file_bytes, run_command, write_file }
+import ./commands { bytes_of, refusal, run_quietly, with_tool }
 import ./helpers { addresses, job_list, with_surname }
-import ./main
 
 const jan = "seq,name,address,town,postcode\r\n"
   + "001,Ann Lee,2 Mill Lane,Leeds,LS1 4AB\r\n"
@@ -23,29 +23,16 @@ const feb = "seq,name,address,town,postcode\r\n"
   + "006,Flo Nash,3 Bar Walk,York,YO1 7HH\r\n"
   + "007,Ed Cole,1 Bar Walk,York,YO1 7HH"
 
-fn run_quietly(command: Str) { expect run_command(command) == CommandResult {} }
-
-fn bytes_of(name: Str) -> List<u8> { read_file_bytes(name) else panic("there's no {name}") }
-
 // February has been packed against January.
 fn with_jobs(scene: fn()) {
-  scenarios.run(main.main, autostart: false, files: [("jan.csv", jan), ("feb.csv", feb)], () => {
+  with_tool([("jan.csv", jan), ("feb.csv", feb)], () => {
     run_quietly("compress jan.csv -o jan.mpk --quiet")
     run_quietly("compress feb.csv -o feb.mpk --base jan.mpk --quiet")
     scene()
   })
 }
 
-// Returns the message, once it has checked that nothing was printed or saved.
-fn refusal(command: Str, exit_code: Int = 1) -> Text {
-  out = if command.starts_with("analyze") { "" } else { "-o out" }
-  outcome = run_command("{command} {out}")
-  expect outcome == CommandResult { exit_code, stderr: outcome.stderr } and read_file("out") is none
-  if command.starts_with("decompress") { expect run_command(command) == outcome }
-  outcome.stderr.lines()[0].trim_prefix("mailpack: ")
-}
-
-const commands: List<Text> = ["compress feb.csv", "analyze feb.csv", "decompress feb.mpk"]
+const commands_with_base: List<Text> = ["compress feb.csv", "analyze feb.csv", "decompress feb.mpk"]
 
 test "a list comes back with its base" with scenarios {
   with_jobs(() => {
@@ -97,7 +84,7 @@ test "a list with the same size and CRC-32 isn't taken for the base" with scenar
 
 test "a base has to be a whole archive that stands alone, in a regular file" with scenarios {
   with_jobs(() => {
-    command = each(commands)
+    command = each(commands_with_base)
     good = bytes_of("jan.mpk")
     write_file("cut", good[..good.size - 1])
     write_file("long", good + [0])

@@ -1,9 +1,9 @@
 import random
 import server/scenarios { read_file_bytes, run_command, write_file }
+import ./commands { bytes_of, with_tool }
 import ./frame
 import ./helpers { drawn_rows, sheet_of }
 import ./layout { Layout }
-import ./main
 
 // Each of the texts is one block.
 fn report_on(texts: [Text], top: TopCount = 3) -> Report {
@@ -139,11 +139,11 @@ test "compress prints that ranking, for a list of three blocks" with scenarios {
   rows = drawn_rows(edit rng, 55_000, 3)
   list = rows.join("")
   names = Layout.detect(list).field_names(if has_header { list[..] } else { "" })
-  scenarios.run(main.main, autostart: false, () => {
+  with_tool(() => {
     write_file("in", list)
     flag = if has_header { "" } else { "--no-header" }
     printed = run_command("compress in -o out -m 32M --top 1000 {flag}").stdout
-    block_rows = rows_in_frames(read_file_bytes("out") else panic("no archive was written"))
+    block_rows = rows_in_frames(bytes_of("out"))
     expect block_rows.size == 3
 
     ranked = ranking(rows, block_rows, has_header)
