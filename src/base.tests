@@ -3,7 +3,7 @@ import sha256 { sha256 }
 import system { FakeDisk }
 import ./block { Shape }
 import ./frame
-import ./helpers { sample_list, sheet_of }
+import ./helpers { damaged_copies, sample_list, sheet_of }
 
 with Fs, Disk, FileInfo, FileControl = FakeDisk.new()
 
@@ -47,13 +47,7 @@ test "any part of the list can be had, however it was cut" (size: u16, parts: [(
 
 test "a base that's damaged or cut short anywhere is refused at once" {
   bytes = archive_of(sample_list(8, :walk), 400)
-  for at in 0..bytes.size {
-    var damaged = copy bytes
-    damaged[at] ^= u8(1) << (at % 8)
-    expect base_of(damaged) fails BaseRefusal.faulty(_)
-    expect base_of(bytes[..at]) fails BaseRefusal.faulty(_)
-  }
-
+  for damaged in damaged_copies(bytes) { expect base_of(damaged) fails BaseRefusal.faulty(_) }
   expect base_of(bytes + [0]) fails BaseRefusal.faulty(_)
 }
 

@@ -2,6 +2,7 @@
 import server/scenarios { CommandResult, main_host, read_file, read_file_bytes }
 import server/scenarios { run_command, write_file }
 import ./commands { bytes_of, refusal, run_quietly, with_tool }
+import ./helpers { damaged_copies }
 import ./reference { Reference }
 
 const jan = """
@@ -134,11 +135,8 @@ test "an archive that's damaged or cut short is refused as it is with its base n
   set_time_limit(120s)
   with_store(() => {
     good = bytes_of("feb.mpk")
-    is_cut = each(true, false)
-    for at in 0..5 + reference.record_size(good[5..]) + 1 {
-      var damaged = copy good
-      damaged[at] ^= u8(1) << (at % 8)
-      write_file("bad", if is_cut { good[..at] } else { damaged[..] })
+    for damaged in damaged_copies(good, 5 + reference.record_size(good[5..]) + 1) {
+      write_file("bad", damaged)
       expect refusal("decompress bad --base store")
         == refusal("decompress bad --base store/jan.mpk")
     }

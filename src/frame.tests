@@ -1,5 +1,5 @@
 import random
-import ./helpers { sample_list, sheet_of }
+import ./helpers { damaged_copies, sample_list, sheet_of }
 
 fn frame_of(text: [u8], earlier_crc: u32 = 0) -> List<u8> {
   sheet = sheet_of(text)
@@ -20,12 +20,7 @@ test "the check rejects other text, and a frame that's out of place" {
 
 test "no flipped bit or missing end gets past the checksums" {
   frame = frame_of(sample_list(each(0, 6), :walk))
-  for at in 0..frame.size {
-    expect is_refused(frame[..at])
-    var damaged = copy frame
-    damaged[at] ^= u8(1) << (at % 8)
-    expect is_refused(damaged)
-  }
+  for damaged in damaged_copies(frame) { expect is_refused(damaged) }
 }
 
 fn is_refused(frame: [u8]) -> Bool {

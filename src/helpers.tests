@@ -95,3 +95,17 @@ pub fn with_surname(address: Str, surname: Str) -> Text {
   cells[2] = surname
   cells.join(",")
 }
+
+// Returns two copies for each of the first `count` offsets: one that's cut short there, and one
+// with a bit flipped there.
+pub fn damaged_copies(bytes: [u8], count: Size? = none) -> List<List<u8>> {
+  var copies = List<List<u8>>()
+  for at in 0..(count else bytes.size) {
+    var flipped = copy bytes
+    flipped[at] ^= u8(1) << (at % 8)
+    copies.push(copy bytes[..at])
+    copies.push(flipped)
+  }
+
+  copies
+}

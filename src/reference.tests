@@ -1,4 +1,4 @@
-import ./helpers { Piece, text_of }
+import ./helpers { Piece, damaged_copies, text_of }
 
 test "a reference reads back" (digest: Digest, pieces: List<Piece>, name: Text) {
   reference = Reference { digest, layout: Layout.detect(text_of(pieces)), name }
@@ -15,11 +15,7 @@ fn a_record() -> List<u8> {
 test "no flipped bit or missing end gets past a record's checksum" {
   record = a_record()
   expect Reference.read(record)?.layout.field_count() == 5 and Span.read(record) is none
-  for at in 0..record.size {
-    var damaged = copy record
-    damaged[at] ^= u8(1) << (at % 8)
-    expect Reference.read(damaged) is none and Reference.read(record[..at]) is none
-  }
+  for damaged in damaged_copies(record) { expect Reference.read(damaged) is none }
 }
 
 test "a reference with a good checksum is still refused if its layout is impossible" {

@@ -4,7 +4,7 @@ import sim
 import server/scenarios { check_all_or_nothing, main_host }
 import server/scenarios { CommandResult, read_file, read_file_bytes, run_command, write_file }
 import ./commands { bytes_of, refusal, run_quietly, with_tool }
-import ./helpers { addresses, job_list, with_surname }
+import ./helpers { addresses, damaged_copies, job_list, with_surname }
 
 const jan = "seq,name,address,town,postcode\r\n"
   + "001,Ann Lee,2 Mill Lane,Leeds,LS1 4AB\r\n"
@@ -120,12 +120,8 @@ test "-o can't be the base, even one that isn't read" with scenarios {
 test "an archive that's damaged or cut short anywhere is refused, with its base" with scenarios {
   set_time_limit(120s)
   with_jobs(() => {
-    good = bytes_of("feb.mpk")
-    is_cut = each(true, false)
-    for at in 0..good.size {
-      var damaged = copy good
-      damaged[at] ^= u8(1) << (at % 8)
-      write_file("bad", if is_cut { good[..at] } else { damaged[..] })
+    for damaged in damaged_copies(bytes_of("feb.mpk")) {
+      write_file("bad", damaged)
       outcome = run_command("decompress bad --base jan.mpk")
       expect outcome.exit_code == 1 and outcome.stdout == "" and not outcome.stderr.contains("base")
     }
