@@ -1,6 +1,7 @@
 // Helpers for the tests that run the real main on a simulated machine.
 import sim
-import server/scenarios { CommandResult, main_host, read_file, read_file_bytes }
+import sim
+import server/scenarios { CommandResult, main_host, main_host, read_file, read_file_bytes }
 import server/scenarios { run_command, write_file }
 import ./main
 
@@ -26,4 +27,14 @@ pub fn refusal(command: Str, exit_code: Int = 1, printed: Str = "") -> Text {
   }
 
   outcome.stderr.trim().trim_prefix("mailpack: ")
+}
+
+// Returns how many file operations the command takes to succeed, and leaves the disk as it was.
+pub fn file_operations_of(command: Str) -> Int {
+  as_it_was = main_host().edit_disk(disk => copy disk)
+  earlier = sim.file_operations()
+  expect run_command(command).exit_code == 0
+  count = sim.file_operations() - earlier
+  main_host().edit_disk(disk => { disk = copy as_it_was })
+  count
 }

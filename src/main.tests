@@ -6,7 +6,7 @@ import server/scenarios { CommandResult, check_all_or_nothing, check_concurrent 
 import server/scenarios {
   main_host, read_file, read_file_bytes, run_command, start_command, write_file,
 }
-import ./commands { bytes_of, refusal, with_tool }
+import ./commands { bytes_of, file_operations_of, refusal, with_tool }
 import ./frame
 import ./helpers { sample_list }
 
@@ -178,7 +178,8 @@ test "whenever a signal comes, the output is old or new, and no other file is le
     write_file("out", "as it was")
     names = file_names()
     signal = each(SignalKind.int, :term, :hup)
-    operation = each(1..=35)
+    count = file_operations_of("{command} -o out")
+    operation = each(1..=count + 1)
     process = start_command("{command} -o out")
     (code, sent) = sim.pause_at_file_operation(
       operation,
@@ -187,7 +188,7 @@ test "whenever a signal comes, the output is old or new, and no other file is le
       _ => process.signal(signal),
     )
 
-    if operation == 35 { expect sent is none }  // So no operation was left out.
+    expect (sent is none) == (operation > count)  // So no operation was left out.
     expect file_names() == names
     expect code == if sent is none { 0 } else { signal.exit_code() }
     expect read_file_bytes("out") == whole or (code != 0 and read_file("out") == "as it was")
@@ -219,8 +220,17 @@ test "a private list gets a private archive, which restores to a private list" w
   })
 }
 
-fn modes_of_files_not_in(known: Set<Text>) -> List<Int> {
-  file_names().difference(known).keys().filter_map(name => mode_of(name))
+// Also returns the modes of the files that the command has made by one of its file operations.
+fn run_and_see_new_modes(command: Str, operation: u8) -> (CommandResult, List<Int>) {
+  known = file_names()
+  (outcome, modes) = sim.pause_at_file_operation(
+    1 + Int(operation) % file_operations_of(command),
+    1m,
+    () => run_command(command),
+    _ => file_names().difference(known).keys().filter_map(name => mode_of(name)),
+  )
+
+  (outcome, modes else panic("the run wasn't paused"))
 }
 
 test "a new file has the usual mode less what its input denies, and never more" (
@@ -235,18 +245,11 @@ test "a new file has the usual mode less what its input denies, and never more" 
     umask = Int(mask) & 0o077
     set_mode(input, mode)
     main_host().edit_disk(disk => { disk.default_umask = umask })
-    names = file_names()
-    (outcome, unfinished) = sim.pause_at_file_operation(
-      1 + Int(operation) % 35,
-      1m,
-      () => run_command("{command} {input} -o out"),
-      _ => modes_of_files_not_in(names),
-    )
-
+    (outcome, unfinished) = run_and_see_new_modes("{command} {input} -o out", operation)
     usual = 0o666 & ~umask
     denied = 0o077 & ~mode
     expect outcome.exit_code == 0 and mode_of("out") == usual & ~denied
-    expect (unfinished else []).all(seen => seen & (denied | umask) == 0)
+    expect unfinished.all(seen => seen & (denied | umask) == 0)
   })
 }
 
@@ -262,17 +265,11 @@ test "a new file denies the group and others what either input does" (
     set_mode(input, 0o400 | Int(bits))
     set_mode("packed", 0o400 | Int(base_bits))
     main_host().edit_disk(disk => { disk.default_umask = 0 })
-    names = file_names()
-    (outcome, unfinished) = sim.pause_at_file_operation(
-      1 + Int(operation) % 75,
-      1m,
-      () => run_command("{command} {input} -o out --base packed"),
-      _ => modes_of_files_not_in(names),
-    )
-
+    (outcome, unfinished) =
+      run_and_see_new_modes("{command} {input} -o out --base packed", operation)
     denied = 0o077 & ~Int(bits & base_bits)
     expect outcome.exit_code == 0 and mode_of("out") == 0o666 & ~denied
-    expect (unfinished else []).all(seen => seen & denied == 0)
+    expect unfinished.all(seen => seen & denied == 0)
   })
 }
 
@@ -296,7 +293,8 @@ test "an output that's removed during the run doesn't come back open to others" 
     set_mode(input, 0o600)
     write_file("out", "as it was")
     set_mode("out", 0o600)
-    operation = each(1..=35)
+    count = file_operations_of("{command} {input} -o out")
+    operation = each(1..=count + 1)
     (outcome, removal) = sim.pause_at_file_operation(
       operation,
       1m,
@@ -304,7 +302,7 @@ test "an output that's removed during the run doesn't come back open to others" 
       _ => main_host().edit_disk(disk => disk.files.swap_remove("out")),
     )
 
-    if operation == 35 { expect removal is none }  // So no operation was left out.
+    expect (removal is none) == (operation > count)  // So no operation was left out.
     expect outcome.exit_code == 0 and mode_of("out") is none | some(0o600)
   })
 }
@@ -376,15 +374,34 @@ test "two runs that share an archive act as if one ran after the other" with sce
 
 test "a list that gains a row while it's compressed isn't archived without it" with scenarios {
   with_list(() => {
-    (outcome, change) = sim.pause_at_file_operation(
-      24,  // The list has been read by then, and the archive not yet saved.
-      1m,
-      () => run_command("compress list.csv -o packed"),
-      _ => write_file("list.csv", "{awkward_list}\nIda Poe,15,Mill Lane,York,YO1 7AB"),
-    )
+    longer = "{awkward_list}\nIda Poe,15,Mill Lane,York,YO1 7AB"
+    command = "compress list.csv -o out"
+    (with_row, without_row) = (archive_of(longer), archive_of(awkward_list))
+    var outcomes = List<Text>()
+    for operation in 1..=file_operations_of(command) {
+      write_file("list.csv", awkward_list)
+      (outcome, change) = sim.pause_at_file_operation(
+        operation,
+        1m,
+        () => run_command(command),
+        _ => write_file("list.csv", longer),
+      )
 
-    expect change is not none
-    expect outcome.exit_code == 3 and read_file("packed") is none
+      expect change is not none
+      saved = main_host().edit_disk(disk => disk.files.swap_remove("out"))
+      outcomes.push(match (outcome.exit_code, saved) {
+        (0, some(bytes)) if bytes == with_row => "with the row"
+        (0, some(bytes)) if bytes == without_row => "without it"
+        (3, none) => "refused"
+        else => "wrong"
+      })
+    }
+
+    // A run that's refused until after its last read can only miss a row that comes while the
+    // archive is put in place.
+    expect outcomes.count(outcome => outcome == "without it") < 10
+    outcomes.dedup()
+    expect outcomes == ["with the row", "refused", "without it"]
   })
 }
 
@@ -396,7 +413,8 @@ test "whenever a list is changed, an archive has all of one version or the run f
     before = "1,York\n".repeat(2000)  // This takes several reads.
     after = "2,Hull\n".repeat(each(1000, 2000, 3000))
     write_file("in", before)
-    operation = each(1..=35)
+    count = file_operations_of("compress in -o packed")
+    operation = each(1..=count + 1)
     (outcome, change) = sim.pause_at_file_operation(
       operation,
       1m,
@@ -404,7 +422,7 @@ test "whenever a list is changed, an archive has all of one version or the run f
       _ => write_file("in", after),
     )
 
-    if operation == 35 { expect change is none }  // So no operation was left out.
+    expect (change is none) == (operation > count)  // So no operation was left out.
     if outcome.exit_code == 0 {
       expect [before, after].has(run_command("decompress packed").stdout)
     } else {

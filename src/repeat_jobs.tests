@@ -3,7 +3,7 @@ import crc
 import sim
 import server/scenarios { check_all_or_nothing, main_host }
 import server/scenarios { CommandResult, read_file, read_file_bytes, run_command, write_file }
-import ./commands { bytes_of, refusal, run_quietly, with_tool }
+import ./commands { bytes_of, file_operations_of, refusal, run_quietly, with_tool }
 import ./helpers { addresses, damaged_copies, job_list, with_surname }
 
 const jan = "seq,name,address,town,postcode\r\n"
@@ -215,8 +215,9 @@ test "from when a base is opened until the output is whole, any change gives 3" 
     write_file("near.csv", jan.replace("Hart", "Hurtle"))
     run_quietly("compress near.csv -o near.mpk --quiet")
     (original, other) = (bytes_of("jan.mpk"), bytes_of("near.mpk"))
+    write_file("out", "as it was")
     var outcomes = ""
-    for operation in 1..=75 {
+    for operation in 1..=file_operations_of("{command} -o out") + 1 {
       write_file("jan.mpk", original)
       write_file("out", "as it was")
       (outcome, made) = sim.pause_at_file_operation(
