@@ -295,6 +295,48 @@ test "last columns that one row fills are reported" with scenarios {
   })
 }
 
+const german_report = """
+  What each field costs alone, and how much of that each parent saves
+     field                                    bits a row    1  2    3    4
+  1  Straße und Hausnummer des Empf (street)       11.28    .  .  17%  17%
+  2  Straße und Hausnummer des Empf (number)        8.92  72%  .  72%  72%
+  3  Ort (number)                                   4.85  45%  .    .  45%
+  4  Ort (street)                                   5.90  33%  .  33%    .
+
+  61 rows in 1 block: 1,484 bytes to 194 (13.1%)
+
+  field                                    parent                                   by      rows  bytes alone  bytes
+  Straße und Hausnummer des Empf (street)  Ort (street)                             values    61           86     71
+  Straße und Hausnummer des Empf (number)  Ort (street)                             steps     61           68     19
+  Ort (number)                             Straße und Hausnummer des Empf (street)  steps     61           37     20
+  Ort (street)                             -                                        values    61           45     45
+
+  Costliest addresses
+  bits  line  mostly        address
+  45.1     3  Ort (number)  Lindenallee 43;99423 Weimar
+
+  """
+
+// Three streets, each walked in twos, and mixed in the order of these initials.
+fn german_list() -> Text {
+  streets = [("Mühlweg", "53225 Bonn"), ("Lindenallee", "99423 Weimar"), ("Am Ring", "24106 Kiel")]
+  var list = "Straße und Hausnummer des Empfängers;Ort\n", numbers = [3, 43, 22]
+  for initial in "MLMAMAAALAMMAMAALMLAALMLMAMMMLLMALMALMLMAALMAMLMAAMALLMMLLAM".bytes {
+    at = "MLA".find(initial) else panic("no such street")
+    list.add("{streets[at].0} {numbers[at]};{streets[at].1}\n")
+    numbers[at] += 2
+  }
+
+  list
+}
+
+test "a number may come after its street or before its town, under a long title" with scenarios {
+  with_tool(() => {
+    write_file("de.csv", german_list())
+    expect run_command("analyze de.csv --top 1") == CommandResult { stdout: german_report }
+  })
+}
+
 const utf16_warning = "mailpack: this list looks like UTF-16; as UTF-8 it would give a readable "
   + "report and a smaller archive\n"
 

@@ -170,3 +170,85 @@ test "only decompress takes a folder, and its help says so" with scenarios {
     expect not run_command("compress --help").stdout.contains("FOLDER")
   })
 }
+
+const ripon_jan = """
+  name,address,town
+  Kay Orme,2 Tan Yard,Ripon
+  Len Pace,4 Tan Yard,Ripon
+  May Quill,6 Tan Yard,Ripon
+  Nat Rudd,1 Fen Drove,Ely
+  Ola Shah,3 Fen Drove,Ely
+
+
+  """
+
+const ripon_feb = """
+  name,address,town
+  Kay Orme,2 Tan Yard,Ripon
+  May Quill,6 Tan Yard,Ripon
+  Nat Rudd,1 Fen Drove,Ely
+  Ola Shah-Tait,3 Fen Drove,Ely
+  Pip Usher,5 Fen Drove,Ely
+
+  """
+
+const ripon_jan_report = """
+  7 rows in 1 block: 148 bytes to 167 (112.8%)
+
+  field             parent            by      rows  bytes alone  bytes
+  name              -                 values     7           57     57
+  address (number)  address (street)  steps      7           13     12
+  address (street)  -                 values     7           35     35
+  town              -                 values     7           24     24
+
+  Costliest addresses
+   bits  line  mostly  address
+  146.4     5  name    Nat Rudd,1 Fen Drove,Ely
+  130.8     4  name    May Quill,6 Tan Yard,Ripon
+  129.5     6  name    Ola Shah,3 Fen Drove,Ely
+  125.6     3  name    Len Pace,4 Tan Yard,Ripon
+  124.4     2  name    Kay Orme,2 Tan Yard,Ripon
+   38.0     7  name
+
+  """
+
+const ripon_feb_report = """
+  6 rows in 1 block: 152 bytes to 168 (110.5%)
+  6 rows matched in jan.mpk
+
+  field             parent  base  by      rows  bytes alone  bytes
+  name              -       yes   values     6           60     33
+  address (number)  -       yes   values     6           13      9
+  address (street)  -       yes   values     6           34      5
+  town              -       yes   values     6           23      5
+  (match)           -       -     -          6            -      4
+
+  Costliest addresses
+   bits  line  mostly  address
+  123.0     5  name    Ola Shah-Tait,3 Fen Drove,Ely
+  120.1     6  name    Pip Usher,5 Fen Drove,Ely
+
+  """
+
+test "two jobs are reported, and no slip in restoring them harms a file" with scenarios {
+  with_tool([("jan.csv", ripon_jan), ("feb.csv", ripon_feb), ("store/empty.csv", "")], () => {
+    expect run_command("compress jan.csv -o store/jan.mpk --top 6")
+      == CommandResult { stdout: ripon_jan_report }
+    expect run_command("compress feb.csv -o feb.mpk --base store/jan.mpk --top 2")
+      == CommandResult { stdout: ripon_feb_report }
+
+    base = bytes_of("store/jan.mpk")
+    over_base = run_command("decompress feb.mpk --base store -o store/jan.mpk")
+    expect over_base == CommandResult { exit_code: 2, stderr: over_base.stderr }
+    expect over_base.stderr.contains("same") and bytes_of("store/jan.mpk") == base
+
+    // The limit is reported, and not that the folder has no base.
+    expect refusal("decompress feb.mpk --base . -m 31M", 2).contains("32M")
+
+    expect run_command("compress store/empty.csv -o empty.mpk --base store/jan.mpk")
+      == CommandResult { stdout: "0 rows in 1 block: 0 bytes to 102\n0 rows matched in jan.mpk\n" }
+    emptied = run_command("decompress empty.mpk --base store -o feb.csv")
+    expect emptied == CommandResult { exit_code: 2, stderr: emptied.stderr }
+    expect emptied.stderr.contains("empty") and read_file("feb.csv") == ripon_feb
+  })
+}

@@ -431,10 +431,20 @@ test "whenever a list is changed, an archive has all of one version or the run f
   })
 }
 
+const seventh_sample = """
+  title,forename,surname,number,street,town,county,postcode
+  Dr,Mary,Blacklewood,10,Haldale Road,Bradmingby,Kingsingbyshire,BR1 0AA
+  Mr,Mark,Dunenett,5,Haldale Road,Bradmingby,Kingsingbyshire,BR1 0AA
+  Mr,José,Walener,15,Haldale Road,Bradmingby,Kingsingbyshire,BR1 0AA
+
+  """
+
 test "sample prints a made-up list" with scenarios {
   with_list(() => {
     expect run_command("sample --rows 0") == CommandResult { stdout: sample.header }
     expect run_command("sample --rows 9 --order shuffled").stdout.bytes == sample_list(9, :shuffled)
+    expect run_command("sample --rows 3 --order shuffled --seed 7")
+      == CommandResult { stdout: seventh_sample }
     expect run_command("sample --rows -1").exit_code == 2
   })
 }
