@@ -1,6 +1,7 @@
 #!/bin/sh
 # Checks that the built program, $PROGRAM, wipes no file with a pipe that turns out to be empty.
 set -eu
+. "$(dirname "$0")/helpers.sh"
 
 "$PROGRAM" sample --rows 50 > jan
 "$PROGRAM" sample --rows 60 > feb
@@ -10,12 +11,9 @@ cp feb.mpk kept
 
 # Usage: spares ARCHIVE, with an empty pipe for its input
 spares() {
-  code=0
-  "$PROGRAM" compress /dev/stdin -o "$1" > report 2> error || code=$?
-  cmp "$1" kept
-  test $code -eq 2
-  test ! -s report
+  is_refused 2 empty compress /dev/stdin -o "$1"
   test "$(cat error)" = "mailpack: the list is empty, so $1 wasn't replaced"
+  cmp "$1" kept
 }
 
 # The first run is refused, for want of its base.

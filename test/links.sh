@@ -2,6 +2,7 @@
 # Checks what the built program, $PROGRAM, says of each kind of link that a folder may have for a
 # base, however that link is reached and however the folder is named.
 set -eu
+. "$(dirname "$0")/helpers.sh"
 cd -P .
 
 latin=$(printf 'j\344n')
@@ -19,24 +20,22 @@ ln -s old store/near
 ln -s .. store/old/up
 ln -s loop store/loop
 
+advice="leads out of the folder; name it with --base to use it"
+
 # Usage: gives used|out|unreadable FOLDER TARGET
 gives() {
   for first in "$3" hop near/up/hop "$PWD/store/hop"; do
     rm -f store/jan store/hop
     ln -s "$first" store/jan
     ln -s "$3" store/hop
-    code=0
-    "$PROGRAM" decompress feb --base "$2" > printed 2> error || code=$?
     case $1 in
-      used) test $code -eq 0 && cmp printed list && test ! -s error ;;
-      out) is_refused && test "$(cat error)" = "mailpack: ${2%/}/jan $advice" ;;
-      unreadable) is_refused && grep -q "^mailpack: \"${2%/}/jan\": " error ;;
-    esac || { echo "$2, by $first to $3, gave $code"; cat error; exit 1; }
+      used) "$PROGRAM" decompress feb --base "$2" > printed 2>&1 && cmp printed list ;;
+      out) (is_refused 3 "$advice" decompress feb --base "$2") &&
+        test "$(cat error)" = "mailpack: ${2%/}/jan $advice" ;;
+      unreadable) (is_refused 3 "^mailpack: \"${2%/}/jan\": " decompress feb --base "$2") ;;
+    esac || fail "$2, by $first to $3, wasn't $1"
   done
 }
-
-advice="leads out of the folder; name it with --base to use it"
-is_refused() { test $code -eq 3 && test ! -s printed && test "$(wc -l < error)" -eq 1; }
 
 for folder in store store/ linked "$PWD/store" "$PWD/linked" other/../store; do
   for target in real ./old//real near/../real old/up/real "$latin" "$PWD/store/near/real"; do
@@ -65,10 +64,7 @@ gives out store "$PWD/other/store/real"
 gives out "$PWD/store" "$PWD/other/store/real"
 
 # An earlier mistake is reported by itself, and the advice works.
-code=0
-"$PROGRAM" decompress feb --base store -m 1M 2> error || code=$?
-test $code -eq 2
-test "$(wc -l < error)" -eq 1
+is_refused 2 32M decompress feb --base store -m 1M
 "$PROGRAM" decompress feb --base store/jan | cmp - list
 
 # The folder may be the working one.

@@ -2,9 +2,8 @@
 # Tries the built program, $PROGRAM, on repeat jobs of their real size, in an empty folder.
 # Usage: repeat.sh [JOBS], where JOBS is a pattern for those to try at the default memory.
 set -eu
+. "$(dirname "$0")/helpers.sh"
 repeat_jobs=$(realpath "$(dirname "$0")/repeat_jobs.py")
-
-size() { wc -c < "$1"; }
 
 # Usage: try_jobs ROWS REACH MEMORY JOBS
 try_jobs() {
@@ -44,16 +43,6 @@ mv large/jan.mpk renamed
 cat runs.mpk | "$PROGRAM" decompress /dev/stdin --base renamed | cmp - runs-feb.csv
 cat runs.mpk | "$PROGRAM" decompress /dev/stdin --base small | cmp - runs-feb.csv
 
-# Usage: is_refused CODE MESSAGE ARGUMENTS...
-is_refused() {
-  expected=$1 message=$2 code=0
-  shift 2
-  "$PROGRAM" "$@" > printed 2> error || code=$?
-  test $code -eq "$expected"
-  grep -q "$message" error
-  test ! -s printed
-}
-
 is_refused 1 'the base needs --memory 64M' decompress runs.mpk --base renamed -m 32M
 is_refused 1 'the archive needs --memory 64M' decompress first.mpk --base small/jan.mpk -m 32M
 
@@ -79,7 +68,5 @@ mkdir saved
   mv near.mpk small/jan.mpk
   cat runs-feb.csv
 } > pipe
-code=0
-wait $! || code=$?
-test $code -eq 3
+exits_with 3 wait $!
 test -z "$(ls -A saved)"

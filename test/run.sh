@@ -1,8 +1,7 @@
 #!/bin/sh
 # Tries the built program, $PROGRAM, with pipes and with a million addresses, in an empty folder.
 set -eu
-
-size() { wc -c < "$1"; }
+. "$(dirname "$0")/helpers.sh"
 
 for order in walk shuffled; do
   "$PROGRAM" sample --rows 1000000 --order $order > list.csv
@@ -48,16 +47,11 @@ test "$(grep -c UTF-16 error)" -eq 1
 
 # Damage in a late block leaves no part of the list behind.
 head -c $(($(size file.mpk) - 1)) file.mpk > cut.mpk
-code=0
-"$PROGRAM" decompress cut.mpk -o back.csv 2> error || code=$?
-test $code -eq 1
+is_refused 1 incomplete decompress cut.mpk -o back.csv
 test ! -e back.csv
-grep -q incomplete error
 
 # Printed, it gives only whole rows from the start of the list.
-code=0
-"$PROGRAM" decompress cut.mpk > start.csv 2> error || code=$?
-test $code -eq 1
+exits_with 1 "$PROGRAM" decompress cut.mpk > start.csv 2> error
 test -s start.csv
 head -n "$(wc -l < start.csv)" part.csv | cmp - start.csv
 
@@ -66,25 +60,18 @@ ln -s file.mpk soft
 ln file.mpk hard
 for name in soft hard; do
   for command in compress decompress; do
-    code=0
-    "$PROGRAM" $command file.mpk -o $name 2> error || code=$?
-    test $code -eq 2
-    grep -q 'same file' error
+    is_refused 2 'same file' $command file.mpk -o $name
   done
 done
 
 cmp file.mpk pipe.mpk
 
 # Nor is it added to by a shell's >>.
-code=0
-"$PROGRAM" decompress file.mpk >> file.mpk 2> error || code=$?
+exits_with 2 "$PROGRAM" decompress file.mpk >> file.mpk 2> error
 cmp file.mpk pipe.mpk
-test $code -eq 2
 
 # A report that's lost doesn't cost the archive.
-code=0
-"$PROGRAM" compress part.csv -o kept.mpk -m 32M > /dev/full 2> error || code=$?
-test $code -eq 3
+exits_with 3 "$PROGRAM" compress part.csv -o kept.mpk -m 32M > /dev/full 2> error
 cmp kept.mpk file.mpk
 
 # A run that's told to stop leaves no part of its output, even under a hidden name.
@@ -92,9 +79,7 @@ mkdir stopped
 "$PROGRAM" compress list.csv -o stopped/list.mpk -m 32M > /dev/null &
 while test -z "$(ls -A stopped)"; do kill -0 $!; sleep 0.05; done
 kill $!
-code=0
-wait $! || code=$?
-test $code -eq 143
+exits_with 143 wait $!
 test -z "$(ls -A stopped)"
 
 # A file that isn't a list comes back too, even with a row that's longer than a block.
