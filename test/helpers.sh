@@ -23,3 +23,25 @@ is_refused() {
   test ! -s printed || fail "$* printed something"
   test "$(wc -l < error)" -eq 1 && grep -q -e "$pattern" error || fail "$* said: $(cat error)"
 }
+
+# Makes the file `input` for `spares`, with the other names `soft`, `hard` and `store/archive`. Also
+# makes a `list`, its `archive`, and a `repeat` that needs that.
+make_input() {
+  "$PROGRAM" sample --rows 50 > list
+  "$PROGRAM" compress list -o archive --quiet
+  "$PROGRAM" compress list -o repeat --base archive --quiet
+  touch input
+  mkdir store
+  ln -s input soft
+  ln input hard
+  ln input store/archive
+}
+
+# Usage: spares ORIGINAL ARGUMENTS_AND_REDIRECTIONS
+# With a copy of the original in `input`, the run has to exit with 2, and to leave that alone.
+spares() {
+  cat "$1" > input
+  exits_with 2 eval "\"\$PROGRAM\" $2" 2> error
+  cmp -s input "$1" || fail "$2 changed its input"
+  test ! -e out || fail "$2 saved its output"
+}

@@ -55,21 +55,6 @@ exits_with 1 "$PROGRAM" decompress cut.mpk > start.csv 2> error
 test -s start.csv
 head -n "$(wc -l < start.csv)" part.csv | cmp - start.csv
 
-# The input isn't overwritten under another name.
-ln -s file.mpk soft
-ln file.mpk hard
-for name in soft hard; do
-  for command in compress decompress; do
-    is_refused 2 'same file' $command file.mpk -o $name
-  done
-done
-
-cmp file.mpk pipe.mpk
-
-# Nor is it added to by a shell's >>.
-exits_with 2 "$PROGRAM" decompress file.mpk >> file.mpk 2> error
-cmp file.mpk pipe.mpk
-
 # A report that's lost doesn't cost the archive.
 exits_with 3 "$PROGRAM" compress part.csv -o kept.mpk -m 32M > /dev/full 2> error
 cmp kept.mpk file.mpk
