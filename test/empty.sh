@@ -1,5 +1,5 @@
 #!/bin/sh
-# Checks that the built program, $PROGRAM, wipes no file with a pipe that turns out to be empty.
+# Checks that no file is wiped by a pipe that turns out to be empty.
 set -eu
 . "$(dirname "$0")/helpers.sh"
 
@@ -9,15 +9,15 @@ set -eu
 "$PROGRAM" compress feb -o feb.mpk --base jan.mpk --quiet
 cp feb.mpk kept
 
-# Usage: spares ARCHIVE, with an empty pipe for its input
-spares() {
+# Usage: keeps ARCHIVE, with an empty pipe for its input
+keeps() {
   is_refused 2 empty compress /dev/stdin -o "$1"
   test "$(cat error)" = "mailpack: the list is empty, so $1 wasn't replaced"
   cmp "$1" kept
 }
 
 # The first run is refused, for want of its base.
-"$PROGRAM" decompress feb.mpk 2> /dev/null | spares feb.mpk
+"$PROGRAM" decompress feb.mpk 2> /dev/null | keeps feb.mpk
 
 # An archive that another run saves meanwhile is spared too. The hidden file shows that this run has
 # begun to save.
@@ -25,7 +25,7 @@ mkdir later
 {
   for _ in $(seq 1200); do test -z "$(ls -A later)" || break; sleep 0.05; done
   "$PROGRAM" compress feb -o later/feb.mpk --base jan.mpk --quiet
-} | spares later/feb.mpk
+} | keeps later/feb.mpk
 test "$(ls -A later)" = feb.mpk
 
 # A stream isn't replaced, so it may be given an empty list, whatever file it goes to.

@@ -1,6 +1,6 @@
 #!/bin/sh
-# Checks what the built program, $PROGRAM, says of each kind of link that a folder may have for a
-# base, however that link is reached and however the folder is named.
+# Checks what comes of each kind of link that a folder may have for a base, however that link is
+# reached and however the folder is named.
 set -eu
 . "$(dirname "$0")/helpers.sh"
 cd -P .
@@ -37,8 +37,9 @@ gives() {
   done
 }
 
-for folder in store store/ linked "$PWD/store" "$PWD/linked" other/../store; do
-  for target in real ./old//real near/../real old/up/real "$latin" "$PWD/store/near/real"; do
+for folder in store store/ linked linked/ "$PWD/store" "$PWD/linked" other/../store; do
+  for target in real ./old//real near/../real old/up/real "$latin" "$PWD/store/real" \
+    "$PWD/store/near/real"; do
     gives used "$folder" "$target"
   done
 
@@ -48,9 +49,16 @@ for folder in store store/ linked "$PWD/store" "$PWD/linked" other/../store; do
     gives out "$folder" "$target"
   done
 
-  for target in gone old/gone gone/../../jan real/../../jan loop "$PWD/store/gone"; do
+  for target in gone old/gone gone/../../jan real/../../jan loop jan "$PWD/store/gone"; do
     gives unreadable "$folder" "$target"
   done
+done
+
+# The archive may itself be a link that leads out of the folder.
+ln -s ../feb store/feb
+ln -sf real store/jan
+for folder in linked linked/ "$PWD/store"; do
+  "$PROGRAM" decompress store/feb --base "$folder" | cmp - list
 done
 
 # A link may also name the folder as the command line does.

@@ -1,12 +1,13 @@
 #!/bin/sh
-# Checks the modes of the files that the built program, $PROGRAM, makes in an empty folder.
+# Checks the modes of the files that the program makes.
 set -eu
+. "$(dirname "$0")/helpers.sh"
 umask 022
 
 # Usage: has_mode FILE MODE
 has_mode() {
   mode=$(stat -L -c %a "$1")
-  test "$mode" = "$2" || { echo "$1 has mode $mode, and not $2"; exit 1; }
+  test "$mode" = "$2" || fail "$1 has mode $mode, and not $2"
 }
 
 "$PROGRAM" sample --rows 50 > list
@@ -47,6 +48,20 @@ END
   has_mode "$1/shared/out" 640
 done
 
+# It's the mode of the base in a folder that counts, and not the folder's.
+mkdir store
+chmod 644 list
+cp archive store/base
+chmod 644 store/base
+"$PROGRAM" compress list -o repeat --base store/base --quiet
+for modes in 755:600:600 755:640:640 700:644:644; do
+  set -- $(echo $modes | tr : ' ')
+  chmod "$1" store
+  chmod "$2" store/base
+  "$PROGRAM" decompress repeat --base store -o "$modes"
+  has_mode "$modes" "$3"
+done
+
 # Usage: share FILE, which does as `chmod 600 FILE; setfacl -m u:1001:r FILE`
 share() {
   python3 - "$1" <<'END'
@@ -67,7 +82,6 @@ cp list ours
 cp archive ours.mpk
 share ours || { test -s "$SKIP_FILE"; exit 0; }
 share ours.mpk
-chmod 644 list
 for run in "compress ours" "decompress ours.mpk" "compress list --base ours.mpk"; do
   "$PROGRAM" $run -o private > /dev/null
   has_mode private 600
@@ -75,9 +89,6 @@ for run in "compress ours" "decompress ours.mpk" "compress list --base ours.mpk"
 done
 
 # Each file that's read counts, and no other does. Nor does an attribute of another kind.
-mkdir store
-cp archive store/base
-"$PROGRAM" compress list -o repeat --base store/base --quiet
 for guarded in list archive repeat store/base; do
   for file in list archive repeat store/base; do
     cat $file > plain

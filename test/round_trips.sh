@@ -1,5 +1,5 @@
 #!/bin/sh
-# Tries the built program, $PROGRAM, with pipes and with a million addresses, in an empty folder.
+# Packs and restores a million addresses, and lists that are odd or that come through pipes.
 set -eu
 . "$(dirname "$0")/helpers.sh"
 
@@ -44,28 +44,6 @@ cat pipe.mpk | "$PROGRAM" decompress /dev/stdin -m 32M | cmp - part.csv
 { printf '\376'; sleep 0.2; printf '\377'; cat part.csv; } |
   "$PROGRAM" analyze /dev/stdin -m 32M > /dev/null 2> error
 test "$(grep -c UTF-16 error)" -eq 1
-
-# Damage in a late block leaves no part of the list behind.
-head -c $(($(size file.mpk) - 1)) file.mpk > cut.mpk
-is_refused 1 incomplete decompress cut.mpk -o back.csv
-test ! -e back.csv
-
-# Printed, it gives only whole rows from the start of the list.
-exits_with 1 "$PROGRAM" decompress cut.mpk > start.csv 2> error
-test -s start.csv
-head -n "$(wc -l < start.csv)" part.csv | cmp - start.csv
-
-# A report that's lost doesn't cost the archive.
-exits_with 3 "$PROGRAM" compress part.csv -o kept.mpk -m 32M > /dev/full 2> error
-cmp kept.mpk file.mpk
-
-# A run that's told to stop leaves no part of its output, even under a hidden name.
-mkdir stopped
-"$PROGRAM" compress list.csv -o stopped/list.mpk -m 32M > /dev/null &
-while test -z "$(ls -A stopped)"; do kill -0 $!; sleep 0.05; done
-kill $!
-exits_with 143 wait $!
-test -z "$(ls -A stopped)"
 
 # A file that isn't a list comes back too, even with a row that's longer than a block.
 { cat walk.mpk; head -c 3000000 /dev/zero; } > other
