@@ -9,6 +9,7 @@ import system
 import tasks
 import ./archive { Refusal }
 import ./base { Base, BaseRefusal }
+import ./guards { NowhereForMessages, stderr_path, stdout_path }
 import ./lanes
 import ./links
 import ./memory
@@ -50,7 +51,7 @@ claim before archive.compress(_, _, _, _, _, _) { is_stderr_apart_from_input() }
 claim before archive.decompress(_, _, _, _) { is_stderr_apart_from_input() }
 
 // No command gets round those by opening its input in another way.
-claim never uses io.open except [open_input, is_stderr_an_archive]
+claim never uses io.open except [open_input, guards.is_stderr_an_archive]
 claim before archive.compress(_, _, _, _, _, _) { open_input returned _ }
 claim before archive.decompress(_, _, _, _) { open_input returned _ }
 
@@ -142,52 +143,15 @@ fn apply_memory_limit(text: Str) -> memory.Limit {
 // The claims above know an input by this call, since standard error is opened too.
 fn open_input(path: Path) -> io.File { io.open(path) }
 
-fn stdout_path() -> Path { "/dev/stdout" }
-
-fn stderr_path() -> Path { "/dev/stderr" }
-
-// Standard error is an input or an archive, so even a message would spoil it.
-type NowhereToReport {}
-
-// A terminal may well be both the input and the output, so only a regular file is refused.
-fn goes_into(stream: Path, input: Path) -> Bool {
-  io.stat(input)?.kind == :file and io.is_same_file(input, stream)
-}
-
-// Anything that can't be read as a regular file is taken for a log.
-fn is_stderr_an_archive() -> Bool {
-  archive.is_archive(file_details.open_regular_file(stderr_path())) catch io.Error(_) { false }
-}
-
-fn refuse_to_report_into(input: Path) {
-  if goes_into(stderr_path(), input) { fail NowhereToReport {} }
-}
-
-fn refuse_to_print_into(input: cli.File, base: Path?) {
-  refuse_to_report_into(input.path()) catch io.Error(failure) {
-    // That the input can't be looked up mustn't be reported into the base either.
-    if base is some(file) { refuse_to_report_into(file) }
-    fail failure
-  }
-
-  if base is some(file) { refuse_to_report_into(file) }
-  if goes_into(stdout_path(), input.path()) {
-    fail cli.invalid("mailpack", "standard output is the same file as the input")
-  }
-
-  if base is some(file) and goes_into(stdout_path(), file) {
-    fail cli.invalid("mailpack", "standard output is the same file as the base")
-  }
-}
-
-fn refuse_to_overwrite(input: cli.File, base: Path?, out: cli.File) {
-  if io.is_same_file(input.path(), out.path()) {
-    fail cli.invalid("mailpack", "--out is the same file as the input")
-  }
-
-  if base is some(file) and io.is_same_file(file, out.path()) {
-    fail cli.invalid("mailpack", "--out is the same file as the base")
-  }
+// Returns the memory limit, unless that's wrong or an output would go into an input. Any message
+// has to be known to be harmless by now.
+fn check_command_line(input: Path, base: Path?, out: Path?, memory_text: Str) -> memory.Limit {
+  guards.spare_from_stdout(input, :input)
+  if base is some(file) { guards.spare_from_stdout(file, :base) }
+  limit = apply_memory_limit(memory_text)
+  guards.spare_from_out(input, :input, out)
+  if base is some(file) { guards.spare_from_out(file, :base, out) }
+  limit
 }
 
 // Returns where the archive's base is, or none if it stands alone.
@@ -306,9 +270,8 @@ fn pack(
 
 fn compress(list: cli.File, options: CompressOptions) {
   base_path = options.base?.path()
-  refuse_to_print_into(list, base_path)
-  limit = apply_memory_limit(options.memory)
-  refuse_to_overwrite(list, base_path, options.out)
+  guards.spare_both_from_stderr(list.path(), base_path)
+  limit = check_command_line(list.path(), base_path, options.out.path(), options.memory)
   file = open_input(list.path())
   var base = open_base(base_path, limit)
   var text = ""
@@ -344,23 +307,15 @@ fn would_report_into_base(file: cli.File, given: Path?) -> Bool {
   folder = given else return false
   if io.stat(folder)?.kind != :folder or io.stat(stderr_path())?.kind != :file { return false }
   var input = open_input(file.path()).into_reader()
-  find_base(folder, edit input) is some(path) and goes_into(stderr_path(), path)
-}
-
-fn check_command_line(file: cli.File, given: Path?, options: DecompressOptions) -> memory.Limit {
-  refuse_to_print_into(file, given)
-  limit = apply_memory_limit(options.memory)
-  if options.out is some(out) { refuse_to_overwrite(file, given, out) }
-  limit
+  find_base(folder, edit input) is some(path) and guards.goes_into(stderr_path(), path)
 }
 
 fn decompress(file: cli.File, options: DecompressOptions) {
   given = options.base?.path()
-  limit = check_command_line(file, given, options) catch e {
-    if e is NowhereToReport(_) { fail e }
-
+  guards.spare_both_from_stderr(file.path(), given)
+  limit = check_command_line(file.path(), given, options.out?.path(), options.memory) catch e {
     // If no base can be found, there's none to spoil, and the first mistake is the one to report.
-    if would_report_into_base(file, given) catch _ { false } { fail NowhereToReport {} }
+    if would_report_into_base(file, given) catch _ { false } { fail NowhereForMessages {} }
     fail e
   }
 
@@ -369,8 +324,12 @@ fn decompress(file: cli.File, options: DecompressOptions) {
   base_path = find_base(given, edit input)
 
   // If a folder was given, it's only now known which file has to be spared.
-  refuse_to_print_into(file, base_path)
-  if options.out is some(out) { refuse_to_overwrite(file, base_path, out) }
+  if base_path is some(path) {
+    guards.spare_from_stderr(path)
+    guards.spare_from_stdout(path, :base)
+    guards.spare_from_out(path, :base, options.out?.path())
+  }
+
   var base = open_base(base_path, limit)
   if options.out is some(out) {
     cancel_at_signal(() => output.save(out.path(), opened, base?.access, :write, add => {
@@ -392,8 +351,8 @@ fn analyze(list: cli.File, options: AnalyzeOptions) {
   claim before io.write_stdout(_) { is_stdout_apart_from_input() }
 
   base_path = options.base?.path()
-  refuse_to_print_into(list, base_path)
-  limit = apply_memory_limit(options.memory)
+  guards.spare_both_from_stderr(list.path(), base_path)
+  limit = check_command_line(list.path(), base_path, none, options.memory)
   file = open_input(list.path())
   var base = open_base(base_path, limit)
   summary = pack(file, edit base, limit, not options.no_header, options.top, _ => {})
@@ -402,7 +361,7 @@ fn analyze(list: cli.File, options: AnalyzeOptions) {
 
 fn run() {
   // This comes first, since even reading the command line can end in a message.
-  if is_stderr_an_archive() { fail NowhereToReport {} }
+  guards.spare_archives_from_stderr()
   match cli.read<Command>("mailpack") {
     :compress(list, options) => compress(list, options)
     :decompress(file, options) => decompress(file, options)
@@ -427,7 +386,7 @@ fn main() -> u8 {
         2,
         "mailpack: the list is empty, so {system.unquoted_line(file.name)} wasn't replaced",
       )
-      NowhereToReport(_) => 2
+      NowhereForMessages(_) => 2
       LeadsOut(link) => {
         name = system.unquoted_line(link.name)
         io.report(3, "mailpack: {name} leads out of the folder; name it with --base to use it")
