@@ -11,7 +11,7 @@ import ./archive { Refusal }
 import ./base { Base, BaseRefusal }
 import ./guards { NowhereForMessages, stderr_path, stdout_path }
 import ./lanes
-import ./links
+import ./base_search { LeadsOut }
 import ./memory
 import ./output { WouldWipe }
 import ./report { Report }
@@ -154,41 +154,6 @@ fn check_command_line(input: Path, base: Path?, out: Path?, memory_text: Str) ->
   limit
 }
 
-// Returns where the archive's base is, or none if it stands alone.
-fn find_base(given: Path?, edit input: io.Reader) -> Path? {
-  // Whatever the archive says, it can only choose a name that's directly in the given folder.
-  claim if succeeds and result is some(found) {
-    given is some(named)
-      and (identical(found, named) or any archive.base_name returned name {
-        not name.has('/') and name != ".." and identical(named.inside(name), some(found))
-      })
-  }
-
-  path = try given
-  if not archive.needs_base(edit input) { return none }
-  if io.stat(path)?.kind != :folder { return path }
-  name = archive.base_name(edit input)
-  entry_named(name, path) else fail BaseRefusal.missing(name)
-}
-
-// The file with the base's name is a link that isn't followed.
-type LeadsOut { name: Text }
-
-// The name comes from an archive, so it may be one that no file can have.
-fn entry_named(name: Str, folder: Path) -> Path? {
-  if name.has('/') { return none }
-  path = try folder.inside(name)
-  exists = io.exists(path) catch io.Error { reason: :invalid, .. } { false }
-  if not exists { return none }
-
-  // Any other fault in a link is reported when it's followed.
-  if links.leads_out(name, folder) catch io.Error(_) { false } {
-    fail LeadsOut { name: path.display() }
-  }
-
-  path
-}
-
 // A base is read twice, which a pipe can't be.
 fn open_base(given: Path?, limit: memory.Limit) -> Base? {
   path = try given
@@ -307,7 +272,7 @@ fn would_report_into_base(file: cli.File, given: Path?) -> Bool {
   folder = given else return false
   if io.stat(folder)?.kind != :folder or io.stat(stderr_path())?.kind != :file { return false }
   var input = open_input(file.path()).into_reader()
-  find_base(folder, edit input) is some(path) and guards.goes_into(stderr_path(), path)
+  base_search.find(folder, edit input) is some(path) and guards.goes_into(stderr_path(), path)
 }
 
 fn decompress(file: cli.File, options: DecompressOptions) {
@@ -321,7 +286,7 @@ fn decompress(file: cli.File, options: DecompressOptions) {
 
   opened = open_input(file.path())
   var input = opened.reader()
-  base_path = find_base(given, edit input)
+  base_path = base_search.find(given, edit input)
 
   // If a folder was given, it's only now known which file has to be spared.
   if base_path is some(path) {

@@ -1,14 +1,50 @@
-// Tells whether a link leads out of its folder. The runtime refuses to follow one that does, but
-// first prints advice for programmers. So here links are only read, a name at a time.
+// Finds the base that an archive needs, from the file or the folder that `--base` names.
 import file_details
 import io
 import system
+import ./archive
+import ./base { BaseRefusal }
+
+// Returns where the archive's base is, or none if it stands alone.
+pub fn find(given: Path?, edit input: io.Reader) -> Path? {
+  // Whatever the archive says, it can only choose a name that's directly in the given folder.
+  claim if succeeds and result is some(found) {
+    given is some(named)
+      and (identical(found, named) or any archive.base_name returned name {
+        not name.has('/') and name != ".." and identical(named.inside(name), some(found))
+      })
+  }
+
+  path = try given
+  if not archive.needs_base(edit input) { return none }
+  if io.stat(path)?.kind != :folder { return path }
+  name = archive.base_name(edit input)
+  entry_named(name, path) else fail BaseRefusal.missing(name)
+}
+
+// The file with the base's name is a link that isn't followed.
+pub data LeadsOut { name: Text }
+
+// The name comes from an archive, so it may be one that no file can have.
+fn entry_named(name: Str, folder: Path) -> Path? {
+  if name.has('/') { return none }
+  path = try folder.inside(name)
+  exists = io.exists(path) catch io.Error { reason: :invalid, .. } { false }
+  if not exists { return none }
+
+  // Any other fault in a link is reported when it's followed.
+  if leads_out(name, folder) catch io.Error(_) { false } { fail LeadsOut { name: path.display() } }
+
+  path
+}
 
 // Linux takes any more for a loop.
 const max_links = 40
 
-// Whether the way from `name`, which is directly in the folder, leaves the folder at any point.
-pub fn leads_out(name: Str, folder: Path) -> Bool {
+// Whether the way from `name`, which is directly in the folder, leaves the folder at any point. The
+// runtime refuses to follow a link that does, but first prints advice for programmers. So here
+// links are only read, a name at a time.
+fn leads_out(name: Str, folder: Path) -> Bool {
   opened = io.Folder.open_to_read(folder)
   var passed = List<Text>(), ahead: List<Text> = [name], link_count = 0, is_guess = false
   while not ahead.is_empty() {
