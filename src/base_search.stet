@@ -5,21 +5,28 @@ import system
 import ./archive
 import ./base { BaseRefusal }
 
+pub data Found { path: Path, is_in_folder: Bool }
+
 // Returns where the archive's base is, or none if it stands alone.
-pub fn find(given: Path?, edit input: io.Reader) -> Path? {
+pub fn find(given: Path?, edit input: io.Reader) -> Found? {
   // Whatever the archive says, it can only choose a name that's directly in the given folder.
   claim if succeeds and result is some(found) {
     given is some(named)
-      and (identical(found, named) or any archive.base_name returned name {
-        not name.has('/') and name != ".." and identical(named.inside(name), some(found))
-      })
+      and if found.is_in_folder {
+        any archive.base_name returned name {
+          not name.has('/') and name != ".." and identical(named.inside(name), some(found.path))
+        }
+      } else {
+        identical(found.path, named)
+      }
   }
 
   path = try given
   if not archive.needs_base(edit input) { return none }
-  if io.stat(path)?.kind != :folder { return path }
+  if io.stat(path)?.kind != :folder { return Found { path, is_in_folder: false } }
   name = archive.base_name(edit input)
-  entry_named(name, path) else fail BaseRefusal.missing(name)
+  entry = entry_named(name, path) else fail BaseRefusal.missing(name)
+  Found { path: entry, is_in_folder: true }
 }
 
 // The file with the base's name is a link that isn't followed.

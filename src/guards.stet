@@ -11,14 +11,14 @@ pub table Role | noun: LogLine {
 }
 
 // Standard error is an input or an archive, so even a message would spoil it.
-pub data NowhereForMessages {}
+pub type NowhereForMessages {}
 
 pub fn stdout_path() -> Path { "/dev/stdout" }
 
 pub fn stderr_path() -> Path { "/dev/stderr" }
 
 // A terminal may well be both the input and the output, so only a regular file is refused.
-pub fn goes_into(stream: Path, file: Path) -> Bool {
+fn goes_into(stream: Path, file: Path) -> Bool {
   io.stat(file)?.kind == :file and io.is_same_file(file, stream)
 }
 
@@ -51,8 +51,14 @@ pub fn spare_from_stdout(file: Path, role: Role) {
   }
 }
 
-pub fn spare_from_out(file: Path, role: Role, out: Path?) {
-  if out is some(path) and io.is_same_file(file, path) {
+pub fn spare_from_out(file: Path, role: Role, out: cli.File?) {
+  if out is some(target) and io.is_same_file(file, target.path()) {
     fail cli.invalid("mailpack", "--out is the same file as {role.noun}")
   }
+}
+
+// Whether standard error might be a base that has yet to be found in this folder.
+pub fn may_log_into_folder(base: Path?) -> Bool {
+  folder = base else return false
+  (io.stat(folder)?.kind == :folder and io.stat(stderr_path())?.kind == :file) catch _ { false }
 }

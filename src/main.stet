@@ -8,10 +8,11 @@ import sockets
 import system
 import tasks
 import ./archive { Refusal }
+import ./attempt { Attempt }
 import ./base { Base, BaseRefusal }
+import ./base_search { LeadsOut }
 import ./guards { NowhereForMessages, stderr_path, stdout_path }
 import ./lanes
-import ./base_search { LeadsOut }
 import ./memory
 import ./output { WouldWipe }
 import ./report { Report }
@@ -145,7 +146,7 @@ fn open_input(path: Path) -> io.File { io.open(path) }
 
 // Returns the memory limit, unless that's wrong or an output would go into an input. Any message
 // has to be known to be harmless by now.
-fn check_command_line(input: Path, base: Path?, out: Path?, memory_text: Str) -> memory.Limit {
+fn check_command_line(input: Path, base: Path?, out: cli.File?, memory_text: Str) -> memory.Limit {
   guards.spare_from_stdout(input, :input)
   if base is some(file) { guards.spare_from_stdout(file, :base) }
   limit = apply_memory_limit(memory_text)
@@ -236,7 +237,7 @@ fn pack(
 fn compress(list: cli.File, options: CompressOptions) {
   base_path = options.base?.path()
   guards.spare_both_from_stderr(list.path(), base_path)
-  limit = check_command_line(list.path(), base_path, options.out.path(), options.memory)
+  limit = check_command_line(list.path(), base_path, options.out, options.memory)
   file = open_input(list.path())
   var base = open_base(base_path, limit)
   var text = ""
@@ -267,39 +268,51 @@ fn restore(
   if edit base is some(found) { found.finish(limit) }
 }
 
-// For a run that's refused before it has opened its archive, and so doesn't know its base yet.
-fn would_report_into_base(file: cli.File, given: Path?) -> Bool {
-  folder = given else return false
-  if io.stat(folder)?.kind != :folder or io.stat(stderr_path())?.kind != :file { return false }
-  var input = open_input(file.path()).into_reader()
-  base_search.find(folder, edit input) is some(path) and guards.goes_into(stderr_path(), path)
+// An archive that has been opened, and where its base is if it needs one.
+type Source { file: io.File, input: io.Reader, base: base_search.Found? }
+
+fn open_archive(path: Path, given: Path?) -> Source {
+  file = open_input(path)
+  var input = file.reader()
+  base = base_search.find(given, edit input)
+  if base is some(found) and found.is_in_folder { guards.spare_from_stderr(found.path) }
+  Source { file, input, base }
 }
 
+// Mistakes are reported in the order of the numbered steps, unless there's nowhere for a message.
 fn decompress(file: cli.File, options: DecompressOptions) {
-  given = options.base?.path()
-  guards.spare_both_from_stderr(file.path(), given)
-  limit = check_command_line(file.path(), given, options.out?.path(), options.memory) catch e {
-    // If no base can be found, there's none to spoil, and the first mistake is the one to report.
-    if would_report_into_base(file, given) catch _ { false } { fail NowhereForMessages {} }
-    fail e
+  (path, given) = (file.path(), options.base?.path())
+  guards.spare_both_from_stderr(path, given)
+
+  // Only the archive can say whether a log in the folder is its base. Otherwise it isn't opened
+  // yet, so that a mistake needn't wait for a pipe.
+  early = if guards.may_log_into_folder(given) {
+    some(Attempt.of(() => open_archive(path, given)))
+  } else {
+    none
   }
 
-  opened = open_input(file.path())
-  var input = opened.reader()
-  base_path = base_search.find(given, edit input)
+  if early is some(:failed(NowhereForMessages(silence))) { fail silence }
 
-  // If a folder was given, it's only now known which file has to be spared.
-  if base_path is some(path) {
-    guards.spare_from_stderr(path)
-    guards.spare_from_stdout(path, :base)
-    guards.spare_from_out(path, :base, options.out?.path())
+  // 1. The command line.
+  limit = check_command_line(path, given, options.out, options.memory)
+
+  // 2. The archive, as far as the name of its base.
+  var source = if take early is some(tried) { tried.finish() } else { open_archive(path, given) }
+
+  // 3. The base. One that was named has been guarded already.
+  if source.base is some(found) and found.is_in_folder {
+    guards.spare_from_stdout(found.path, :base)
+    guards.spare_from_out(found.path, :base, options.out)
   }
 
-  var base = open_base(base_path, limit)
+  var base = open_base(source.base?.path, limit)
+
+  // 4. The output, and the rest of the archive.
   if options.out is some(out) {
-    cancel_at_signal(() => output.save(out.path(), opened, base?.access, :write, add => {
+    cancel_at_signal(() => output.save(out.path(), source.file, base?.access, :write, add => {
       var size = 0
-      restore(edit input, edit base, limit, text => {
+      restore(edit source.input, edit base, limit, text => {
         size += text.size
         add(text)
       })
@@ -307,7 +320,7 @@ fn decompress(file: cli.File, options: DecompressOptions) {
       size
     }))
   } else {
-    io.with_stdout(add => restore(edit input, edit base, limit, add))
+    io.with_stdout(add => restore(edit source.input, edit base, limit, add))
   }
 }
 
