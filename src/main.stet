@@ -4,7 +4,6 @@ import cores
 import file_details
 import io
 import settings
-import sockets
 import system
 import tasks
 import ./archive { Refusal }
@@ -194,15 +193,6 @@ spec fn has_no_access_list(input: io.File) -> Bool {
     }
 }
 
-// A signal is only noticed between blocks, and a second Ctrl-C doesn't wait for that.
-const time_to_stop = 1m
-
-// Has a signal cancel the save before it ends the run, so that the unfinished file is removed.
-fn cancel_at_signal<E>(save: fn() fails E) {
-  (_, received) = sockets.until_signal([:int, :term, :hup], time_to_stop, save)
-  if received is some(signal) { Signals.exit_with_signal(signal) }
-}
-
 fn warn_of_utf16(edit input: io.Reader) {
   _ = input.fill(2)
   if input.buffered() is [0xff, 0xfe, ..] | [0xfe, 0xff, ..] {
@@ -240,12 +230,9 @@ fn compress(list: cli.File, options: CompressOptions) {
   limit = check_command_line(list.path(), base_path, options.out, options.memory)
   file = open_input(list.path())
   var base = open_base(base_path, limit)
-  var text = ""
-  cancel_at_signal(() => output.save(options.out.path(), file, base?.access, :refuse, add => {
-    summary = pack(file, edit base, limit, not options.no_header, options.top, add)
-    text = summary.text()
-    summary.list_size
-  }))
+  text = output.save_archive(options.out.path(), file, base?.access, add => {
+    pack(file, edit base, limit, not options.no_header, options.top, add)
+  })
 
   // This comes last, so that a reader who stops early doesn't cost the archive.
   if not options.quiet { io.write_stdout(text) }
@@ -310,15 +297,9 @@ fn decompress(file: cli.File, options: DecompressOptions) {
 
   // 4. The output, and the rest of the archive.
   if options.out is some(out) {
-    cancel_at_signal(() => output.save(out.path(), source.file, base?.access, :write, add => {
-      var size = 0
-      restore(edit source.input, edit base, limit, text => {
-        size += text.size
-        add(text)
-      })
-
-      size
-    }))
+    output.save_list(out.path(), source.file, base?.access, add => {
+      restore(edit source.input, edit base, limit, add)
+    })
   } else {
     io.with_stdout(add => restore(edit source.input, edit base, limit, add))
   }
