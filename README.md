@@ -248,5 +248,5 @@ bytes on up to 1.5 million rows and a megabyte of spellings. An archive that nee
 2, which src/version_2.tests pins. Which rows are matched, how far they may move and how small a
 repeat job gets are tested by test/repeat.sh and slow/repeat.sh.
 
-The format is described at the tops of archive.stet, reference.stet, frame.stet, block.stet,
-field.stet and changes.stet in src/.
+The format is described at the tops of archive.stet, signature.stet, reference.stet, frame.stet,
+block.stet, field.stet and changes.stet in src/.

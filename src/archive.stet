@@ -12,10 +12,7 @@ import ./memory { Limit, mebibyte }
 import ./reference { Reference, Span }
 import ./report { Report }
 import ./sheet { Sheet }
-
-// The last byte is the format's version, which any change to a model's predictions has to raise.
-const signature: [u8; 5] = ['M', 'L', 'D', 'C', 1]
-const signature_with_base: [u8; 5] = ['M', 'L', 'D', 'C', 2]
+import ./signature { Signature }
 
 // How much of the list has been passed on, either in frames or as it is.
 type Progress { crc: u32 = 0, list: ProofOnly<List<u8>> = proof_only([]) }
@@ -146,9 +143,9 @@ pub fn compress(
 
 // Returns all that comes before the first block.
 fn start_for(base: Base?, layout: Layout) -> List<u8> {
-  some(found) = base else return copy signature[..]
+  some(found) = base else return signature.of(:alone)
   concat([
-    signature_with_base,
+    signature.of(:with_base),
     Reference { digest: found.digest, layout, name: found.name }.record(),
   ])
 }
@@ -276,13 +273,18 @@ fn rows_in(base: Base?, span: Span?, wanted: Reference?, limit: Limit) -> Sheet?
 
 // Whether the file begins as an archive of any version does.
 pub fn is_archive(file: io.File) -> Bool {
-  file.read_exact(0, 4) is some(start) and start == signature[..4]
+  file.read_exact(0, signature.mark_size) is some(start)
+    and signature.read(start) != :not_an_archive
 }
 
 // This leaves the input where it was.
 pub fn needs_base(edit input: io.Reader) -> Bool {
+  signature_ahead(edit input) == :known(:with_base)
+}
+
+fn signature_ahead(edit input: io.Reader) -> Signature {
   _ = input.fill(signature.size)
-  input.buffered().starts_with(signature_with_base)
+  signature.read(input.buffered())
 }
 
 // For an archive that needs a base, returns the name that it recorded, and leaves the input there.
@@ -293,13 +295,15 @@ pub fn base_name(edit input: io.Reader) -> Text {
 
 // Reads all that comes before the first block, and returns none if the archive stands alone.
 pub fn read_start(edit input: io.Reader) -> Reference? {
-  size = input.fill(signature.size)
-  if not input.buffered().starts_with(signature[..4]) { fail Refusal.not_an_archive }
-  if size < signature.size { fail Refusal.truncated }
-  has_base = input.buffered().starts_with(signature_with_base)
-  if not has_base and not input.buffered().starts_with(signature) { fail Refusal.unknown_version }
+  version = match signature_ahead(edit input) {
+    :known(version) => version
+    :unknown_version => fail Refusal.unknown_version
+    :cut_short => fail Refusal.truncated
+    :not_an_archive => fail Refusal.not_an_archive
+  }
+
   input.skip(signature.size)
-  if not has_base { return none }
+  if version == :alone { return none }
   Reference.read(read_record(edit input)) else fail Refusal.damaged(signature.size)
 }
 

@@ -1,6 +1,6 @@
 // Pins version 1 of the format. If a test here fails, people's archives can't be read any more. So
 // don't remake an archive or a fingerprint, or change how an input is made up: raise the version in
-// archive.stet, and keep a reader for this one.
+// signature.stet, and keep a reader for this one.
 import crc { crc64 }
 import random { Rng }
 import server/scenarios { read_file_bytes, run_command, write_file }

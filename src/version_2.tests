@@ -1,6 +1,6 @@
 // Pins version 2 of the format, which is for an archive that needs a base. If a test here fails,
 // people's archives can't be read any more. So don't remake an archive or a fingerprint, or change
-// how an input is made up: raise the version in archive.stet, and keep a reader for this one.
+// how an input is made up: raise the version in signature.stet, and keep a reader for this one.
 import crc { crc64 }
 import cursor
 import random { Rng }
