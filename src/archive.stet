@@ -8,11 +8,12 @@ import ./block { Shape }
 import ./frame { Header }
 import ./layout { Layout, bytes_to_detect, max_row_bytes }
 import ./matching { Place, Window }
-import ./memory { Limit, mebibyte }
+import ./memory { Limit }
+import ./reading { Refusal }
 import ./reference { Reference, Span }
 import ./report { Report }
 import ./sheet { Sheet }
-import ./signature { Signature }
+import ./signature
 
 // How much of the list has been passed on, either in frames or as it is.
 type Progress { crc: u32 = 0, list: ProofOnly<List<u8>> = proof_only([]) }
@@ -41,7 +42,7 @@ pub fn compress(
 
   // No block is encoded that would need more memory than the limit.
   claim before block.encode(sheet, window) {
-    needed(Shape.of(sheet), window.map(found => span_of(found))) <= limit
+    reading.needed(Shape.of(sheet), window.map(found => span_of(found))) <= limit
   }
 
   // If the list doesn't change while it's read, each block is the next part of it, and a frame is
@@ -155,32 +156,9 @@ fn span_of(window: Window) -> Span {
   Span { start: window.place.start, size: shape.size, row_count: shape.row_count }
 }
 
-// Returns the memory that it takes to compress a block, which is also enough to restore it.
-fn needed(shape: Shape, span: Span?) -> Int {
-  alone = memory.needed(shape.size, shape.row_count, shape.field_count)
-  some(found) = span else return alone
-  memory.needed_with_base(alone, memory.needed(found.size, found.row_count, shape.field_count))
-}
-
 spec fn has_passed_last_frame() -> Bool {
   any Progress.pass_on(_, _, bytes, _) returned _ {
     Header.read(bytes) is some(header) and header.is_last
-  }
-}
-
-pub type Refusal = not_an_archive | unknown_version | truncated | damaged(Int) | needs_memory(Int)
-
-Refusal is Shown {
-  fn text(self) -> LogLine { @about("the archive") }
-}
-
-pub fn Refusal.about(self, subject: LogLine) -> LogLine {
-  match self {
-    :not_an_archive => "this isn't a mailpack archive"
-    :unknown_version => "{subject} is in another version's format"
-    :truncated => "{subject} is incomplete"
-    :damaged(offset) => "{subject} is damaged, at or after byte {offset}"
-    :needs_memory(bytes) => "{subject} needs --memory {bytes.ceil_div(mebibyte)}M or more"
   }
 }
 
@@ -225,17 +203,17 @@ pub fn decompress(
     if header.is_last { break }
   }
 
-  read_end(edit input)
+  reading.read_end(edit input)
 }
 
 // Fails unless the archive stands alone, or this is its base.
 fn read_start_for(edit input: io.Reader, base: Base?) -> Reference? {
   claim if succeeds {
-    last read_start returned found
+    last reading.read_start returned found
       and (found is not some(wanted) or (base is some(given) and given.digest == wanted.digest))
   }
 
-  wanted = try read_start(edit input)
+  wanted = try reading.read_start(edit input)
   some(given) = base else fail BaseRefusal.missing(wanted.name)
   if given.digest != wanted.digest { fail BaseRefusal.wrong(wanted.name) }
   wanted
@@ -254,103 +232,27 @@ fn restore_block(
     any Header.read returned found { found == result.0 }
   }
 
-  offset = input.position()
-  span = if wanted is none { none } else { some(read_span(edit input)) }
-  header = read_header(edit input, limit, span)
-  if span is some(part) and edit base is some(given) {
-    if part.start < given.start { fail Refusal.damaged(offset) }
-    given.move_to(part.start, part.size, limit)
-  }
-
-  window = rows_in(base, span, wanted, limit)
-  text = read_payload(edit input, header, earlier_crc, window) else fail Refusal.damaged(offset)
-  (header, text)
+  some(reference) = wanted else return reading.read_frame(edit input, earlier_crc, limit)
+  edit given = base else panic("an archive that needs a base has none")
+  restore_against(edit input, edit given, reference.layout, limit, earlier_crc)
 }
 
-fn rows_in(base: Base?, span: Span?, wanted: Reference?, limit: Limit) -> Sheet? {
-  (try base).rows((try span).size, (try wanted).layout, limit)
-}
-
-// Whether the file begins as an archive of any version does.
-pub fn is_archive(file: io.File) -> Bool {
-  file.read_exact(0, signature.mark_size) is some(start)
-    and signature.read(start) != :not_an_archive
-}
-
-// This leaves the input where it was.
-pub fn needs_base(edit input: io.Reader) -> Bool {
-  signature_ahead(edit input) == :known(:with_base)
-}
-
-fn signature_ahead(edit input: io.Reader) -> Signature {
-  _ = input.fill(signature.size)
-  signature.read(input.buffered())
-}
-
-// For an archive that needs a base, returns the name that it recorded, and leaves the input there.
-pub fn base_name(edit input: io.Reader) -> Text {
-  record = record_ahead(edit input, signature.size)
-  Reference.read(record)?.name else fail Refusal.damaged(signature.size)
-}
-
-// Reads all that comes before the first block, and returns none if the archive stands alone.
-pub fn read_start(edit input: io.Reader) -> Reference? {
-  version = match signature_ahead(edit input) {
-    :known(version) => version
-    :unknown_version => fail Refusal.unknown_version
-    :cut_short => fail Refusal.truncated
-    :not_an_archive => fail Refusal.not_an_archive
-  }
-
-  input.skip(signature.size)
-  if version == :alone { return none }
-  Reference.read(read_record(edit input)) else fail Refusal.damaged(signature.size)
-}
-
-fn read_span(edit input: io.Reader) -> Span {
-  offset = input.position()
-  Span.read(read_record(edit input)) else fail Refusal.damaged(offset)
-}
-
-fn read_record(edit input: io.Reader) -> List<u8> {
-  record = record_ahead(edit input, 0)
-  input.skip(record.size)
-  record
-}
-
-// Returns the record that begins `start` bytes on, and leaves the input where it was.
-fn record_ahead(edit input: io.Reader, start: Size) -> List<u8> {
-  body = start + reference.size_bytes
-  if input.fill(body) < body { fail Refusal.truncated }
-  end = start + reference.record_size(input.buffered()[start..])
-  if input.fill(end) < end { fail Refusal.truncated }
-  copy input.buffered()[start..end]
-}
-
-// Fails unless the frame's block fits in the limit.
-pub fn read_header(edit input: io.Reader, limit: Limit, span: Span?) -> Header {
-  if input.fill(frame.header_size) < frame.header_size { fail Refusal.truncated }
-  header = Header.read(input.buffered()) else fail Refusal.damaged(input.position())
-  input.skip(frame.header_size)
-
-  bytes = needed(header.shape, span)
-  if bytes > limit { fail Refusal.needs_memory(bytes) }
-  header
-}
-
-// Returns the block's text, or none if it's damaged.
-pub fn read_payload(
+// The same, for a frame that follows a span. The base only moves once that's known to fit the
+// limit.
+fn restore_against(
   edit input: io.Reader,
-  header: Header,
+  edit base: Base,
+  layout: Layout,
+  limit: Limit,
   earlier_crc: u32,
-  window: Sheet?,
-) -> List<u8>? {
-  if input.fill(header.payload_size) < header.payload_size { fail Refusal.truncated }
-  text = header.unwrap(input.buffered()[..header.payload_size], earlier_crc, window)
-  input.skip(header.payload_size)
-  text
-}
-
-pub fn read_end(edit input: io.Reader) {
-  if input.fill(1) > 0 { fail Refusal.damaged(input.position()) }
+) -> (Header, List<u8>) {
+  offset = input.position()
+  span = reading.read_span(edit input)
+  header = reading.read_header(edit input, limit, span)
+  if span.start < base.start { fail Refusal.damaged(offset) }
+  base.move_to(span.start, span.size, limit)
+  window = base.rows(span.size, layout, limit)
+  text =
+    reading.read_payload(edit input, header, earlier_crc, window) else fail Refusal.damaged(offset)
+  (header, text)
 }

@@ -5,11 +5,11 @@ import io
 import sha256 { Sha256 }
 import system
 import ./access { Access }
-import ./archive { Refusal }
 import ./frame { Header }
 import ./layout { Layout, max_row_bytes }
 import ./matching { Place, Window }
 import ./memory { Limit }
+import ./reading { Refusal }
 import ./reference { Digest }
 import ./sheet { Sheet }
 
@@ -40,11 +40,9 @@ fn Pass.next(edit self, file: io.File, limit: Limit) -> List<u8> {
   }
 
   var input = file.reader(@offset)
-  if @offset == 0 and archive.read_start(edit input) is not none { fail BaseRefusal.not_alone }
-  offset = input.position()
-  header = archive.read_header(edit input, limit, none)
-  text = archive.read_payload(edit input, header, @crc, none) else fail Refusal.damaged(offset)
-  if header.is_last { archive.read_end(edit input) }
+  if @offset == 0 and reading.read_start(edit input) is not none { fail BaseRefusal.not_alone }
+  (header, text) = reading.read_frame(edit input, @crc, limit)
+  if header.is_last { reading.read_end(edit input) }
   @hash.add(text)
   @offset = input.position()
   @crc = header.list_crc

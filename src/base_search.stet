@@ -2,8 +2,8 @@
 import file_details
 import io
 import system
-import ./archive
 import ./base { BaseRefusal }
+import ./reading
 
 pub data Found { path: Path, is_in_folder: Bool }
 
@@ -13,7 +13,7 @@ pub fn find(given: Path?, edit input: io.Reader) -> Found? {
   claim if succeeds and result is some(found) {
     given is some(named)
       and if found.is_in_folder {
-        any archive.base_name returned name {
+        any reading.base_name returned name {
           not name.has('/') and name != ".." and identical(named.inside(name), some(found.path))
         }
       } else {
@@ -22,9 +22,9 @@ pub fn find(given: Path?, edit input: io.Reader) -> Found? {
   }
 
   path = try given
-  if not archive.needs_base(edit input) { return none }
+  if not reading.needs_base(edit input) { return none }
   if io.stat(path)?.kind != :folder { return Found { path, is_in_folder: false } }
-  name = archive.base_name(edit input)
+  name = reading.base_name(edit input)
   entry = entry_named(name, path) else fail BaseRefusal.missing(name)
   Found { path: entry, is_in_folder: true }
 }

@@ -2,7 +2,7 @@
 import cli
 import file_details
 import io
-import ./archive
+import ./reading
 
 // What a file that has to be spared is to the run.
 pub table Role | noun: LogLine {
@@ -24,7 +24,7 @@ fn goes_into(stream: Path, file: Path) -> Bool {
 
 // Anything that can't be read as a regular file is taken for a log.
 fn is_stderr_an_archive() -> Bool {
-  archive.is_archive(file_details.open_regular_file(stderr_path())) catch io.Error(_) { false }
+  reading.is_archive(file_details.open_regular_file(stderr_path())) catch io.Error(_) { false }
 }
 
 pub fn spare_archives_from_stderr() {

@@ -6,7 +6,7 @@ import io
 import settings
 import system
 import tasks
-import ./archive { Refusal }
+import ./archive
 import ./attempt { Attempt }
 import ./base { Base, BaseRefusal }
 import ./base_search { LeadsOut }
@@ -14,6 +14,7 @@ import ./guards { NowhereForMessages, stderr_path, stdout_path }
 import ./lanes
 import ./memory
 import ./output { WouldWipe }
+import ./reading { Refusal }
 import ./report { Report }
 import ./sample
 
