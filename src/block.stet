@@ -15,6 +15,7 @@ import ./column { Column, Dictionary, HashKey }
 import ./field { Field, Method, Trial, decode_rows }
 import ./lanes
 import ./matching { Window }
+import ./plan { Plan, Trials }
 import ./sheet { Sheet }
 import ./spelling
 import ./tree { Tree }
@@ -33,9 +34,8 @@ pub fn Shape.of(sheet: Sheet) -> Shape {
 
 pub data Block {
   bytes: List<u8>,
-  tree: Tree,
-  trials: List<List<Trial>>,  // what the tree was chosen from, laid out as a `tree.Costs` is
-  unaided: List<List<Trial>>,  // the same trials without the base
+  plan: Plan,
+  unaided: Trials,  // the plan's trials without the base
   cell_costs: List<List<u32>>,  // by field and then by row, in hundredths of a bit
   matches: List<u32?>,  // empty if there's no base
   matches_size: Int?,  // if they're written, which makes them one more field in `cell_costs`
@@ -45,35 +45,40 @@ const base_flag = 2
 
 pub fn encode(sheet: Sheet, window: Window? = none) -> Block {
   // A field gets a parent only when that lowers its measured cost.
-  claim result.tree.parents.size == sheet.field_count
-  claim every field, link in result.tree.parents {
+  claim result.plan.tree.parents.size == sheet.field_count
+  claim every field, link in result.plan.tree.parents {
     if link is some(parent) {
-      result.trials[field][parent].size < result.trials[field][field].size
+      result.plan.trials[field][parent].size < result.plan.trials[field][field].size
     }
   }
 
   // A field draws on the base only where that lowers its measured cost.
-  claim every field, link in result.tree.parents {
-    trial = result.trials[field][link else field]
+  claim every field, link in result.plan.tree.parents {
+    trial = result.plan.trials[field][link else field]
     plain = result.unaided[field][link else field]
     trial == plain or trial.size < plain.size
+  }
+
+  // Those are the trials that the fields are coded by.
+  claim every field, link in result.plan.tree.parents {
+    result.plan.chosen[field] == result.plan.trials[field][link else field]
   }
 
   key = HashKey.of(sheet.text)
   fields = lanes.run(sheet.field_count, index => Field.new(sheet.column(index, key), key))
   one_group = List.filled(sheet.row_count, u32(0))
-  unaided = measure(fields, one_group)
-  matches = window.map(found => matching.find(sheet, found, cell_weights(unaided, sheet))) else []
+  alone = Plan.cheapest(measure(fields, one_group))
+  matches = window.map(found => matching.find(sheet, found, cell_weights(alone, sheet))) else []
   changed =
     lanes.run(fields.size, index => { Changes.of(sheet, index, (try window).sheet, matches, key) })
 
   coded_matches = changes.encode_matches(matches)
-  trials = with_base(unaided, measure_changes(fields, changed, one_group), coded_matches.bytes.size)
-  chosen = choose(trials)
+  aided = Plan.cheapest(cheaper_of(alone.trials, measure_changes(fields, changed, one_group)))
+  plan = if aided.size() + coded_matches.bytes.size < alone.size() { aided } else { alone }
   coded = lanes.run(fields.size, index => {
-    link = chosen.parents[index]
+    link = plan.tree.parents[index]
     parent_ids = if link is some(parent) { fields[parent].column.ids[..] } else { one_group[..] }
-    trial = trials[index][link else index]
+    trial = plan.chosen[index]
     if trial.draws_on_base and changed[index] is some(found) {
       found.encode(trial.method, parent_ids)
     } else {
@@ -83,8 +88,8 @@ pub fn encode(sheet: Sheet, window: Window? = none) -> Block {
 
   var bytes = List<u8>(), cell_costs = List<List<u32>>(), matches_size: Int? = none
   for index, field in take coded {
-    link = chosen.parents[index]
-    trial = trials[index][link else index]
+    link = plan.tree.parents[index]
+    trial = plan.chosen[index]
 
     // A parent was chosen for its measured size, which means nothing unless it's the real one.
     if field.bytes.size != trial.size { panic("a field isn't the size that it was measured at") }
@@ -100,22 +105,12 @@ pub fn encode(sheet: Sheet, window: Window? = none) -> Block {
     cell_costs.push(take coded_matches.costs)
   }
 
-  Block { bytes, tree: chosen, trials, unaided, cell_costs, matches, matches_size }
-}
-
-fn choose(trials: [List<Trial>]) -> Tree {
-  tree.choose(trials.map(row => row.map(trial => trial.size)))
-}
-
-// Returns each field's size in the cheapest tree.
-fn cheapest_sizes(trials: [List<Trial>]) -> List<Int> {
-  chosen = choose(trials)
-  List.filled_by(trials.size, field => trials[field][chosen.parents[field] else field].size)
+  Block { bytes, plan, unaided: alone.trials, cell_costs, matches, matches_size }
 }
 
 // Returns what a cell of each field costs on average, in hundredths of a bit.
-fn cell_weights(trials: [List<Trial>], sheet: Sheet) -> List<Int> {
-  cheapest_sizes(trials).map(size => (800 * size).ceil_div(max(sheet.row_count, 1)))
+fn cell_weights(plan: Plan, sheet: Sheet) -> List<Int> {
+  plan.chosen.map(trial => (800 * trial.size).ceil_div(max(sheet.row_count, 1)))
 }
 
 fn measure(fields: [Field], one_group: [u32]) -> List<List<Trial>> {
@@ -141,13 +136,8 @@ fn measure_changes(fields: [Field], changed: [Changes?], one_group: [u32]) -> Li
   List.filled_by(fields.size, index => by_parent.map(trials => trials[index]))
 }
 
-// Takes the cheaper of each two trials, unless all that the base saves wouldn't pay for the
-// matches.
-fn with_base(
-  unaided: [List<Trial>],
-  aided: [List<Trial?>],
-  matches_size: Int,
-) -> List<List<Trial>> {
+// Takes the cheaper of each two trials.
+fn cheaper_of(unaided: Trials, aided: [List<Trial?>]) -> Trials {
   claim result.size == unaided.size
   claim every field in 0..unaided.size {
     every parent in 0..unaided.size {
@@ -156,16 +146,12 @@ fn with_base(
     }
   }
 
-  cheaper = List.filled_by(unaided.size, field => {
+  List.filled_by(unaided.size, field => {
     List.filled_by(unaided.size, parent => {
       plain = unaided[field][parent]
       if aided[field][parent] is some(trial) and trial.size < plain.size { trial } else { plain }
     })
   })
-
-  is_worth_it = cheaper != unaided
-    and cheapest_sizes(cheaper).sum() + matches_size < cheapest_sizes(unaided).sum()
-  if is_worth_it { cheaper } else { copy unaided }
 }
 
 type StoredField { parent: Int?, method: Method, flags: [u8]?, spelling: [u8], rows: [u8] }

@@ -35,15 +35,13 @@ fn codes_and_towns() -> Text {
 }
 
 test "postal code and town are linked, and an unrelated field has no parent" {
-  parents = encode(sheet_of(codes_and_towns())).tree.parents
+  parents = encode(sheet_of(codes_and_towns())).plan.tree.parents
   expect parents == [none, 0, none] or parents == [1, none, none]
 }
 
 test "the measured costs are the bytes that are written" {
   block = encode(sheet_of(sample_list(300, each(sample.Order.all))))
-  var size = 0
-  for field, link in block.tree.parents { size += 2 + block.trials[field][link else field].size }
-  expect block.bytes.size == size
+  expect block.bytes.size == block.plan.chosen.sum(trial => 2 + trial.size)
 }
 
 fn drawn_list(seed: Int) -> Text {
@@ -77,13 +75,13 @@ fn expect_true_sizes(list: [u8]) {
   for index in 0..sheet.field_count {
     for parent in 0..sheet.field_count {
       (method, bytes) = written(sheet, index, parent)
-      expect block.trials[index][parent] == Trial { method, size: bytes.size }
+      expect block.plan.trials[index][parent] == Trial { method, size: bytes.size }
     }
   }
 
   // This goes by the parents in the block's bytes, and not by what it says that it chose.
   (stored, _) = read_fields(block.bytes, sheet.field_count) else panic("the block can't be read")
-  expect stored.map(field => field.parent) == block.tree.parents
+  expect stored.map(field => field.parent) == block.plan.tree.parents
   var rest = block.bytes[..]
   for index, field in stored {
     (_, bytes) = written(sheet, index, field.parent else index)
@@ -113,9 +111,9 @@ test "a field's rows cost what the field does, apart from its lengths and its la
 
 fn expect_rows_to_pay(list: [u8]) {
   block = encode(sheet_of(list))
-  for field, link in block.tree.parents {
+  for field, trial in block.plan.chosen {
     charged = block.cell_costs[field].sum(cost => Int(cost)) / 800
-    expect block.trials[field][link else field].size - charged is 0..=11
+    expect trial.size - charged is 0..=11
   }
 }
 
@@ -129,8 +127,8 @@ test "house numbers follow their streets, even when two walks are interleaved" {
   }
 
   block = encode(sheet_of(text))
-  expect block.tree.parents == [1, none]
-  expect block.trials[0][1].method == :steps and block.trials[0][1].size <= 20
+  expect block.plan.tree.parents == [1, none]
+  expect block.plan.trials[0][1].method == :steps and block.plan.trials[0][1].size <= 20
   expect restored(text) == text.bytes
 }
 
@@ -141,7 +139,7 @@ test "house numbers still follow their street when a few houses have names" {
     text.add("{if row % 40 == 7 { name } else { "{1 + row % 20}" }},Street{row / 20}\n")
   }
 
-  expect encode(sheet_of(text)).trials[0][1].method == :steps
+  expect encode(sheet_of(text)).plan.trials[0][1].method == :steps
 }
 
 fn name_or_blank(edit rng: random.Rng) -> Text {
@@ -169,7 +167,8 @@ test "a walk's numbers cost under two bits each, whatever else is in their colum
   }
 
   // The second list has all of the first but its numbers.
-  added = encode(sheet_of(walks)).trials[0][1].size - encode(sheet_of(ones)).trials[0][1].size
+  added =
+    encode(sheet_of(walks)).plan.trials[0][1].size - encode(sheet_of(ones)).plan.trials[0][1].size
   expect 8 * added < 2 * 600
   expect restored(walks) == walks.bytes
 }
@@ -227,10 +226,10 @@ fn checked_against(list: [u8], base: [u8]) -> Block {
   expect decode(block.bytes, Shape.of(sheet), window) == list
 
   alone = encode(sheet)
-  expect block.unaided == alone.trials
+  expect block.unaided == alone.plan.trials
   var size = block.matches_size else 0
-  for field, link in block.tree.parents {
-    trial = block.trials[field][link else field]
+  for field, link in block.plan.tree.parents {
+    trial = block.plan.chosen[field]
     expect not trial.draws_on_base or trial.size < written(sheet, field, link else field).1.size
     expect trial.size - block.cell_costs[field].sum(cost => Int(cost)) / 800 is 0..=14
     size += 2 + trial.size
@@ -279,10 +278,7 @@ test "a repeat job's names draw on the base, and its running numbers and barcode
   base = addresses(500)
   rows = base[3..200] + [with_surname(base[200], "Poe")] + base[210..]
   block = checked_against(job_list(4502, rows), job_list(4501, base))
-  drawing = List.filled_by(10, field => {
-    block.trials[field][block.tree.parents[field] else field].draws_on_base
-  })
-
+  drawing = block.plan.chosen.map(trial => trial.draws_on_base)
   expect drawing == [false] + List.filled(8, true) + [false]
   expect block.matches.all(found => found is not none)
 }

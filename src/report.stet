@@ -66,8 +66,8 @@ pub fn Report.add(edit self, sheet: Sheet, block: Block, frame_size: Int) {
   claim @next_line == old @next_line + line_ends(sheet.text, sheet.line_end)
   claim @row_count == old @row_count + sheet.row_count
 
-  for field, parent in block.tree.parents {
-    trial = block.trials[field][parent else field]
+  for field, parent in block.plan.tree.parents {
+    trial = block.plan.chosen[field]
     link = Link { field, parent, method: trial.method, draws_on_base: trial.draws_on_base }
     edit total = @links.get_or_insert(link, LinkTotal {})
     total.rows += sheet.row_count
