@@ -16,6 +16,7 @@ import ./field { Field, Method, Trial, decode_rows }
 import ./lanes
 import ./matching { Window }
 import ./plan { Plan, Trials }
+import ./range_coder { Coded }
 import ./sheet { Sheet }
 import ./spelling
 import ./tree { Tree }
@@ -37,8 +38,8 @@ pub data Block {
   plan: Plan,
   unaided: Trials,  // the plan's trials without the base
   cell_costs: List<List<u32>>,  // by field and then by row, in hundredths of a bit
-  matches: List<u32?>,  // empty if there's no base
-  matches_size: Int?,  // if they're written, which makes them one more field in `cell_costs`
+  matches: List<u32?> = [],  // empty if there's no base
+  matches_size: Int? = none,  // if they're written, which makes them one more field in `cell_costs`
 }
 
 const base_flag = 2
@@ -64,76 +65,102 @@ pub fn encode(sheet: Sheet, window: Window? = none) -> Block {
     result.plan.chosen[field] == result.plan.trials[field][link else field]
   }
 
-  key = HashKey.of(sheet.text)
-  fields = lanes.run(sheet.field_count, index => Field.new(sheet.column(index, key), key))
-  one_group = List.filled(sheet.row_count, u32(0))
-  alone = Plan.cheapest(measure(fields, one_group))
-  matches = window.map(found => matching.find(sheet, found, cell_weights(alone, sheet))) else []
-  changed =
-    lanes.run(fields.size, index => { Changes.of(sheet, index, (try window).sheet, matches, key) })
+  fields = Fields.of(sheet)
+  alone = Plan.cheapest(fields.try_parents((index, groups) => fields.all[index].measure(groups)))
+  some(found) = window else return encode_alone(fields, alone)
+  encode_against(sheet, found, fields, alone)
+}
+
+fn encode_alone(fields: Fields, plan: Plan) -> Block {
+  assemble(plan, plan.trials, lanes.run(fields.all.size, index => fields.encode(plan, index)))
+}
+
+// `alone` is the plan without the base, which stands unless the base saves more than its matches
+// take.
+fn encode_against(sheet: Sheet, window: Window, fields: Fields, alone: Plan) -> Block {
+  matches = matching.find(sheet, window, cell_weights(alone, sheet))
+  changed = lanes.run(fields.all.size, index => {
+    Changes.of(sheet, index, window.sheet, matches, fields.key)
+  })
 
   coded_matches = changes.encode_matches(matches)
-  aided = Plan.cheapest(cheaper_of(alone.trials, measure_changes(fields, changed, one_group)))
-  plan = if aided.size() + coded_matches.bytes.size < alone.size() { aided } else { alone }
-  coded = lanes.run(fields.size, index => {
-    link = plan.tree.parents[index]
-    parent_ids = if link is some(parent) { fields[parent].column.ids[..] } else { one_group[..] }
+  aided = fields.try_parents((index, groups) => changed[index]?.measure(groups.ids))
+  plan = Plan.cheapest(cheaper_of(alone.trials, aided))
+  is_worth_it = plan.draws_on_base() and plan.size() + coded_matches.bytes.size < alone.size()
+  if not is_worth_it { return Block { ..encode_alone(fields, alone), matches } }
+
+  coded = lanes.run(fields.all.size, index => {
     trial = plan.chosen[index]
     if trial.draws_on_base and changed[index] is some(found) {
-      found.encode(trial.method, parent_ids)
+      found.encode(trial.method, fields.parent_ids(plan, index))
     } else {
-      fields[index].encode(trial.method, Groups.new(parent_ids))
+      fields.encode(plan, index)
     }
   })
 
-  var bytes = List<u8>(), cell_costs = List<List<u32>>(), matches_size: Int? = none
+  var block = assemble(plan, alone.trials, coded)
+  block.bytes.extend(coded_matches.bytes)
+  block.matches = matches
+  block.matches_size = coded_matches.bytes.size
+  block.cell_costs.push(take coded_matches.costs)
+  block
+}
+
+// Returns a block of just the fields, from each one's streams.
+fn assemble(plan: Plan, unaided: Trials, take coded: List<Coded>) -> Block {
+  var bytes = List<u8>(), cell_costs = List<List<u32>>()
   for index, field in take coded {
-    link = plan.tree.parents[index]
     trial = plan.chosen[index]
 
     // A parent was chosen for its measured size, which means nothing unless it's the real one.
     if field.bytes.size != trial.size { panic("a field isn't the size that it was measured at") }
-    bytes.push(u8(link.map(parent => parent + 1) else 0))
+    bytes.push(u8(plan.tree.parents[index].map(parent => parent + 1) else 0))
     bytes.push(u8(Int(trial.method) + base_flag * Int(trial.draws_on_base)))
     bytes.extend(field.bytes)
     cell_costs.push(take field.costs)
-    if trial.draws_on_base { matches_size = coded_matches.bytes.size }
   }
 
-  if matches_size is not none {
-    bytes.extend(coded_matches.bytes)
-    cell_costs.push(take coded_matches.costs)
-  }
+  Block { bytes, plan, unaided, cell_costs }
+}
 
-  Block { bytes, plan, unaided: alone.trials, cell_costs, matches, matches_size }
+// A sheet's fields. One that has no parent is coded as if every row were in one group.
+type Fields { all: List<Field>, one_group: List<u32>, key: HashKey }
+
+fn Fields.of(sheet: Sheet) -> Fields {
+  key = HashKey.of(sheet.text)
+  all = lanes.run(sheet.field_count, index => Field.new(sheet.column(index, key), key))
+  Fields { all, one_group: List.filled(sheet.row_count, u32(0)), key }
+}
+
+// Measures each field in each parent's groups, and lays the results out as a `tree.Costs` is.
+fn Fields.try_parents<T: Owned + Copy>(self, measure: pure fn(Int, Groups) -> T) -> List<List<T>> {
+  no_parent = Groups.new(@one_group)
+  by_parent = lanes.run(@all.size, parent => {
+    groups = Groups.new(@all[parent].column.ids)
+    List.filled_by(@all.size, index => {
+      if index == parent { measure(index, no_parent) } else { measure(index, groups) }
+    })
+  })
+
+  List.filled_by(@all.size, index => by_parent.map(results => results[index]))
+}
+
+fn Fields.parent_ids(self, plan: Plan, index: Int) -> [u32] {
+  if plan.tree.parents[index] is some(parent) {
+    @all[parent].column.ids[..]
+  } else {
+    @one_group[..]
+  }
+}
+
+// Codes a field as the plan says, without the base.
+fn Fields.encode(self, plan: Plan, index: Int) -> Coded {
+  @all[index].encode(plan.chosen[index].method, Groups.new(@parent_ids(plan, index)))
 }
 
 // Returns what a cell of each field costs on average, in hundredths of a bit.
 fn cell_weights(plan: Plan, sheet: Sheet) -> List<Int> {
   plan.chosen.map(trial => (800 * trial.size).ceil_div(max(sheet.row_count, 1)))
-}
-
-fn measure(fields: [Field], one_group: [u32]) -> List<List<Trial>> {
-  by_parent = lanes.run(fields.size, parent => {
-    groups = Groups.new(fields[parent].column.ids)
-    List.filled_by(fields.size, index => {
-      field = fields[index]
-      if index == parent { field.measure(Groups.new(one_group)) } else { field.measure(groups) }
-    })
-  })
-
-  List.filled_by(fields.size, index => by_parent.map(trials => trials[index]))
-}
-
-fn measure_changes(fields: [Field], changed: [Changes?], one_group: [u32]) -> List<List<Trial?>> {
-  by_parent = lanes.run(fields.size, parent => {
-    List.filled_by(fields.size, index => {
-      parent_ids = if index == parent { one_group } else { fields[parent].column.ids[..] }
-      changed[index]?.measure(parent_ids)
-    })
-  })
-
-  List.filled_by(fields.size, index => by_parent.map(trials => trials[index]))
 }
 
 // Takes the cheaper of each two trials.
