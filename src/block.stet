@@ -36,11 +36,14 @@ pub fn Shape.of(sheet: Sheet) -> Shape {
 pub data Block {
   bytes: List<u8>,
   plan: Plan,
-  unaided: Trials,  // the plan's trials without the base
-  cell_costs: List<List<u32>>,  // by field and then by row, in hundredths of a bit
-  matches: List<u32?> = [],  // empty if there's no base
-  matches_size: Int? = none,  // if they're written, which makes them one more field in `cell_costs`
+  unaided: Trials,                  // the plan's trials without the base
+  cell_costs: List<List<u32>>,      // by field and then by row, in hundredths of a bit
+  matches: List<u32?> = [],         // empty if there's no base
+  match_costs: MatchCosts? = none,  // none unless the matches are written
 }
+
+// What it takes to say which rows match, in bytes and then in hundredths of a bit for each row.
+pub data MatchCosts { size: Int, by_row: List<u32> }
 
 const base_flag = 2
 
@@ -101,8 +104,11 @@ fn encode_against(sheet: Sheet, window: Window, fields: Fields, alone: Plan) -> 
   var block = assemble(plan, alone.trials, coded)
   block.bytes.extend(coded_matches.bytes)
   block.matches = matches
-  block.matches_size = coded_matches.bytes.size
-  block.cell_costs.push(take coded_matches.costs)
+  block.match_costs = MatchCosts {
+    size: coded_matches.bytes.size,
+    by_row: take coded_matches.costs,
+  }
+
   block
 }
 

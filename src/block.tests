@@ -227,7 +227,7 @@ fn checked_against(list: [u8], base: [u8]) -> Block {
 
   alone = encode(sheet)
   expect block.unaided == alone.plan.trials
-  var size = block.matches_size else 0
+  var size = block.match_costs?.size else 0
   for field, link in block.plan.tree.parents {
     trial = block.plan.chosen[field]
     expect not trial.draws_on_base or trial.size < written(sheet, field, link else field).1.size
@@ -236,9 +236,9 @@ fn checked_against(list: [u8], base: [u8]) -> Block {
   }
 
   expect block.bytes.size == size
-  if block.matches_size is some(matches_size) {
+  if block.match_costs is some(costs) {
     expect size < alone.bytes.size and decode(block.bytes, Shape.of(sheet)) is none
-    expect matches_size - block.cell_costs[sheet.field_count].sum(cost => Int(cost)) / 800 is 0..=3
+    expect costs.size - costs.by_row.sum(cost => Int(cost)) / 800 is 0..=3
   } else {
     expect block.bytes == alone.bytes
   }

@@ -1,9 +1,12 @@
 // Keeps the costliest of the addresses that it's offered.
 
+// What an address is charged for: one of its fields, or saying which row of the base it matches.
+pub type Charge = field(Int) | matching
+
 pub data Address {
   cost: Int,  // in hundredths of a bit
   line: Int,
-  costliest_field: Int,
+  largest_charge: Charge,
   text: Text,
 }
 
@@ -48,7 +51,7 @@ pub fn Costliest.offer(edit self, take address: Address) {
 test "it agrees with sorting them all" (costs: List<u8>, capacity: u8) {
   var costliest = Costliest.new(capacity % 5), offered = List<Address>()
   for line, cost in costs {
-    address = Address { cost: cost % 8, line, costliest_field: 0, text: "" }
+    address = Address { cost: cost % 8, line, largest_charge: :field(0), text: "" }
     if costliest.has_room_for(address.cost) { costliest.offer(address) }
     offered.push(address)
   }

@@ -2,16 +2,13 @@
 import printf
 import unicode { Align, format_table }
 import ./block { Block }
-import ./costliest { Address, Costliest }
+import ./costliest { Address, Charge, Costliest }
 import ./field { Method }
 import ./sheet { Sheet }
 
 // The addresses that are listed have to fit in the memory that's set aside for the program.
 pub type TopCount = Int where 0 <= it <= 1000
 const max_shown_bytes = 120
-
-// What says which rows of the base were matched is shown as one more field.
-const matches_name = "(match)"
 
 // Each block has its own tree, so a field may be coded in several ways.
 type Link { field: Int, parent: Int?, method: Method, draws_on_base: Bool }
@@ -61,7 +58,7 @@ pub fn Report.new(
 }
 
 pub fn Report.add(edit self, sheet: Sheet, block: Block, frame_size: Int) {
-  // Every row but the header is an address, which costs what its cells do.
+  // Every row but the header is an address, which costs what its cells and its match do.
   claim @seen == old @seen + addresses_in(old self, sheet, block, sheet.row_count)
   claim @next_line == old @next_line + line_ends(sheet.text, sheet.line_end)
   claim @row_count == old @row_count + sheet.row_count
@@ -77,9 +74,9 @@ pub fn Report.add(edit self, sheet: Sheet, block: Block, frame_size: Int) {
   }
 
   @matched_rows += block.matches.count(found => found is not none)
-  if block.matches_size is some(size) {
+  if block.match_costs is some(costs) {
     @matches.rows += sheet.row_count
-    @matches.bytes += size
+    @matches.bytes += costs.size
   }
 
   for row in 0..sheet.row_count {
@@ -108,19 +105,29 @@ fn Report.add_row(edit self, text: [u8], line_end: u8, block: Block, row: Int) {
   claim @next_line == old @next_line + line_ends(text, line_end)
     and @row_count == old @row_count + 1
 
-  cost = block.cell_costs.sum(costs => Int(costs[row]))
+  cost = block.cell_costs.sum(costs => Int(costs[row])) + match_cost(block, row)
   is_header = @has_header and @row_count == 0
   if not is_header {
     @seen = proof_only(@seen + [Seen { line: @next_line, cost }])
     if @costliest.has_room_for(cost) {
-      costliest_field = block.cell_costs.find_max_by(costs => costs[row]) else panic("no fields")
+      largest_charge = largest_charge_of(block, row)
       shown = excerpt(text, line_end)
-      @costliest.offer(Address { cost, line: @next_line, costliest_field, text: shown })
+      @costliest.offer(Address { cost, line: @next_line, largest_charge, text: shown })
     }
   }
 
   @next_line += text.count(byte => byte == line_end)
   @row_count += 1
+}
+
+fn match_cost(block: Block, row: Int) -> Int {
+  if block.match_costs is some(costs) { Int(costs.by_row[row]) } else { 0 }
+}
+
+// A tie goes to the first field.
+fn largest_charge_of(block: Block, row: Int) -> Charge {
+  field = block.cell_costs.find_max_by(costs => costs[row]) else panic("no fields")
+  if match_cost(block, row) > block.cell_costs[field][row] { :matching } else { :field(field) }
 }
 
 // The addresses in the first `count` rows of the block that follows those in `report`.
@@ -134,6 +141,7 @@ spec fn addresses_in(report: Report, sheet: Sheet, block: Block, count: Int) -> 
 
 spec fn row_cost(block: Block, row: Int) -> Int {
   block.cell_costs.sum(costs => Int(costs.get(row) else 0))
+    + Int(block.match_costs?.by_row.get(row) else 0)
 }
 
 spec fn line_ends(text: [u8], line_end: u8) -> Int { text.count(byte => byte == line_end) }
@@ -188,42 +196,35 @@ fn saving(alone: Int, with_parent: Int) -> Text {
 
 fn percent(part: Int, whole: Int) -> Text { "{(100.0 * F64(part) / F64(whole)).to_fixed(1)}%" }
 
-const base_column = 2
-
 fn Report.tree_table(self) -> Text {
-  var rows: List<List<Text>> = [["field", "parent", "base", "by", "rows", "bytes alone", "bytes"]]
+  header = @coding_cells("field", "parent", "base", "by")
+  var rows: List<List<Text>> = [header + ["rows", "bytes alone", "bytes"]]
   for entry in @links.entry_list().sorted_by(entry => (entry.key.field, -entry.value.rows)) {
     (link, total) = (entry.key, entry.value)
-    rows.push([
-      @names[link.field],
-      link.parent.map(parent => @names[parent]) else "-",
-      if link.draws_on_base { "yes" } else { "-" },
-      link.method.name,
-      total.rows.with_commas(),
-      total.bytes_alone.with_commas(),
-      total.bytes.with_commas(),
-    ])
+    parent = link.parent.map(field => @names[field]) else "-"
+    base = if link.draws_on_base { "yes" } else { "-" }
+    counts = [total.rows, total.bytes_alone, total.bytes].map(count => count.with_commas())
+    rows.push(@coding_cells(@names[link.field], parent, base, link.method.name) + counts)
   }
 
   if @matches.rows > 0 {
-    rows.push([
-      matches_name,
-      "-",
-      "-",
-      "-",
-      @matches.rows.with_commas(),
-      "-",
-      @matches.bytes.with_commas(),
-    ])
+    counts: List<Text> = [@matches.rows.with_commas(), "-", @matches.bytes.with_commas()]
+    rows.push(@coding_cells(@name_of(:matching), "-", "-", "-") + counts)
   }
 
-  var aligns: List<Align> = [:left, :left, :left, :left, :right, :right, :right]
-  if @base_name is none {
-    _ = aligns.remove(base_column)
-    for edit row in rows { _ = row.remove(base_column) }
-  }
+  format_table(rows, header.map(_ => Align.left) + [:right, :right, :right])
+}
 
-  format_table(rows, aligns)
+// Returns the cells that say how a field is coded. Only a run with a base has a column for that.
+fn Report.coding_cells(self, field: Str, parent: Str, base: Str, method: Str) -> List<Text> {
+  if @base_name is none { [field, parent, method] } else { [field, parent, base, method] }
+}
+
+fn Report.name_of(self, charge: Charge) -> Text {
+  match charge {
+    :field(field) => @names[field]
+    :matching => "(match)"
+  }
 }
 
 fn Report.costliest_table(self) -> Text {
@@ -231,12 +232,7 @@ fn Report.costliest_table(self) -> Text {
   for address in @costliest.addresses {
     bits = (F64(address.cost) / 100.0).to_fixed(1)
     shown = address.text.replace("\t", "→")  // The table replaces other control characters.
-    rows.push([
-      bits,
-      "{address.line}",
-      @names.get(address.costliest_field) else matches_name,
-      shown,
-    ])
+    rows.push([bits, "{address.line}", @name_of(address.largest_charge), shown])
   }
 
   format_table(rows, [Align.right, :right])

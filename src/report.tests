@@ -23,7 +23,9 @@ test "an unusual town is the costliest address, and its line is counted across b
   first = "postcode,\"post\ntown\"\n{usual}"
   report = report_on([first, "{usual}YO1,Eboracum upon Ouse\n{usual}"])
   top = report.costliest.addresses[0]
-  expect top.line == 203 and top.text == "YO1,Eboracum upon Ouse" and top.costliest_field == 1
+  expect top.line == 203
+    and top.text == "YO1,Eboracum upon Ouse"
+    and top.largest_charge == :field(1)
   expect report.text().starts_with("302 rows in 2 blocks: ")
 }
 
@@ -90,9 +92,15 @@ fn ranking(rows: [Text], block_rows: [Int], has_header: Bool) -> List<Address> {
     texts = rows[addresses.size..][..count]
     cell_costs = block.encode(Sheet.read(texts.join(""), layout, 1 << 30)).cell_costs
     for row, text in texts {
-      costs = cell_costs.map(field => Int(field[row]))
-      costliest_field = costs.find_where(cost => cost == costs.max()) else panic("no fields")
-      addresses.push(Address { cost: costs.sum(), line, costliest_field, text: text.trim_end() })
+      costs = cell_costs.map(by_row => Int(by_row[row]))
+      field = costs.find_where(cost => cost == costs.max()) else panic("no fields")
+      addresses.push(Address {
+        cost: costs.sum(),
+        line,
+        largest_charge: :field(field),
+        text: text.trim_end(),
+      })
+
       line += text.lines().size
     }
   }
@@ -149,13 +157,12 @@ test "compress prints that ranking, for a list of three blocks" with scenarios {
     ranked = ranking(rows, block_rows, has_header)
     for rank, line in printed.lines().last_items(1000) {
       address = ranked[rank]
+      :field(field) = address.largest_charge else panic("there is no base")
       bits = (F64(address.cost) / 100.0).to_fixed(1)
       expect line.words()
         .list()
         .join(" ")
-        .starts_with(
-          "{bits} {address.line} {names[address.costliest_field]} {address.text.cut('\n').0}"
-        )
+        .starts_with("{bits} {address.line} {names[field]} {address.text.cut('\n').0}")
     }
   })
 }
