@@ -5,7 +5,7 @@
 // cells, and the cells of rows that match none, follow as a shorter field of the usual kind.
 import ./column { Builder, Column, HashKey }
 import ./field { Field, Method, Trial, stream }
-import ./house_numbers { JumpOdds }
+import ./jumps { JumpOdds }
 import ./matching { Matches }
 import ./range_coder { Coded, Coder, Decoder, Encoder, Odds }
 import ./sheet { Sheet }

@@ -4,7 +4,8 @@
 // So 12a is 12 in the form 0a, and 007 is 7 in the form 000. A cell with no digits is its own form.
 // The street is whichever field is the parent.
 import ./column { Builder, Column, HashKey }
-import ./range_coder { Coder, Odds, code_uniform }
+import ./jumps { JumpOdds }
+import ./range_coder { Coder, Odds }
 import ./values { Groups }
 
 const max_digits = 9
@@ -161,17 +162,6 @@ type StepOdds {
   skipped: [[Odds; max_step / 2]; 2],
 }
 
-const width_bits = 5
-const learned_bits = 4
-
-// A jump is coded as its width in bits, and then as the bits below its highest.
-pub type JumpOdds { width: [Odds; 1 << width_bits], top_bits: [[Odds; 1 << learned_bits]; 32] }
-
-pub fn JumpOdds.new() -> JumpOdds {
-  even = Odds.new()
-  JumpOdds { width: [even; 1 << width_bits], top_bits: [[even; 1 << learned_bits]; 32] }
-}
-
 type Model { steps: List<StepOdds>, jumps: List<JumpOdds> }
 
 fn Model.new() -> Model {
@@ -225,24 +215,4 @@ table next_stride(stride: Stride, is_down: Bool, is_odd: Bool, distance: Int) ->
   :down_by_ones | true  | false | 2 => :down_by_ones
   _             | false | false | _ => :up_by_twos
   _             | true  | false | _ => :down_by_twos
-}
-
-pub fn JumpOdds.code<C: Coder>(edit self, edit coder: C, wanted: Int) -> Int {
-  width = code_bits(edit coder, edit @width, width_bits, wanted.bit_width())
-  if width == 0 { return 0 }
-  top_count = min(width - 1, learned_bits)
-  rest_count = width - 1 - top_count
-  top = code_bits(edit coder, edit @top_bits[width], top_count, wanted >> rest_count)
-  rest = code_uniform(edit coder, 1 << rest_count, wanted % (1 << rest_count))
-  (((1 << top_count) + top) << rest_count) + rest
-}
-
-// Codes the lowest `count` bits of a number, each by the odds for the bits above it.
-fn code_bits<C: Coder>(edit coder: C, edit odds: [Odds], count: Int, wanted: Int) -> Int {
-  var node = 1
-  for shift in reverse 0..count {
-    node = 2 * node + Int(odds[node].code(edit coder, (wanted >> shift) & 1 == 1))
-  }
-
-  node - (1 << count)
 }

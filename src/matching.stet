@@ -82,10 +82,11 @@ type Search {
   window_rows: Int,
   hashes: List<u32>,         // of the block's cells, row by row
   window_hashes: List<u32>,  // and of the window's
-  places: List<List<u64>>,   // for each field, the `place` of each of the window's cells, in order
+  indexes: List<List<u64>>,  // for each field, an `index_entry` for each cell of the window, sorted
 }
 
-fn place(hash: u32, row: Int) -> u64 { (u64(hash) << 32) | u64(row) }
+// Entries sort by their cells' hashes, and then by their rows.
+fn index_entry(hash: u32, row: Int) -> u64 { (u64(hash) << 32) | u64(row) }
 
 fn hashes_of(sheet: Sheet) -> List<u32> {
   List.filled_by(sheet.row_count * sheet.field_count, index => {
@@ -95,9 +96,11 @@ fn hashes_of(sheet: Sheet) -> List<u32> {
 
 fn Search.new(sheet: Sheet, window: Sheet, weights: [Int]) -> Search {
   window_hashes = hashes_of(window)
-  places = lanes.run(weights.size, field => {
-    var found =
-      List.filled_by(window.row_count, row => place(window_hashes[row * weights.size + field], row))
+  indexes = lanes.run(weights.size, field => {
+    var found = List.filled_by(
+      window.row_count,
+      row => index_entry(window_hashes[row * weights.size + field], row),
+    )
     found.sort()
     found
   })
@@ -108,7 +111,7 @@ fn Search.new(sheet: Sheet, window: Sheet, weights: [Int]) -> Search {
     window_rows: window.row_count,
     hashes: hashes_of(sheet),
     window_hashes,
-    places,
+    indexes,
   }
 }
 
@@ -144,9 +147,9 @@ fn Search.each_candidate(self, row: Int, next: Int, visit: fn(Int)) {
   var possible = 0
   nearest = List.filled_by(@weights.size, field => {
     hash = @hashes[row * @weights.size + field]
-    places = @places[field]
-    at = places.partition_point(other => other < place(hash, next))
-    around = places[max(at - neighbors, 0)..min(at + neighbors, places.size)]
+    entries = @indexes[field]
+    at = entries.partition_point(other => other < index_entry(hash, next))
+    around = entries[max(at - neighbors, 0)..min(at + neighbors, entries.size)]
     first = around.partition_point(other => other >> 32 < hash)
     sharing = around[first..around.partition_point(other => other >> 32 <= hash)]
     possible += worth(@weights[field], not sharing.is_empty())
