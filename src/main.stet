@@ -79,6 +79,35 @@ claim before io.Folder.save_with(_, _, mode, _, _) {
 claim before archive.compress(_, _, limit, _, _, _) { apply_memory_limit returned limit }
 claim before archive.decompress(_, _, limit, _) { apply_memory_limit returned limit }
 
+// Whether this very path was compared with each one that's being read, and is another file.
+spec fn is_apart_from_input(out: Path) -> Bool {
+  open_input returned _
+    and every open_input(input) returned _ { io.is_same_file(input, out) returned false }
+}
+
+spec fn is_apart_from_stream(input: Path, stream: Path) -> Bool {
+  io.is_same_file(input, stream) returned false
+    or any io.stat(path) returned found { identical(path, input) and found?.kind != :file }
+}
+
+spec fn is_stdout_apart_from_input() -> Bool {
+  every open_input(input) returned _ { is_apart_from_stream(input, stdout_path()) }
+}
+
+spec fn is_stderr_apart_from_input() -> Bool {
+  every open_input(input) returned _ { is_apart_from_stream(input, stderr_path()) }
+}
+
+// Whether the system listed this very file's attributes, or said that it can have none.
+spec fn has_no_access_list(input: io.File) -> Bool {
+  any file_details.attributes<io.File>(file) returned names {
+    identical(file, input) and every name in names { name != "system.posix_acl_access".bytes }
+  }
+    or any file_details.attributes<io.File>(file) failed failure {
+      identical(file, input) and failure.reason == :unsupported
+    }
+}
+
 // Compresses address lists, by learning which fields predict others.
 type Command =
   | compress(list: cli.File, CompressOptions)  // write a list's archive
@@ -165,35 +194,6 @@ fn open_base(given: Path?, limit: memory.Limit) -> Base? {
   Base.new(open_input(path), path, limit)
 }
 
-// Whether this very path was compared with each one that's being read, and is another file.
-spec fn is_apart_from_input(out: Path) -> Bool {
-  open_input returned _
-    and every open_input(input) returned _ { io.is_same_file(input, out) returned false }
-}
-
-spec fn is_apart_from_stream(input: Path, stream: Path) -> Bool {
-  io.is_same_file(input, stream) returned false
-    or any io.stat(path) returned found { identical(path, input) and found?.kind != :file }
-}
-
-spec fn is_stdout_apart_from_input() -> Bool {
-  every open_input(input) returned _ { is_apart_from_stream(input, stdout_path()) }
-}
-
-spec fn is_stderr_apart_from_input() -> Bool {
-  every open_input(input) returned _ { is_apart_from_stream(input, stderr_path()) }
-}
-
-// Whether the system listed this very file's attributes, or said that it can have none.
-spec fn has_no_access_list(input: io.File) -> Bool {
-  any file_details.attributes<io.File>(file) returned names {
-    identical(file, input) and every name in names { name != "system.posix_acl_access".bytes }
-  }
-    or any file_details.attributes<io.File>(file) failed failure {
-      identical(file, input) and failure.reason == :unsupported
-    }
-}
-
 fn warn_of_utf16(edit input: io.Reader) {
   _ = input.fill(2)
   if input.buffered() is [0xff, 0xfe, ..] | [0xfe, 0xff, ..] {
@@ -272,8 +272,9 @@ fn decompress(file: cli.File, options: DecompressOptions) {
   (path, given) = (file.path(), options.base?.path())
   guards.spare_both_from_stderr(path, given)
 
-  // Only the archive can say whether a log in the folder is its base. Otherwise it isn't opened
-  // yet, so that a mistake needn't wait for a pipe.
+  // If messages go to a file, only the archive can say whether that's its base in the folder. In
+  // any other case it isn't opened yet, so that a mistake in the command line needn't wait for a
+  // pipe.
   early = if guards.may_log_into_folder(given) {
     some(Attempt.of(() => open_archive(path, given)))
   } else {
