@@ -23,7 +23,8 @@ for command in compress decompress; do
 done
 
 # The same goes for a base, even one that isn't read.
-for run in "analyze list" "compress list -o out --quiet" "decompress repeat" "decompress archive"; do
+for run in "analyze list" "compress list -o out --quiet" "decompress repeat" \
+  "decompress archive"; do
   for base in input ./soft hard "/dev/stdin < input"; do
     for redirection in ">> input" ">> soft" "1<> hard"; do
       spares archive "$run --base $base $redirection"

@@ -82,7 +82,8 @@ for run in "list analyze" "list compress -o out" "archive decompress" "archive d
   done
 done
 
-for run in "analyze list" "compress list -o out --quiet" "decompress repeat" "decompress archive"; do
+for run in "analyze list" "compress list -o out --quiet" "decompress repeat" \
+  "decompress archive"; do
   for base in input ./soft hard "/dev/stdin < input"; do
     for rest in ">> input 2>&1" ">> soft 2>&1" "1<> hard 2>&1" "-m 1M 2>> input"; do
       spares archive "$run --base $base $rest"
