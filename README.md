@@ -108,12 +108,11 @@ mailpack decompress feb.mpk --base store | cmp - feb.csv
 Some things are checked on every run, which stops if one fails. Each block of the list is decoded
 and compared with its text before it's written, each field has to take the bytes that it was
 measured at, and no field may depend on itself. Restoring checks CRC-32s, which catch accidents but
-not forgery. A base is checked whole before it's used, and has to give the same list as it's used.
+not forgery. A base is checked whole first, and has to give the same list again as it's used.
 
 Each point below says first what is proved, and then where that proof stops.
 
-**Getting your list back.** The whole round trip isn't proved. It's tested, and checked on every
-run.
+**Getting your list back.** The whole round trip is tested and checked on every run, but not proved.
 - Every byte of the list goes into a block, in order, and only the final block is marked last, if
   the list doesn't change while it's read. Writing those blocks to the file, and refusing a list
   that does change, are only tested.
